@@ -1,0 +1,22 @@
+# Notes
+
+## Open questions
+- **What does "stretches least" mean?** It's taken as the worst case: the largest factor by which a
+  short line at any of the places is made longer or shorter. An average would let a few places be
+  stretched badly, while with the worst case one far-off place can change the whole map.
+- **Is longitude 180 the same point as -180?** They're taken as two points, on the east and west
+  edges of a map that's centered on Greenwich, so that an outline which ends there doesn't jump
+  across the map. Each has one tile, in the last column or the first.
+- **How far is the "stated distance"?** The spec leaves it to the package, which states a micrometer.
+
+## Rules that must always hold
+1. My results line up with my list: item i of every result is about point i, whatever the other
+   points are.
+2. A point is flagged exactly when it isn't a real point or is outside the usable area, and a
+   flagged point never gets numbers that I could mistake for an answer.
+3. A place lands where the textbook formula puts it, and the stretch that I'm told is the stretch
+   that the map really has there.
+4. Converting a usable place to the map and back moves it by no more than a micrometer.
+5. Every usable place is in exactly one tile at each zoom level, and zooming in never takes it out of
+   the tile that it was in.
+6. The recommended projection can show all of my places, and no other on offer stretches them less.
