@@ -1,0 +1,76 @@
+import mapcoords { Flag, Projection }
+import ./samples
+import ./textbook
+
+fn position_of(projection: Projection, latitude: F64, longitude: F64) -> (F64, F64) {
+  projection.project([latitude], [longitude]).get(0) else panic("the place is flagged")
+}
+
+fn is_within(meters: F64, a: (F64, F64), b: (F64, F64)) -> Bool {
+  (a.0 - b.0).hypot(a.1 - b.1) <= meters
+}
+
+test "Web Mercator gives EPSG:3857's numbers" {
+  web = Projection.web_mercator()
+  edge = 20_037_508.342789244
+  expect position_of(web, 0.0, 0.0) == (0.0, 0.0)
+  expect is_within(1e-7, position_of(web, mapcoords.max_latitude, 180.0), (edge, edge))
+  expect is_within(1e-7, position_of(web, -mapcoords.max_latitude, -180.0), (-edge, -edge))
+
+  // This is the worked example in the EPSG's guidance note 7-2.
+  place = position_of(web, 24.0 + 22.0 / 60.0 + 54.433 / 3600.0, -100.0 - 20.0 / 60.0)
+  expect is_within(0.01, place, (-11_169_055.58, 2_800_000.00))
+}
+
+test "every position is within a micrometer of the textbook's" (seed: u32) {
+  for projection in samples.projections() {
+    points = samples.usable_places(projection, seed, 100)
+    positions = projection.project(points.latitudes, points.longitudes)
+    for i, latitude in points.latitudes {
+      expected = textbook.position(projection, latitude, points.longitudes[i])
+      expect positions.get(i) is some(actual) and is_within(1e-6, actual, expected)
+    }
+  }
+}
+
+test "flagged places keep their place, and don't disturb the others" {
+  // These sizes end inside a vector, at the end of a block and just after it.
+  points = samples.mixed_places(1, each(0, 1, 7, 1024, 1025, 2100))
+  for projection in samples.projections() {
+    positions = projection.project(points.latitudes, points.longitudes)
+    expect positions.flags.size == points.latitudes.size
+    for i, latitude in points.latitudes {
+      flag = textbook.flag(projection, latitude, points.longitudes[i])
+      expect positions.flags[i] == flag
+      if flag == :usable {
+        expect positions.get(i) == position_of(projection, latitude, points.longitudes[i])
+      } else {
+        expect positions.get(i) is none and positions.xs[i].is_nan() and positions.ys[i].is_nan()
+      }
+    }
+  }
+}
+
+test "the usable area ends exactly at its limits" {
+  for projection in samples.projections() {
+    (south, north) = (projection.south_limit, projection.north_limit)
+    expect (south, north) == textbook.usable_latitudes(projection)
+    latitudes = [south.nextafter(-99.0), south, north, north.nextafter(99.0)]
+    positions = projection.project(latitudes, [0.0; 4])
+    expect positions.flags.map(flag => flag == :usable) == [false, true, true, false]
+  }
+}
+
+test "project_into overwrites all that was there" {
+  var xs = [7.0; 2], ys = [F64.nan(); 2], flags = [Flag.invalid; 2]
+  Projection.web_mercator().project_into([0.0; 2], [0.0, 360.0], edit xs, edit ys, edit flags)
+  expect xs == [0.0; 2] and ys == [0.0; 2] and flags == [Flag.usable; 2]
+}
+
+test "bad settings are refused" {
+  bad = each(F64.nan(), F64.infinity(), 360.1, -360.1)
+  expect Projection.cylindrical(:angles, 0.0, bad) fails :bad_central_meridian(_)
+  expect Projection.cylindrical(:angles, bad) fails :bad_standard_parallel(_)
+  expect Projection.cylindrical(:distances, 90.0) fails :bad_standard_parallel(_)
+  expect Projection.cylindrical(:angles, 0.0, 270.0).central_meridian == -90.0
+}
