@@ -56,7 +56,7 @@ fn Projection.project_block(
 
   is_all_usable = @flag_places(latitudes, longitudes, edit flags)
   @find_northings(latitudes, edit ys)
-  @spread_along_parallels(longitudes, edit xs)
+  @spread_along_parallels(longitudes, edit xs, edit ys)
   if not is_all_usable {
     blank_flagged(flags, edit xs)
     blank_flagged(flags, edit ys)
@@ -64,7 +64,17 @@ fn Projection.project_block(
 }
 
 // A latitude's northing is the y at which its parallel crosses the central meridian.
-simd fn Projection.find_northings(self, latitudes: [F64], edit northings: [F64]) {
+fn Projection.find_northings(self, latitudes: [F64], edit northings: [F64]) {
+  require northings.size == latitudes.size
+
+  match @surface {
+    :cylindrical(_) => @cylinder_northings(latitudes, edit northings)
+    :conic(_, _) => @cone_northings(latitudes, edit northings)
+    :polar(pole, parallel) => @polar_northings(pole, parallel, latitudes, edit northings)
+  }
+}
+
+simd fn Projection.cylinder_northings(self, latitudes: [F64], edit northings: [F64]) {
   require northings.size == latitudes.size
 
   simd512.enable()
@@ -80,12 +90,73 @@ simd fn Projection.find_northings(self, latitudes: [F64], edit northings: [F64])
   }
 }
 
-// Moves each place along its parallel, from the central meridian to its own.
-simd fn Projection.spread_along_parallels(self, longitudes: [F64], edit xs: [F64]) {
-  require xs.size == longitudes.size
+simd fn Projection.cone_northings(self, latitudes: [F64], edit northings: [F64]) {
+  require northings.size == latitudes.size
 
   simd512.enable()
+  match @preserves {
+    :angles => {
+      apex = @origin_girth / @taper
+      for i, latitude in latitudes { northings[i] = trig.isometric_latitude(latitude) }
+      for edit northing in northings { northing = -apex * trig.exp_minus_one(-@taper * northing) }
+    }
+    :areas => for i, latitude in latitudes {
+      // The band from the equator to here is a trapezoid, with the area that it has on the globe.
+      twice_area = 2.0 * earth_radius * earth_radius * trig.sin(latitude)
+      girth = twice_area.mul_add(-@taper, @origin_girth * @origin_girth).sqrt()
+      northings[i] = twice_area / (@origin_girth + girth)
+    }
+    :distances => for i, latitude in latitudes { northings[i] = meters_per_degree * latitude }
+  }
+}
+
+simd fn Projection.polar_northings(
+  self,
+  pole: Pole,
+  standard_parallel: F64,
+  latitudes: [F64],
+  edit northings: [F64],
+) {
+  require northings.size == latitudes.size
+
+  simd512.enable()
+  center = pole.latitude
+  diameter = 2.0 * earth_radius * pole_scale(pole, standard_parallel)
+  match @preserves {
+    :angles => for i, latitude in latitudes {
+      half = 0.5 * (latitude - center)
+      northings[i] = diameter * trig.sin(half) / trig.cos(half)
+    }
+    :areas => for i, latitude in latitudes {
+      northings[i] = diameter * trig.sin(0.5 * (latitude - center))
+    }
+    :distances => for i, latitude in latitudes {
+      northings[i] = meters_per_degree * (latitude - center)
+    }
+  }
+}
+
+// Moves each place along its parallel, from the central meridian to its own. `ys` starts as the
+// northings.
+simd fn Projection.spread_along_parallels(self, longitudes: [F64], edit xs: [F64], edit ys: [F64]) {
+  require xs.size == longitudes.size, ys.size == longitudes.size
+
+  simd512.enable()
+  if @surface is :cylindrical(_) {
+    for i, longitude in longitudes {
+      xs[i] = @origin_degree() * wrap_longitude(longitude - @central_meridian)
+    }
+
+    return
+  }
+
+  // The parallel is an arc. A chord of it leans by half of the angle that the arc turns through.
+  diameter_per_girth = 2.0 / @taper
   for i, longitude in longitudes {
-    xs[i] = @origin_degree() * wrap_longitude(longitude - @central_meridian)
+    lean = 0.5 * @taper * wrap_longitude(longitude - @central_meridian)
+    sine = trig.sin(lean)
+    chord = diameter_per_girth * @girth_at(ys[i]) * sine
+    xs[i] = chord * trig.cos(lean)
+    ys[i] = chord.mul_add(sine, ys[i])
   }
 }

@@ -1,4 +1,9 @@
 // What a projection is, and how one is set up.
+//
+// All three surfaces are treated as cones: a cylinder is one that doesn't taper, and a polar map is
+// one that's flat. The usual formulas measure from the cone's apex, which runs off to infinity as
+// the cone nears a cylinder and takes the answer's digits with it. These measure from the map's
+// origin.
 part of mapcoords
 
 // What a projection keeps true. No flat map can keep all three.
@@ -8,7 +13,15 @@ pub type Preserves =
   | distances  // Only those along a meridian.
 
 // What the globe is flattened onto. The map has no stretch along a standard parallel.
-pub type Surface = cylindrical(standard_parallel: F64)
+pub type Surface =
+  | cylindrical(standard_parallel: F64)
+  | conic(south_parallel: F64, north_parallel: F64)
+  | polar(pole: Pole, standard_parallel: F64)
+
+pub table Pole | latitude: F64 {
+  north        | 90.0
+  south        | -90.0
+}
 
 pub type SetupError = bad_standard_parallel(F64) | bad_central_meridian(F64)
 
@@ -26,6 +39,9 @@ pub SetupError is Shown {
 // here.
 pub const max_latitude = 85.0511287798066
 
+// How far a conic or polar map reaches past the equator, away from its own pole.
+pub const far_latitude = 60.0
+
 pub type Projection {
   pub readonly preserves: Preserves,
   pub readonly surface: Surface,
@@ -36,6 +52,10 @@ pub type Projection {
   pub readonly north_limit: F64,
   // A parallel's girth is the length on the map of one radian of it. This is the girth at y = 0.
   origin_girth: F64,
+  // How much girth is lost for each meter north, which is also the angle between two meridians on
+  // the map for each degree between them on the globe. It's 0 for a cylinder, and ±1 for a polar
+  // map.
+  taper: F64,
 }
 
 // Returns the projection that most web maps use, which is EPSG:3857.
@@ -61,7 +81,116 @@ fn cylinder(preserves: Preserves, standard_parallel: F64, central_meridian: F64)
     south_limit: -limit,
     north_limit: limit,
     origin_girth: earth_radius * trig.cos(standard_parallel),
+    taper: 0.0,
   }
+}
+
+// Returns a Lambert conformal, Albers equal-area or equidistant conic projection, for `:angles`,
+// `:areas` or `:distances`. The equator crosses the central meridian at y = 0. The parallels may be
+// equal, or in either order. Two that mirror each other make a cylinder, so that's what you get.
+pub fn Projection.conic(
+  preserves: Preserves,
+  first_parallel: F64,
+  second_parallel: F64,
+  central_meridian: F64 = 0.0,
+) -> Projection fails SetupError {
+  check_parallel(first_parallel, -max_latitude, max_latitude)
+  check_parallel(second_parallel, -max_latitude, max_latitude)
+  (south, north) = (min(first_parallel, second_parallel), max(first_parallel, second_parallel))
+
+  // A taper this small would be lost in rounding, and a smaller one could underflow.
+  if (south + north).abs() < 1e-15 {
+    return Projection.cylindrical(preserves, north, central_meridian)
+  }
+
+  (south_limit, north_limit) = if south + north > 0.0 {
+    (-far_latitude, max_latitude)
+  } else {
+    (-max_latitude, far_latitude)
+  }
+
+  check_parallel(south, south_limit, north_limit)
+  check_parallel(north, south_limit, north_limit)
+
+  taper = cone_taper(preserves, south, north)
+  girth = match preserves {
+    :angles => trig.cos(south) * (taper * trig.isometric_latitude(south)).exp()
+    :areas => (1.0 + trig.sin(south) * trig.sin(north)).sqrt()
+    :distances => trig.cos(south) + taper * south.to_radians()
+  }
+
+  Projection {
+    preserves,
+    surface: :conic(south, north),
+    central_meridian: checked_meridian(central_meridian),
+    south_limit,
+    north_limit,
+    origin_girth: earth_radius * girth,
+    taper,
+  }
+}
+
+// The textbook's cone constant, rearranged so that it keeps its digits when the parallels are
+// close.
+fn cone_taper(preserves: Preserves, south: F64, north: F64) -> F64 {
+  (middle, spread) = ((south + north) / 2.0, (north - south) / 2.0)
+  if spread < 1e-15 { return trig.sin(middle) }
+  match preserves {
+    :angles => {
+      ratio = trig.sin(spread) / trig.cos(middle)
+      (ratio * trig.sin(middle) / trig.cos(spread)).atanh() / ratio.atanh()
+    }
+    :areas => trig.sin(middle) * trig.cos(spread)
+    :distances => trig.sin(middle) * trig.sin(spread) / spread.to_radians()
+  }
+}
+
+// Returns a stereographic, Lambert equal-area or equidistant polar projection, for `:angles`,
+// `:areas` or `:distances`. The pole is at (0, 0), where there's no stretch. The central meridian
+// runs down from the North Pole, or up from the South Pole.
+pub fn Projection.polar(preserves: Preserves, pole: Pole, central_meridian: F64 = 0.0) -> Projection
+    fails SetupError {
+  plane(preserves, pole, pole.latitude, checked_meridian(central_meridian))
+}
+
+// Returns a stereographic projection that's scaled to have no stretch at a parallel that you
+// choose.
+pub fn Projection.stereographic(
+  pole: Pole,
+  standard_parallel: F64,
+  central_meridian: F64 = 0.0,
+) -> Projection fails SetupError {
+  projection = plane(:angles, pole, standard_parallel, checked_meridian(central_meridian))
+  check_parallel(standard_parallel, projection.south_limit, projection.north_limit)
+  projection
+}
+
+fn plane(
+  preserves: Preserves,
+  pole: Pole,
+  standard_parallel: F64,
+  central_meridian: F64,
+) -> Projection {
+  (south_limit, north_limit, taper) = match pole {
+    :north => (-far_latitude, 90.0, 1.0)
+    :south => (-90.0, far_latitude, -1.0)
+  }
+
+  Projection {
+    preserves,
+    surface: :polar(pole, standard_parallel),
+    central_meridian,
+    south_limit,
+    north_limit,
+    origin_girth: 0.0,
+    taper,
+  }
+}
+
+// A polar map's scale at its pole.
+inline fn pole_scale(pole: Pole, standard_parallel: F64) -> F64 {
+  cosine = trig.cos((pole.latitude - standard_parallel) / 2.0)
+  cosine * cosine
 }
 
 fn check_parallel(latitude: F64, south_limit: F64, north_limit: F64) {
@@ -82,3 +211,7 @@ inline fn wrap_longitude(longitude: F64) -> F64 {
 
 // The length on the map of one degree of the parallel at y = 0.
 inline fn Projection.origin_degree(self) -> F64 { @origin_girth * (pi / 180.0) }
+
+inline fn Projection.girth_at(self, northing: F64) -> F64 {
+  northing.mul_add(-@taper, @origin_girth)
+}

@@ -1,4 +1,4 @@
-import mapcoords { Flag, Projection }
+import mapcoords { Flag, Preserves, Projection }
 import ./samples
 import ./textbook
 
@@ -73,4 +73,52 @@ test "bad settings are refused" {
   expect Projection.cylindrical(:angles, bad) fails :bad_standard_parallel(_)
   expect Projection.cylindrical(:distances, 90.0) fails :bad_standard_parallel(_)
   expect Projection.cylindrical(:angles, 0.0, 270.0).central_meridian == -90.0
+}
+
+// Snyder's examples are on a sphere of radius 1, with the origin at 23 degrees north.
+fn matches_snyder(projection: Projection, expected: (F64, F64)) -> Bool {
+  (x, y) = position_of(projection, 35.0, -75.0)
+  (_, origin) = position_of(projection, 23.0, -96.0)
+  is_within(1e-7, (x / textbook.radius, (y - origin) / textbook.radius), expected)
+}
+
+test "the cones give the answers of Snyder's worked examples" {
+  expect matches_snyder(Projection.conic(:angles, 33.0, 45.0, -96.0), (0.2966785, 0.2462112))
+  expect matches_snyder(Projection.conic(:areas, 29.5, 45.5, -96.0), (0.2952720, 0.2416774))
+  expect matches_snyder(Projection.conic(:distances, 29.5, 45.5, -96.0), (0.2952057, 0.2424021))
+}
+
+test "a polar map has its pole in the middle, and east to the right" {
+  quarter = textbook.radius * (90.0).to_radians()
+  (north, south) = (Projection.polar(:distances, :north), Projection.polar(:distances, :south))
+  expect position_of(north, 90.0, 123.0) == (0.0, 0.0)
+  expect position_of(south, -90.0, 123.0) == (0.0, 0.0)
+  expect is_within(1e-7, position_of(north, 0.0, 0.0), (0.0, -quarter))
+  expect is_within(1e-7, position_of(south, 0.0, 0.0), (0.0, quarter))
+  expect is_within(1e-7, position_of(north, 0.0, 90.0), (quarter, 0.0))
+  expect is_within(1e-7, position_of(south, 0.0, 90.0), (quarter, 0.0))
+}
+
+// The textbook's own formulas lose most of their digits in these two cases.
+test "a cone that's nearly a cylinder, or nearly has one parallel, gives nearly the same map" {
+  preserves = each(Preserves.all)
+  cylinder = Projection.cylindrical(preserves, 20.0)
+  expect Projection.conic(preserves, 20.0, -20.0).surface == cylinder.surface
+
+  blunt = Projection.conic(preserves, -20.0, 20.0 + 1e-12)
+  expect is_within(1e-6, position_of(blunt, 50.0, 170.0), position_of(cylinder, 50.0, 170.0))
+
+  (tangent, close) =
+    (Projection.conic(preserves, 40.0, 40.0), Projection.conic(preserves, 40.0, 40.0 + 1e-12))
+  expect is_within(1e-6, position_of(close, 50.0, 170.0), position_of(tangent, 50.0, 170.0))
+}
+
+test "a standard parallel has to be in the usable area" {
+  expect Projection.conic(:areas, 30.0, 90.0) fails :bad_standard_parallel(_)
+  expect Projection.conic(:areas, F64.nan(), 30.0) fails :bad_standard_parallel(_)
+  expect Projection.conic(:areas, -70.0, 80.0) fails :bad_standard_parallel(_)
+  expect Projection.conic(:areas, 70.0, -80.0) fails :bad_standard_parallel(_)
+  expect Projection.stereographic(:north, -71.0) fails :bad_standard_parallel(_)
+  expect Projection.conic(:areas, 30.0, 40.0, 400.0) fails :bad_central_meridian(_)
+  expect Projection.polar(:areas, :north, 400.0) fails :bad_central_meridian(_)
 }

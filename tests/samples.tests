@@ -22,8 +22,17 @@ pub fn projections() -> List<Projection> {
     all.push(Projection.cylindrical(preserves))
     all.push(Projection.cylindrical(preserves, 37.5, -96.0))
     all.push(Projection.cylindrical(preserves, -limit, 180.0))
+    all.push(Projection.conic(preserves, 29.5, 45.5, -96.0))
+    all.push(Projection.conic(preserves, -18.0, -36.0, 132.0))
+    all.push(Projection.conic(preserves, -10.0, 30.0))
+    all.push(Projection.conic(preserves, limit, limit, -180.0))
+    all.push(Projection.conic(preserves, -limit, 60.0))
+    all.push(Projection.polar(preserves, :north))
+    all.push(Projection.polar(preserves, :south, 70.0))
   }
 
+  all.push(Projection.stereographic(:north, 70.0, -45.0))
+  all.push(Projection.stereographic(:south, 60.0))
   all
 }
 

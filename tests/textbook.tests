@@ -1,6 +1,6 @@
 // The plain version: each projection as Snyder's "Map Projections: A Working Manual" gives it, one
 // point at a time, with the standard library's trigonometry. It calls none of the package's code.
-import mapcoords { Flag, Projection }
+import mapcoords { Flag, Preserves, Projection }
 import math { pi }
 
 pub const radius = 6_378_137.0
@@ -13,7 +13,15 @@ pub fn flag(projection: Projection, latitude: F64, longitude: F64) -> Flag {
 
 pub fn usable_latitudes(projection: Projection) -> (F64, F64) {
   limit = 85.0511287798066
-  if projection.preserves == :distances { (-90.0, 90.0) } else { (-limit, limit) }
+  match projection.surface {
+    :cylindrical(_) => if projection.preserves == :distances {
+      (-90.0, 90.0)
+    } else {
+      (-limit, limit)
+    }
+    :conic(first, second) => if first + second > 0.0 { (-60.0, limit) } else { (-limit, 60.0) }
+    :polar(pole, _) => if pole == :north { (-60.0, 90.0) } else { (-90.0, 60.0) }
+  }
 }
 
 pub fn position(projection: Projection, latitude: F64, longitude: F64) -> (F64, F64) {
@@ -30,9 +38,48 @@ pub fn position(projection: Projection, latitude: F64, longitude: F64) -> (F64, 
         :distances => (scale * lambda, phi)
       }
     }
+    :conic(first, second) => {
+      (phi_1, phi_2) = (first.to_radians(), second.to_radians())
+      (n, rho) = cone(projection.preserves, phi_1, phi_2, phi)
+      (_, rho_0) = cone(projection.preserves, phi_1, phi_2, 0.0)
+      (rho * (n * lambda).sin(), rho_0 - rho * (n * lambda).cos())
+    }
+    :polar(pole, parallel) => {
+      sign = if pole == :north { 1.0 } else { -1.0 }
+      rho = match projection.preserves {
+        :angles => (1.0 + sign * parallel.to_radians().sin()) * (pi / 4.0 - sign * phi / 2.0).tan()
+        :areas => 2.0 * (pi / 4.0 - sign * phi / 2.0).sin()
+        :distances => pi / 2.0 - sign * phi
+      }
+
+      (rho * lambda.sin(), -sign * rho * lambda.cos())
+    }
   }
 
   (radius * x, radius * y)
+}
+
+// Returns the cone constant, and the distance from the apex to the parallel at phi.
+fn cone(preserves: Preserves, phi_1: F64, phi_2: F64, phi: F64) -> (F64, F64) {
+  match preserves {
+    :angles => {
+      n = if phi_1 == phi_2 {
+        phi_1.sin()
+      } else {
+        (phi_1.cos() / phi_2.cos()).ln() / (mercator_tan(phi_2) / mercator_tan(phi_1)).ln()
+      }
+
+      (n, phi_1.cos() * mercator_tan(phi_1).pow(n) / n / mercator_tan(phi).pow(n))
+    }
+    :areas => {
+      n = (phi_1.sin() + phi_2.sin()) / 2.0
+      (n, (phi_1.cos().powi(2) + 2.0 * n * phi_1.sin() - 2.0 * n * phi.sin()).sqrt() / n)
+    }
+    :distances => {
+      n = if phi_1 == phi_2 { phi_1.sin() } else { (phi_1.cos() - phi_2.cos()) / (phi_2 - phi_1) }
+      (n, phi_1.cos() / n + phi_1 - phi)
+    }
+  }
 }
 
 fn mercator_tan(phi: F64) -> F64 { (pi / 4.0 + phi / 2.0).tan() }
