@@ -3,7 +3,7 @@
 
 pub module
 
-part src/projection, src/flags, src/project
+part src/projection, src/flags, src/project, src/unproject
 
 import math { pi }
 import parallel

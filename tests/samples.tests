@@ -1,5 +1,5 @@
 // Projections and places for the other tests to try.
-import mapcoords { Preserves, Projection }
+import mapcoords { Pole, Preserves, Projection }
 import random
 import ./textbook
 
@@ -33,6 +33,26 @@ pub fn projections() -> List<Projection> {
 
   all.push(Projection.stereographic(:north, 70.0, -45.0))
   all.push(Projection.stereographic(:south, 60.0))
+  all
+}
+
+// A projection of each kind with random settings, and cones that are close to being something
+// simpler.
+pub fn random_projections(seed: Int) -> List<Projection> {
+  var rng = random.new(seed), all = List<Projection>()
+  for preserves in Preserves.all {
+    meridian = between(edit rng, -180.0, 180.0)
+    (pole, sign) = if rng.chance(0.5) { (Pole.north, 1.0) } else { (Pole.south, -1.0) }
+    (steep, gentle) = (sign * between(edit rng, 0.0, 85.05), between(edit rng, -59.0, 59.0))
+    tiny = (10.0).pow(between(edit rng, -16.0, -3.0))
+    all.push(Projection.cylindrical(preserves, steep, meridian))
+    all.push(Projection.conic(preserves, steep, gentle, meridian))
+    all.push(Projection.conic(preserves, steep, steep + tiny, meridian))
+    all.push(Projection.conic(preserves, gentle, tiny - gentle, meridian))
+    all.push(Projection.polar(preserves, pole, meridian))
+    if preserves == :angles { all.push(Projection.stereographic(pole, steep, meridian)) }
+  }
+
   all
 }
 

@@ -83,3 +83,11 @@ fn cone(preserves: Preserves, phi_1: F64, phi_2: F64, phi: F64) -> (F64, F64) {
 }
 
 fn mercator_tan(phi: F64) -> F64 { (pi / 4.0 + phi / 2.0).tan() }
+
+// The haversine distance between two (latitude, longitude) pairs, in meters.
+pub fn distance(a: (F64, F64), b: (F64, F64)) -> F64 {
+  north = ((b.0 - a.0) / 2.0).to_radians().sin()
+  east = ((b.1 - a.1) / 2.0).to_radians().sin()
+  haversine = north * north + a.0.to_radians().cos() * b.0.to_radians().cos() * east * east
+  2.0 * radius * haversine.sqrt().asin()
+}
