@@ -3,7 +3,7 @@
 
 pub module
 
-part src/projection, src/flags, src/project, src/unproject
+part src/projection, src/flags, src/project, src/unproject, src/stretch
 
 import math { pi }
 import parallel

@@ -1,0 +1,115 @@
+// How much the map stretches the ground at each place.
+part of mapcoords
+
+// The length on the map of a meter on the ground, in the two directions that are stretched most and
+// least. 1 is true to scale. East to west, it's infinite at the poles of an equirectangular map.
+pub data Stretch { north_south: F64, east_west: F64 }
+
+// Returns how many times larger an area is on the map.
+pub fn Stretch.area(self) -> F64 { @north_south * @east_west }
+
+// Returns the largest factor by which a length is grown or shrunk, so both doubling and halving
+// give 2.
+pub fn Stretch.worst(self) -> F64 {
+  max(max(@north_south, @east_west), 1.0 / min(@north_south, @east_west))
+}
+
+// Item i of each list is about place i. A flagged place's scales are NaN.
+pub data Stretches { north_south: List<F64>, east_west: List<F64>, flags: List<Flag> }
+  where north_south.size == flags.size and east_west.size == flags.size
+
+// Returns the stretch at place i, or none if it's flagged or the list is shorter.
+pub fn Stretches.get(self, i: Int) -> Stretch? {
+  if not (0 <= i < @flags.size and @flags[i] == :usable) { return none }
+  Stretch { north_south: @north_south[i], east_west: @east_west[i] }
+}
+
+// Returns the stretch at each place.
+pub fn Projection.stretch(self, latitudes: [F64], longitudes: [F64]) -> Stretches {
+  require longitudes.size == latitudes.size
+
+  var north_south = List.filled(latitudes.size, 0.0), east_west = List.filled(latitudes.size, 0.0)
+  var flags = List.filled(latitudes.size, Flag.usable)
+  @stretch_into(latitudes, longitudes, edit north_south, edit east_west, edit flags)
+  Stretches { north_south, east_west, flags }
+}
+
+// Like `stretch`, but overwrites lists that you already have, which is faster.
+pub fn Projection.stretch_into(
+  self,
+  latitudes: [F64],
+  longitudes: [F64],
+  edit north_south: [F64],
+  edit east_west: [F64],
+  edit flags: [Flag],
+) {
+  require longitudes.size == latitudes.size, flags.size == latitudes.size
+  require north_south.size == latitudes.size, east_west.size == latitudes.size
+
+  parallel.each_index(block_count(latitudes.size), block => {
+    @stretch_block(
+      latitudes.chunk_up_to(block, block_size),
+      longitudes.chunk_up_to(block, block_size),
+      edit north_south.chunk_up_to(block, block_size),
+      edit east_west.chunk_up_to(block, block_size),
+      edit flags.chunk_up_to(block, block_size),
+    )
+  })
+}
+
+fn Projection.stretch_block(
+  self,
+  latitudes: [F64],
+  longitudes: [F64],
+  edit north_south: [F64],
+  edit east_west: [F64],
+  edit flags: [Flag],
+) {
+  require longitudes.size == latitudes.size, flags.size == latitudes.size
+  require north_south.size == latitudes.size, east_west.size == latitudes.size
+
+  is_all_usable = @flag_places(latitudes, longitudes, edit flags)
+  @find_scales(latitudes, edit north_south, edit east_west)
+  if not is_all_usable {
+    blank_flagged(flags, edit north_south)
+    blank_flagged(flags, edit east_west)
+  }
+}
+
+simd fn Projection.find_scales(
+  self,
+  latitudes: [F64],
+  edit north_south: [F64],
+  edit east_west: [F64],
+) {
+  require north_south.size == latitudes.size, east_west.size == latitudes.size
+
+  simd512.enable()
+
+  // The scale along a parallel is its girth on the map, over its girth on the globe.
+  match @surface {
+    :cylindrical(_) => for i, latitude in latitudes {
+      east_west[i] = @origin_girth / (earth_radius * trig.cos(latitude))
+    }
+    :conic(_, _) => {
+      @cone_northings(latitudes, edit east_west)
+      for i, latitude in latitudes {
+        east_west[i] = @girth_at(east_west[i]) / (earth_radius * trig.cos(latitude))
+      }
+    }
+    :polar(pole, parallel) => {
+      @polar_northings(pole, parallel, latitudes, edit east_west)
+      at_pole = pole_scale(pole, parallel)
+      for i, latitude in latitudes {
+        scale = @girth_at(east_west[i]) / (earth_radius * trig.cos(latitude))
+        east_west[i] = if latitude.abs() == 90.0 { at_pole } else { scale }
+      }
+    }
+  }
+
+  match @preserves {
+    :angles => north_south.copy_from(east_west)
+    :areas => for i, scale in east_west { north_south[i] = 1.0 / scale }
+    :distances => north_south.fill(1.0)
+  }
+}
