@@ -3,7 +3,7 @@
 
 pub module
 
-part src/projection, src/flags, src/project, src/unproject, src/stretch
+part src/projection, src/flags, src/project, src/unproject, src/stretch, src/tiles
 
 import math { pi }
 import parallel

@@ -144,7 +144,8 @@ simd fn Projection.spread_along_parallels(self, longitudes: [F64], edit xs: [F64
   simd512.enable()
   if @surface is :cylindrical(_) {
     for i, longitude in longitudes {
-      xs[i] = @origin_degree() * wrap_longitude(longitude - @central_meridian)
+      xs[i] = @grid.keep_inside(@origin_degree() * wrap_longitude(longitude - @central_meridian))
+      ys[i] = @grid.keep_inside(ys[i])
     }
 
     return
@@ -156,7 +157,7 @@ simd fn Projection.spread_along_parallels(self, longitudes: [F64], edit xs: [F64
     lean = 0.5 * @taper * wrap_longitude(longitude - @central_meridian)
     sine = trig.sin(lean)
     chord = diameter_per_girth * @girth_at(ys[i]) * sine
-    xs[i] = chord * trig.cos(lean)
-    ys[i] = chord.mul_add(sine, ys[i])
+    xs[i] = @grid.keep_inside(chord * trig.cos(lean))
+    ys[i] = @grid.keep_inside(chord.mul_add(sine, ys[i]))
   }
 }

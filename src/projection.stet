@@ -56,6 +56,7 @@ pub type Projection {
   // the map for each degree between them on the globe. It's 0 for a cylinder, and ±1 for a polar
   // map.
   taper: F64,
+  grid: Grid = no_grid,
 }
 
 // Returns the projection that most web maps use, which is EPSG:3857.
@@ -82,7 +83,7 @@ fn cylinder(preserves: Preserves, standard_parallel: F64, central_meridian: F64)
     north_limit: limit,
     origin_girth: earth_radius * trig.cos(standard_parallel),
     taper: 0.0,
-  }
+  }.with_grid()
 }
 
 // Returns a Lambert conformal, Albers equal-area or equidistant conic projection, for `:angles`,
@@ -127,7 +128,7 @@ pub fn Projection.conic(
     north_limit,
     origin_girth: earth_radius * girth,
     taper,
-  }
+  }.with_grid()
 }
 
 // The textbook's cone constant, rearranged so that it keeps its digits when the parallels are
@@ -184,7 +185,7 @@ fn plane(
     north_limit,
     origin_girth: 0.0,
     taper,
-  }
+  }.with_grid()
 }
 
 // A polar map's scale at its pole.

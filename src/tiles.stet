@@ -1,0 +1,147 @@
+// Map tiles. At zoom 0, one square tile holds the whole usable area, with (0, 0) at its center.
+// Each further level cuts every tile into four. For Web Mercator, these are the usual z/x/y tiles.
+part of mapcoords
+
+// At the deepest level, a Web Mercator tile is under 4 cm wide.
+pub const max_zoom = 30
+
+pub type Zoom = Int where 0 <= it <= max_zoom
+
+// Columns count from the left, and rows from the top.
+pub data Tile { zoom: Zoom, column: u32, row: u32 } where column < 1 << zoom and row < 1 << zoom
+
+// A tile's edges. It has the positions where left <= x < right and bottom < y <= top, and the last
+// column and row have their far edge too.
+pub data Bounds { left: F64, right: F64, bottom: F64, top: F64 }
+
+// The column and row of a position that's NaN, as a flagged place's is, or beyond the tile at
+// zoom 0.
+pub const no_tile: u32 = 0xffff_ffff
+
+// Item i of each list is about position i.
+pub data Tiles { zoom: Zoom, columns: List<u32>, rows: List<u32> } where rows.size == columns.size
+
+// Returns position i's tile, or none if it has none or the list is shorter.
+pub fn Tiles.get(self, i: Int) -> Tile? {
+  (column, row) = (try @columns.get(i), try @rows.get(i))
+  if column < 1 << @zoom and row < 1 << @zoom { Tile { zoom: @zoom, column, row } } else { none }
+}
+
+// Returns the tile that each position is in.
+pub fn Projection.tiles_at(self, xs: [F64], ys: [F64], zoom: Zoom) -> Tiles {
+  require ys.size == xs.size
+
+  var columns = List.filled(xs.size, u32(0)), rows = List.filled(xs.size, u32(0))
+  @tiles_into(xs, ys, zoom, edit columns, edit rows)
+  Tiles { zoom, columns, rows }
+}
+
+// Like `tiles_at`, but overwrites lists that you already have, which is faster.
+pub fn Projection.tiles_into(
+  self,
+  xs: [F64],
+  ys: [F64],
+  zoom: Zoom,
+  edit columns: [u32],
+  edit rows: [u32],
+) {
+  require ys.size == xs.size, columns.size == xs.size, rows.size == xs.size
+
+  parallel.each_index(block_count(xs.size), block => {
+    @grid.find_tiles(
+      xs.chunk_up_to(block, block_size),
+      ys.chunk_up_to(block, block_size),
+      zoom,
+      edit columns.chunk_up_to(block, block_size),
+      edit rows.chunk_up_to(block, block_size),
+    )
+  })
+}
+
+// Returns where a tile is on the map. Neighbors give exactly the same number for the edge between
+// them.
+pub fn Projection.bounds(self, tile: Tile) -> Bounds {
+  cells = F64(1 << (max_zoom - tile.zoom))
+  Bounds {
+    left: @grid.edge(F64(tile.column) * cells),
+    right: @grid.edge((F64(tile.column) + 1.0) * cells),
+    bottom: -@grid.edge((F64(tile.row) + 1.0) * cells),
+    top: -@grid.edge(F64(tile.row) * cells),
+  }
+}
+
+// A cell is a column or a row at the deepest zoom. Every other level's number is a cell's high
+// bits, so the levels can't disagree.
+const cell_count = 1 << max_zoom
+
+// The square is 360 units wide. On Mercator's map a unit is a degree, and an edge is then rounded
+// exactly as its longitude's x is, so that a place on a meridian such as 90 isn't put a tile too
+// far west.
+type Grid { unit: F64 }
+
+// What a projection has while it's being set up.
+const no_grid = Grid { unit: F64.infinity() }
+
+inline fn Grid.half_side(self) -> F64 { @unit * 180.0 }
+
+// Returns where a cell begins.
+inline fn Grid.edge(self, cell: F64) -> F64 {
+  @unit * cell.mul_add(360.0 / F64(cell_count), -180.0)
+}
+
+// Estimates which edge is nearest, and then compares with it, so that rounding can't make the
+// answer disagree with `bounds`.
+inline fn Grid.cell_of(self, offset: F64) -> Int {
+  cells_per_meter = F64(cell_count) / (360.0 * @unit)
+  nearest = offset.mul_add(cells_per_meter, F64(cell_count / 2) + 0.5).floor()
+  cell = if offset < @edge(nearest) { nearest - 1.0 } else { nearest }
+  cell.to_int_clamped(0, cell_count - 1)  // The square's far edge belongs to the last cell.
+}
+
+inline fn Grid.has(self, x: F64, y: F64) -> Bool {
+  (x.abs() <= @half_side()) & (y.abs() <= @half_side())
+}
+
+simd fn Grid.find_tiles(
+  self,
+  xs: [F64],
+  ys: [F64],
+  zoom: Zoom,
+  edit columns: [u32],
+  edit rows: [u32],
+) {
+  require ys.size == xs.size, columns.size == xs.size, rows.size == xs.size
+
+  simd512.enable()
+  for i in 0..xs.size {
+    column = u32(@cell_of(xs[i])) >> (max_zoom - zoom)
+    row = u32(@cell_of(-ys[i])) >> (max_zoom - zoom)
+    is_inside = @has(xs[i], ys[i])
+    columns[i] = if is_inside { column } else { no_tile }
+    rows[i] = if is_inside { row } else { no_tile }
+  }
+}
+
+// Gives a new projection the smallest square that holds its usable area.
+fn Projection.with_grid(self) -> Projection {
+  if @surface is :cylindrical(_) and @preserves == :angles {
+    return Projection { ..self, grid: Grid { unit: @origin_degree() } }
+  }
+
+  // A limit is farthest out at its middle, at its end, or where its arc has turned a right angle.
+  sideways = if @taper.abs() > 0.5 { 90.0 / @taper.abs() } else { 180.0 }
+  centered = Projection { ..self, central_meridian: 0.0 }
+  var reach = 0.0
+  for limit in [@south_limit, @north_limit] {
+    var xs = [0.0; 3], ys = [0.0; 3]
+    centered.find_northings([limit; 3], edit ys)
+    centered.spread_along_parallels([0.0, sideways, 180.0], edit xs, edit ys)
+    for i in 0..3 { reach = max(reach, max(xs[i].abs(), ys[i].abs())) }
+  }
+
+  Projection { ..self, grid: Grid { unit: reach / 180.0 } }
+}
+
+// Pulls in a coordinate that rounding has put a few nanometers beyond the square, so that every
+// usable place has a tile.
+inline fn Grid.keep_inside(self, offset: F64) -> F64 { offset.clamp(-@half_side(), @half_side()) }
