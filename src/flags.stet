@@ -19,6 +19,10 @@ inline fn Projection.is_usable(self, latitude: F64, longitude: F64) -> Bool {
   (@south_limit <= latitude) & (latitude <= @north_limit) & is_longitude(longitude)
 }
 
+inline fn flag_of(is_usable: Bool, is_valid: Bool) -> Flag {
+  if is_usable { :usable } else if is_valid { :outside } else { :invalid }
+}
+
 // Sets each place's flag, and returns true if they're all usable.
 simd fn Projection.flag_places(
   self,
@@ -42,8 +46,8 @@ simd fn Projection.flag_places(
   }
 
   for i in 0..flags.size {
-    reason: Flag = if is_place(latitudes[i], longitudes[i]) { :outside } else { :invalid }
-    flags[i] = if @is_usable(latitudes[i], longitudes[i]) { :usable } else { reason }
+    flags[i] =
+      flag_of(@is_usable(latitudes[i], longitudes[i]), is_place(latitudes[i], longitudes[i]))
   }
 
   false

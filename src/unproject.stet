@@ -209,8 +209,7 @@ simd fn Projection.flag_positions(
 
   for i in 0..flags.size {
     is_finite = (xs[i].abs() <= F64.max_value()) & (ys[i].abs() <= F64.max_value())
-    reason: Flag = if is_finite { :outside } else { :invalid }
-    flags[i] = if @is_on_map(latitudes[i], degrees_east[i]) { :usable } else { reason }
+    flags[i] = flag_of(@is_on_map(latitudes[i], degrees_east[i]), is_finite)
   }
 
   false
