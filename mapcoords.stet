@@ -3,7 +3,14 @@
 
 pub module
 
-part src/projection, src/flags, src/project, src/unproject, src/stretch, src/tiles
+part src/projection
+part src/flags
+part src/project
+part src/unproject
+part src/stretch
+part src/tiles
+part src/coverage
+part src/recommend
 
 import math { pi }
 import parallel

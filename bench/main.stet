@@ -4,7 +4,7 @@ import random
 
 // Returns the best of several runs, in nanoseconds for each place.
 fn time(count: Size, work: fn()) -> Text {
-  repeats = (1_000_000).ceil_div(max(count, 1))
+  repeats = (1_000_000).ceil_div(count + 100)
   var best = F64.infinity()
   for _ in 0..7 {
     start = Clock.monotonic()
@@ -55,5 +55,8 @@ fn main() -> u8 {
     }
   }
 
+  Console.print(
+    "recommend".pad_end(22) + time(count, () => { _ = mapcoords.recommend(latitudes, longitudes) })
+  )
   0
 }
