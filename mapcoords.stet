@@ -17,6 +17,8 @@ import parallel
 import cpu/simd512
 import ./src/trig
 
+must only panic explicitly
+
 // The radius that web maps use, so that Mercator positions match theirs.
 pub const earth_radius = 6_378_137.0
 

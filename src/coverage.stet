@@ -44,10 +44,12 @@ type Strip { west: F64 = F64.infinity(), east: F64 = -F64.infinity() }
 fn middle_meridian(latitudes: [F64], longitudes: [F64]) -> F64 {
   require longitudes.size == latitudes.size
 
+  claim -180.0 <= result <= 180.0
+
   strips = parallel
     .fold(
       latitudes.size,
-      min(block_count(latitudes.size), 16),
+      block_count(latitudes.size).clamp(1, 16),
       [Strip {}; 361],
       (edit strips, i) => if is_place(latitudes[i], longitudes[i]) {
         longitude = wrap_longitude(longitudes[i])
@@ -58,7 +60,8 @@ fn middle_meridian(latitudes: [F64], longitudes: [F64]) -> F64 {
     .filter(strip => strip.west <= strip.east)
 
   // The gap across longitude 180 comes first, so it wins a tie.
-  var previous = (strips.last()?.east else 0.0) - 360.0, widest = -1.0, middle = 0.0
+  last = strips.last() else panic("the caller has found a valid place")
+  var previous = last.east - 360.0, widest = -1.0, middle = 0.0
   for strip in strips {
     if strip.west - previous > widest {
       widest = strip.west - previous
@@ -68,6 +71,7 @@ fn middle_meridian(latitudes: [F64], longitudes: [F64]) -> F64 {
     previous = strip.east
   }
 
+  if not is_longitude(middle) { panic("a gap's middle is from -360 to 180") }
   wrap_longitude(middle)
 }
 

@@ -7,6 +7,32 @@ pub type Flag =
   | outside  // It's a real point, but not in this projection's usable area.
   | invalid  // It has a NaN or an infinity, a latitude past ±90 or a longitude past ±360.
 
+// The rule for a place's flag, which the vector code is proved to follow.
+pub spec fn Projection.flag_for(self, latitude: F64, longitude: F64) -> Flag {
+  if not (-90.0 <= latitude <= 90.0 and -360.0 <= longitude <= 360.0) { return :invalid }
+  if @south_limit <= latitude <= @north_limit { :usable } else { :outside }
+}
+
+// Each place has its own flag and two results, at its own index, and they're NaN if it's flagged.
+pub spec fn Projection.is_flagged_rightly(
+  self,
+  latitudes: [F64],
+  longitudes: [F64],
+  first: [F64],
+  second: [F64],
+  flags: [Flag],
+) -> Bool {
+  size = latitudes.size
+  longitudes.size == size
+    and first.size == size
+    and second.size == size
+    and flags.size == size
+    and every i in 0..size {
+      flags[i] == @flag_for(latitudes[i], longitudes[i])
+        and (flags[i] == :usable or (first[i].is_nan() and second[i].is_nan()))
+    }
+}
+
 // These use `&` so that they can be vectorized. Data that runs from 0 to 360 is common, so that's
 // accepted.
 inline fn is_longitude(longitude: F64) -> Bool { longitude.abs() <= 360.0 }
@@ -32,11 +58,21 @@ simd fn Projection.flag_places(
 ) -> Bool {
   require longitudes.size == latitudes.size, flags.size == latitudes.size
 
+  claim every i in 0..flags.size { flags[i] == @flag_for(latitudes[i], longitudes[i]) }
+  claim if result {
+    every flag in flags { flag == :usable }
+  }
+
   simd512.enable()
 
   // Most blocks have nothing to flag, and counting is faster than narrowing each test to a byte.
   var flagged = 0
   for i in 0..flags.size {
+    invariant flagged >= 0
+    invariant if flagged == 0 {
+      every j in 0..i { @is_usable(latitudes[j], longitudes[j]) }
+    }
+
     flagged += if @is_usable(latitudes[i], longitudes[i]) { 0 } else { 1 }
   }
 
@@ -55,6 +91,10 @@ simd fn Projection.flag_places(
 
 simd fn blank_flagged(flags: [Flag], edit values: [F64]) {
   require values.size == flags.size
+
+  claim every i in 0..flags.size {
+    if flags[i] != :usable { values[i].is_nan() } else { identical(values[i], (old values)[i]) }
+  }
 
   simd512.enable()
   for i in 0..flags.size {

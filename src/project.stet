@@ -14,6 +14,8 @@ pub fn Positions.get(self, i: Int) -> (F64, F64)? {
 pub fn Projection.project(self, latitudes: [F64], longitudes: [F64]) -> Positions {
   require longitudes.size == latitudes.size
 
+  claim @is_flagged_rightly(latitudes, longitudes, result.xs, result.ys, result.flags)
+
   var xs = List.filled(latitudes.size, 0.0), ys = List.filled(latitudes.size, 0.0)
   var flags = List.filled(latitudes.size, Flag.usable)
   @project_into(latitudes, longitudes, edit xs, edit ys, edit flags)
@@ -31,6 +33,8 @@ pub fn Projection.project_into(
 ) {
   require longitudes.size == latitudes.size
   require xs.size == latitudes.size, ys.size == latitudes.size, flags.size == latitudes.size
+
+  claim @is_flagged_rightly(latitudes, longitudes, xs, ys, flags)
 
   parallel.each_index(block_count(latitudes.size), block => {
     @project_block(
@@ -53,6 +57,8 @@ fn Projection.project_block(
 ) {
   require longitudes.size == latitudes.size
   require xs.size == latitudes.size, ys.size == latitudes.size, flags.size == latitudes.size
+
+  claim @is_flagged_rightly(latitudes, longitudes, xs, ys, flags)
 
   is_all_usable = @flag_places(latitudes, longitudes, edit flags)
   @find_northings(latitudes, edit ys)

@@ -58,6 +58,8 @@ pub type Projection {
   taper: F64,
   grid: Grid = no_grid,
 }
+  claim -90.0 <= @south_limit <= @north_limit <= 90.0
+  claim -180.0 <= @central_meridian <= 180.0
 
 // Returns the projection that most web maps use, which is EPSG:3857.
 pub fn Projection.web_mercator() -> Projection { cylinder(:angles, 0.0, 0.0) }
@@ -74,6 +76,8 @@ pub fn Projection.cylindrical(
 }
 
 fn cylinder(preserves: Preserves, standard_parallel: F64, central_meridian: F64) -> Projection {
+  proved require -180.0 <= central_meridian <= 180.0
+
   limit = if preserves == :distances { 90.0 } else { max_latitude }
   Projection {
     preserves,
@@ -172,6 +176,8 @@ fn plane(
   standard_parallel: F64,
   central_meridian: F64,
 ) -> Projection {
+  proved require -180.0 <= central_meridian <= 180.0
+
   (south_limit, north_limit, taper) = match pole {
     :north => (-far_latitude, 90.0, 1.0)
     :south => (-90.0, far_latitude, -1.0)

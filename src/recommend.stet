@@ -45,7 +45,7 @@ pub fn rank_projections(latitudes: [F64], longitudes: [F64]) -> List<Recommendat
 }
 
 type Area { latitudes: [F64], longitudes: [F64], south: F64, north: F64, meridian: F64 }
-  where longitudes.size == latitudes.size
+  where longitudes.size == latitudes.size and -180.0 <= meridian <= 180.0
 
 // Returns the latitudes of the places on each side of a dip, or of the nearest one if they're all
 // on one side.

@@ -28,6 +28,10 @@ pub fn Stretches.get(self, i: Int) -> Stretch? {
 pub fn Projection.stretch(self, latitudes: [F64], longitudes: [F64]) -> Stretches {
   require longitudes.size == latitudes.size
 
+  claim @is_flagged_rightly(
+    latitudes, longitudes, result.north_south, result.east_west, result.flags,
+  )
+
   var north_south = List.filled(latitudes.size, 0.0), east_west = List.filled(latitudes.size, 0.0)
   var flags = List.filled(latitudes.size, Flag.usable)
   @stretch_into(latitudes, longitudes, edit north_south, edit east_west, edit flags)
@@ -45,6 +49,8 @@ pub fn Projection.stretch_into(
 ) {
   require longitudes.size == latitudes.size, flags.size == latitudes.size
   require north_south.size == latitudes.size, east_west.size == latitudes.size
+
+  claim @is_flagged_rightly(latitudes, longitudes, north_south, east_west, flags)
 
   parallel.each_index(block_count(latitudes.size), block => {
     @stretch_block(
@@ -67,6 +73,8 @@ fn Projection.stretch_block(
 ) {
   require longitudes.size == latitudes.size, flags.size == latitudes.size
   require north_south.size == latitudes.size, east_west.size == latitudes.size
+
+  claim @is_flagged_rightly(latitudes, longitudes, north_south, east_west, flags)
 
   is_all_usable = @flag_places(latitudes, longitudes, edit flags)
   @find_scales(latitudes, edit north_south, edit east_west)

@@ -27,9 +27,33 @@ pub fn Tiles.get(self, i: Int) -> Tile? {
   if column < 1 << @zoom and row < 1 << @zoom { Tile { zoom: @zoom, column, row } } else { none }
 }
 
+// Each position's column and row depend only on that position and the zoom.
+spec fn Grid.has_numbered(
+  self,
+  xs: [F64],
+  ys: [F64],
+  zoom: Zoom,
+  columns: [u32],
+  rows: [u32],
+) -> Bool {
+  ys.size == xs.size
+    and columns.size == xs.size
+    and rows.size == xs.size
+    and every i in 0..xs.size {
+      if @has(xs[i], ys[i]) {
+        columns[i] == @cell_of(xs[i]) >> (max_zoom - zoom)
+          and rows[i] == @cell_of(-ys[i]) >> (max_zoom - zoom)
+      } else {
+        columns[i] == no_tile and rows[i] == no_tile
+      }
+    }
+}
+
 // Returns the tile that each position is in.
 pub fn Projection.tiles_at(self, xs: [F64], ys: [F64], zoom: Zoom) -> Tiles {
   require ys.size == xs.size
+
+  claim result.zoom == zoom and @grid.has_numbered(xs, ys, zoom, result.columns, result.rows)
 
   var columns = List.filled(xs.size, u32(0)), rows = List.filled(xs.size, u32(0))
   @tiles_into(xs, ys, zoom, edit columns, edit rows)
@@ -46,6 +70,8 @@ pub fn Projection.tiles_into(
   edit rows: [u32],
 ) {
   require ys.size == xs.size, columns.size == xs.size, rows.size == xs.size
+
+  claim @grid.has_numbered(xs, ys, zoom, columns, rows)
 
   parallel.each_index(block_count(xs.size), block => {
     @grid.find_tiles(
@@ -111,6 +137,8 @@ simd fn Grid.find_tiles(
   edit rows: [u32],
 ) {
   require ys.size == xs.size, columns.size == xs.size, rows.size == xs.size
+
+  claim @has_numbered(xs, ys, zoom, columns, rows)
 
   simd512.enable()
   for i in 0..xs.size {

@@ -17,10 +17,29 @@ pub fn Places.get(self, i: Int) -> (F64, F64)? {
   if 0 <= i < @flags.size and @flags[i] == :usable { (@latitudes[i], @longitudes[i]) } else { none }
 }
 
+// Each place is in the usable area if it isn't flagged, and is NaN if it is.
+pub spec fn Projection.is_usable_or_blank(
+  self,
+  latitudes: [F64],
+  longitudes: [F64],
+  flags: [Flag],
+) -> Bool {
+  latitudes.size == flags.size and longitudes.size == flags.size and every i in 0..flags.size {
+    if flags[i] == :usable {
+      @south_limit <= latitudes[i] <= @north_limit and -180.0 <= longitudes[i] <= 180.0
+    } else {
+      latitudes[i].is_nan() and longitudes[i].is_nan()
+    }
+  }
+}
+
 // Returns the place at each position, with a longitude from -180 to 180. A position that no usable
 // place maps to is flagged as outside.
 pub fn Projection.unproject(self, xs: [F64], ys: [F64]) -> Places {
   require ys.size == xs.size
+
+  claim result.flags.size == xs.size
+  claim @is_usable_or_blank(result.latitudes, result.longitudes, result.flags)
 
   var latitudes = List.filled(xs.size, 0.0), longitudes = List.filled(xs.size, 0.0)
   var flags = List.filled(xs.size, Flag.usable)
@@ -39,6 +58,8 @@ pub fn Projection.unproject_into(
 ) {
   require ys.size == xs.size
   require latitudes.size == xs.size, longitudes.size == xs.size, flags.size == xs.size
+
+  claim @is_usable_or_blank(latitudes, longitudes, flags)
 
   parallel.each_index(block_count(xs.size), block => {
     @unproject_block(
@@ -61,6 +82,8 @@ fn Projection.unproject_block(
 ) {
   require ys.size == xs.size
   require latitudes.size == xs.size, longitudes.size == xs.size, flags.size == xs.size
+
+  claim @is_usable_or_blank(latitudes, longitudes, flags)
 
   @find_degrees_east(xs, ys, edit longitudes)
   match @surface {
@@ -196,9 +219,22 @@ simd fn Projection.flag_positions(
   require xs.size == flags.size, ys.size == flags.size
   require latitudes.size == flags.size, degrees_east.size == flags.size
 
+  claim every i in 0..flags.size {
+    (flags[i] == :usable) == @is_on_map(latitudes[i], degrees_east[i])
+  }
+
+  claim if result {
+    every flag in flags { flag == :usable }
+  }
+
   simd512.enable()
   var flagged = 0
   for i in 0..flags.size {
+    invariant flagged >= 0
+    invariant if flagged == 0 {
+      every j in 0..i { @is_on_map(latitudes[j], degrees_east[j]) }
+    }
+
     flagged += if @is_on_map(latitudes[i], degrees_east[i]) { 0 } else { 1 }
   }
 

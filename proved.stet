@@ -1,0 +1,29 @@
+// Laws about several calls. This file is only here for its proofs, and callers can't import it.
+import ./mapcoords { Projection, Tile, Zoom, max_zoom }
+
+// A position has a tile at every zoom level if it's in the top tile's square, and otherwise at
+// none.
+pub proof fn the_square_is_tiled(
+  projection: Projection,
+  xs: [F64],
+  ys: [F64],
+  zoom: Zoom,
+  i: Size,
+) {
+  require ys.size == xs.size, i < xs.size
+
+  spec square = projection.bounds(Tile { zoom: 0, column: 0, row: 0 })
+  claim (projection.tiles_at(xs, ys, zoom).get(i) is not none)
+    == (square.left <= xs[i] <= square.right and square.bottom <= ys[i] <= square.top)
+}
+
+// Zooming in finds a position in one of the four quarters of the tile that it was in.
+pub proof fn tiles_nest(projection: Projection, xs: [F64], ys: [F64], zoom: Zoom, i: Size) {
+  require ys.size == xs.size, i < xs.size, zoom < max_zoom
+
+  claim if projection.tiles_at(xs, ys, zoom).get(i) is some(parent) {
+    projection.tiles_at(xs, ys, zoom + 1).get(i) is some(child)
+      and child.column / 2 == parent.column
+      and child.row / 2 == parent.row
+  }
+}
