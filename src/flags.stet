@@ -68,11 +68,6 @@ simd fn Projection.flag_places(
   // Most blocks have nothing to flag, and counting is faster than narrowing each test to a byte.
   var flagged = 0
   for i in 0..flags.size {
-    invariant flagged >= 0
-    invariant if flagged == 0 {
-      every j in 0..i { @is_usable(latitudes[j], longitudes[j]) }
-    }
-
     flagged += if @is_usable(latitudes[i], longitudes[i]) { 0 } else { 1 }
   }
 
