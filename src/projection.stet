@@ -61,6 +61,29 @@ pub type Projection {
   claim -90.0 <= @south_limit <= @north_limit <= 90.0
   claim -180.0 <= @central_meridian <= 180.0
 
+pub Projection is Shown {
+  fn text(self) -> Text {
+    true_at = match @surface {
+      :cylindrical(parallel) | :polar(_, parallel) => "{parallel.round_to(2)}"
+      :conic(south, north) => "{south.round_to(2)} and {north.round_to(2)}"
+    }
+
+    "{usual_name(@surface, @preserves)}, true at {true_at}, centered on {@central_meridian.round_to(2)}"
+  }
+}
+
+table usual_name(surface: Surface, preserves: Preserves) -> Str {
+  :cylindrical(_) | :angles    => "Mercator"
+  :cylindrical(_) | :areas     => "cylindrical equal-area"
+  :cylindrical(_) | :distances => "equirectangular"
+  :conic(_, _)    | :angles    => "Lambert conformal conic"
+  :conic(_, _)    | :areas     => "Albers equal-area conic"
+  :conic(_, _)    | :distances => "equidistant conic"
+  :polar(_, _)    | :angles    => "polar stereographic"
+  :polar(_, _)    | :areas     => "polar equal-area"
+  :polar(_, _)    | :distances => "polar equidistant"
+}
+
 // Returns the projection that most web maps use, which is EPSG:3857.
 pub fn Projection.web_mercator() -> Projection { cylinder(:angles, 0.0, 0.0) }
 

@@ -10,6 +10,11 @@ pub type Zoom = Int where 0 <= it <= max_zoom
 // Columns count from the left, and rows from the top.
 pub data Tile { zoom: Zoom, column: u32, row: u32 } where column < 1 << zoom and row < 1 << zoom
 
+// This is z/x/y, as in a tile server's paths.
+pub Tile is Shown {
+  fn text(self) -> Text { "{@zoom}/{@column}/{@row}" }
+}
+
 // A tile's edges. It has the positions where left <= x < right and bottom < y <= top, and the last
 // column and row have their far edge too.
 pub data Bounds { left: F64, right: F64, bottom: F64, top: F64 }
