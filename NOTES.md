@@ -20,3 +20,19 @@
 5. Every usable place is in exactly one tile at each zoom level, and zooming in never takes it out of
    the tile that it was in.
 6. The recommended projection can show all of my places, and no other on offer stretches them less.
+
+## Other rules
+- A cone has more freedom than a cylinder or a polar map, so it's nearly always recommended, unless the
+  places are balanced about the equator or go beyond its usable area. A tie goes to the cylinder, then
+  the polar map, then the cone.
+- A recommendation leaves out invalid places, and is centered opposite the widest gap between the
+  others' longitudes. The cut along the map's edge doesn't count as stretch.
+- A list with both poles, or a pole and a place over 60 degrees past the equator, gets the plain
+  equirectangular map, and its worst stretch is infinite.
+- A cone whose standard parallels mirror each other is returned as the cylinder that it is.
+- A standard parallel has to be in the usable area, and only a polar map's can be beyond ±85.0511.
+- The equator crosses the central meridian at (0, 0), except on a polar map, which has its pole there.
+- The zoom 0 tile is the smallest square around (0, 0) that holds the usable area, so some tiles are
+  empty, and a position in one still gets its number.
+- A position on the line between two tiles belongs to the one on the right, or the one below.
+- A position within 1e-10 degrees of the map's edge converts back to a place on the edge.
