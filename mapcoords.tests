@@ -1,42 +1,70 @@
-// These try private functions. The tests in tests/ use the package as a caller would.
-import random
+// The plain version of the formulas, one place at a time, which the tests in src/ compare the
+// vector code with. The tests in tests/ use the package as a caller would.
 
-fn meridian_of(longitudes: [F64]) -> F64 {
-  middle_meridian(List.filled(longitudes.size, 0.0), longitudes)
+fn Projection.plain_flag(self, latitude: F64, longitude: F64) -> Flag {
+  if not (-90.0 <= latitude <= 90.0 and -360.0 <= longitude <= 360.0) { return :invalid }
+  if @south_limit <= latitude <= @north_limit { :usable } else { :outside }
 }
 
-test "the middle meridian is opposite the widest gap" {
-  expect meridian_of([10.0]) == 10.0
-  expect meridian_of([30.0, -10.0, 0.0]) == 10.0
-  expect meridian_of([170.0, -160.0]) == -175.0
-  expect meridian_of([170.0, 200.0]) == -175.0
-  expect meridian_of([180.0, -180.0]) == 180.0
-  expect meridian_of([-90.0, 90.0]) == 0.0
-  expect meridian_of([10.25, 10.75]) == 10.5
-  expect meridian_of([10.0, F64.nan(), 999.0, 20.0]) == 15.0
+fn plain_wrap(longitude: F64) -> F64 {
+  longitude + if longitude > 180.0 { -360.0 } else if longitude < -180.0 { 360.0 } else { 0.0 }
 }
 
-test "no other meridian has all the places nearer to it" (seed: u32, count: u8) {
-  var rng = random.new(seed)
-  longitudes = List.filled_by(Int(count % 20) + 1, _ => 720.0 * rng.float() - 360.0)
-  least = reach_from(meridian_of(longitudes), longitudes)
-  for other in -180..180 { expect reach_from(F64(other), longitudes) >= least - 1e-9 }
+fn Projection.plain_northing(self, latitude: F64) -> F64 {
+  match (@surface, @preserves) {
+    (:cylindrical(_), :angles) => @origin_girth * trig.isometric_latitude(latitude)
+    (:cylindrical(_), :areas) => earth_radius * (earth_radius / @origin_girth) * trig.sin(latitude)
+    (:conic(_, _), :angles) =>
+      -(@origin_girth / @taper) * trig.exp_minus_one(-@taper * trig.isometric_latitude(latitude))
+    (:conic(_, _), :areas) => {
+      twice_area = 2.0 * earth_radius * earth_radius * trig.sin(latitude)
+      girth = twice_area.mul_add(-@taper, @origin_girth * @origin_girth).sqrt()
+      twice_area / (@origin_girth + girth)
+    }
+    (:polar(pole, parallel), _) => {
+      diameter = 2.0 * earth_radius * pole_scale(pole, parallel)
+      half = 0.5 * (latitude - pole.latitude)
+      match @preserves {
+        :angles => diameter * trig.sin(half) / trig.cos(half)
+        :areas => diameter * trig.sin(half)
+        :distances => meters_per_degree * (latitude - pole.latitude)
+      }
+    }
+    (_, :distances) => meters_per_degree * latitude
+  }
 }
 
-fn reach_from(meridian: F64, longitudes: [F64]) -> F64 {
-  longitudes.map(longitude => ((longitude - meridian + 180.0).floor_mod(360.0) - 180.0).abs()).max()
-    else 0.0
+fn Projection.plain_position(self, latitude: F64, longitude: F64) -> (F64, F64) {
+  if @plain_flag(latitude, longitude) != :usable { return (F64.nan(), F64.nan()) }
+  (east, northing) = (plain_wrap(longitude - @central_meridian), @plain_northing(latitude))
+  var x = @origin_degree() * east, y = northing
+  if @surface is not :cylindrical(_) {
+    lean = 0.5 * @taper * east
+    chord = 2.0 / @taper * @girth_at(northing) * trig.sin(lean)
+    (x, y) = (chord * trig.cos(lean), chord.mul_add(trig.sin(lean), northing))
+  }
+
+  edge = @grid.half_side()
+  (x.clamp(-edge, edge), y.clamp(-edge, edge))
 }
 
-test "the nearest latitudes and the middle meridian come from any block" {
-  at = each(0, 1023, 1024, 20_000)
-  var latitudes = List.filled(20_002, -50.0), longitudes = List.filled(20_002, 5.0)
-  (latitudes[at], latitudes[at + 1]) = (10.0, 30.0)
-  longitudes[at] = 25.0
-  expect nearest_latitudes(latitudes, longitudes, 20.0) == (10.0, 30.0)
-  expect nearest_latitudes(latitudes, longitudes, 10.0) == (10.0, 10.0)
-  expect middle_meridian(latitudes, longitudes) == 15.0
+fn Projection.plain_stretch(self, latitude: F64) -> Stretch {
+  girth = if @surface is :cylindrical(_) {
+    @origin_girth
+  } else {
+    @girth_at(@plain_northing(latitude))
+  }
 
-  longitudes[at + 1] = F64.nan()
-  expect nearest_latitudes(latitudes, longitudes, 20.0) == (10.0, F64.infinity())
+  var east_west = girth / (earth_radius * trig.cos(latitude))
+  if @surface is :polar(pole, parallel) and latitude.abs() == 90.0 {
+    east_west = pole_scale(pole, parallel)
+  }
+
+  north_south = match @preserves {
+    :angles => east_west
+    :areas => 1.0 / east_west
+    :distances => 1.0
+  }
+
+  Stretch { north_south, east_west }
 }

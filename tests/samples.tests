@@ -108,3 +108,66 @@ pub fn mixed_places(seed: Int, count: Size) -> Points {
 
   points
 }
+
+// Places like a real layer's: a route or a cloud of any extent, anywhere, with a few that are odd.
+pub fn layer(seed: Int, count: Size) -> Points {
+  var rng = random.new(seed), points = Points {}
+  var latitude = between(edit rng, -90.0, 90.0), longitude = between(edit rng, -200.0, 360.0)
+  (height, width) = (extent(edit rng), extent(edit rng))
+  (is_route, is_rounded) = (rng.chance(0.4), rng.chance(0.2))
+  odd = mixed_places(seed, count)
+  odd_share = [0.0, 0.001, 0.02][rng.below(3)]
+  for i in 0..count {
+    var place =
+      (latitude + between(edit rng, -height, height), longitude + between(edit rng, -width, width))
+    if is_route {
+      latitude += (place.0 - latitude) / 30.0
+      longitude += (place.1 - longitude) / 30.0
+      place = (latitude, longitude)
+    }
+
+    if is_rounded { place = (place.0.round(), place.1.round()) }
+    if rng.chance(odd_share) { place = (odd.latitudes[i], odd.longitudes[i]) }
+    points.add(place.0, place.1)
+  }
+
+  points
+}
+
+fn extent(edit rng: random.Rng) -> F64 {
+  [0.0, 1e-9, 0.01, 1.0, 20.0, 95.0, 200.0][rng.below(7)] * rng.float()
+}
+
+// Every sort of place that a conversion has to cope with, in a list that may end anywhere in a
+// vector.
+pub fn assorted(projection: Projection, seed: Int) -> Points {
+  var points = layer(seed, 100 + seed % 64)
+  for more in [usable_places(projection, seed, 30), mixed_places(seed, 40)] {
+    points.latitudes.extend(more.latitudes)
+    points.longitudes.extend(more.longitudes)
+  }
+
+  for zero in [0.0, -0.0] {
+    points.add(zero, zero)
+    points.add(zero, -zero)
+  }
+
+  points
+}
+
+// Compares floats by their bits, so that NaN is equal to itself and 0 isn't equal to -0.
+pub fn are_identical(a: (F64, F64), b: (F64, F64)) -> Bool {
+  a.0.bits() == b.0.bits() and a.1.bits() == b.1.bits()
+}
+
+// The positions of assorted places, and then the same again, moved by a hair or far off the map.
+pub fn assorted_positions(projection: Projection, seed: Int) -> (List<F64>, List<F64>) {
+  points = assorted(projection, seed)
+  positions = projection.project(points.latitudes, points.longitudes)
+  factors = [1.0, 1.0, 1.0 + 1e-15, 1.0 - 1e-15, 1.0 + 1e-12, -1.0, 0.0, 3.0, 1e150, 1e300, 1e-300]
+  var rng = random.new(seed)
+  (
+    positions.xs + positions.xs.map(x => x * factors[rng.below(factors.size)]),
+    positions.ys + positions.ys.map(y => y * factors[rng.below(factors.size)]),
+  )
+}

@@ -1,0 +1,41 @@
+import random
+
+fn meridian_of(longitudes: [F64]) -> F64 {
+  middle_meridian(List.filled(longitudes.size, 0.0), longitudes)
+}
+
+test "the middle meridian is opposite the widest gap" {
+  expect meridian_of([10.0]) == 10.0
+  expect meridian_of([30.0, -10.0, 0.0]) == 10.0
+  expect meridian_of([170.0, -160.0]) == -175.0
+  expect meridian_of([170.0, 200.0]) == -175.0
+  expect meridian_of([180.0, -180.0]) == 180.0
+  expect meridian_of([-90.0, 90.0]) == 0.0
+  expect meridian_of([10.25, 10.75]) == 10.5
+  expect meridian_of([10.0, F64.nan(), 999.0, 20.0]) == 15.0
+}
+
+test "no other meridian has all the places nearer to it" (seed: u32, count: u8) {
+  var rng = random.new(seed)
+  longitudes = List.filled_by(Int(count % 20) + 1, _ => 720.0 * rng.float() - 360.0)
+  least = reach_from(meridian_of(longitudes), longitudes)
+  for other in -180..180 { expect reach_from(F64(other), longitudes) >= least - 1e-9 }
+}
+
+fn reach_from(meridian: F64, longitudes: [F64]) -> F64 {
+  longitudes.map(longitude => ((longitude - meridian + 180.0).floor_mod(360.0) - 180.0).abs()).max()
+    else 0.0
+}
+
+test "the nearest latitudes and the middle meridian come from any block" {
+  at = each(0, 1023, 1024, 20_000)
+  var latitudes = List.filled(20_002, -50.0), longitudes = List.filled(20_002, 5.0)
+  (latitudes[at], latitudes[at + 1]) = (10.0, 30.0)
+  longitudes[at] = 25.0
+  expect nearest_latitudes(latitudes, longitudes, 20.0) == (10.0, 30.0)
+  expect nearest_latitudes(latitudes, longitudes, 10.0) == (10.0, 10.0)
+  expect middle_meridian(latitudes, longitudes) == 15.0
+
+  longitudes[at + 1] = F64.nan()
+  expect nearest_latitudes(latitudes, longitudes, 20.0) == (10.0, F64.infinity())
+}
