@@ -12,6 +12,7 @@ part src/tiles
 part src/coverage
 part src/recommend
 
+import hint
 import math { pi }
 import parallel
 import cpu/simd512
@@ -24,9 +25,16 @@ pub const earth_radius = 6_378_137.0
 
 const meters_per_degree = earth_radius * pi / 180.0
 
-// A list is converted in blocks, which the cores share out. A block takes several short loops,
-// which keep more vectors in flight than one long one would, so it has to stay in the cache between
-// them.
+// A list is converted in blocks, which the cores share out.
 const block_size = 1024
 
 fn block_count(size: Size) -> Size { size.ceil_div(block_size) }
+
+// A block is converted in runs. Each starts to load a later run's input, so that the arithmetic and
+// the wait for memory overlap.
+const run_size = 64
+const fetch_distance = 256
+
+inline fn fetch_ahead(values: [F64], start: Size) {
+  for line in 0..run_size / 8 { values.prefetch(start + fetch_distance + 8 * line) }
+}

@@ -49,39 +49,79 @@ inline fn flag_of(is_usable: Bool, is_valid: Bool) -> Flag {
   if is_usable { :usable } else if is_valid { :outside } else { :invalid }
 }
 
-// Sets each place's flag, and returns true if they're all usable.
+// Gives each place its flag, and the two numbers that `formula` makes of its latitude, its
+// longitude and its northing.
+inline fn Projection.convert_places(
+  self,
+  kind: Kind,
+  latitudes: [F64],
+  longitudes: [F64],
+  edit first: [F64],
+  edit second: [F64],
+  edit flags: [Flag],
+  formula: fn(F64, F64, F64) -> (F64, F64),
+) {
+  require longitudes.size == latitudes.size
+  require first.size == latitudes.size, second.size == latitudes.size, flags.size == latitudes.size
+
+  // Several short loops keep more vectors in flight than one long one, so a northing that takes
+  // many steps is found first.
+  has_slow_northing = kind is :conformal_cone | :albers | :stereographic | :equal_area_polar
+  for start in 0..flags.size by run_size {
+    end = min(start + run_size, flags.size)
+    fetch_ahead(latitudes, start)
+    if kind is :conformal_cone {
+      for i in start..end { second[i] = trig.isometric_latitude(latitudes[i]) }
+      for i in start..end { second[i] = @conformal_northing(second[i]) }
+    } else if has_slow_northing {
+      for i in start..end { second[i] = @northing(kind, latitudes[i]) }
+    }
+
+    // Most runs have nothing to flag, and counting is faster than narrowing each test to a byte.
+    fetch_ahead(longitudes, start)
+    var usable = 0
+    for i in start..end {
+      northing = if has_slow_northing { second[i] } else { @northing(kind, latitudes[i]) }
+      (first[i], second[i]) = formula(latitudes[i], longitudes[i], northing)
+      usable += if @is_usable(latitudes[i], longitudes[i]) { 1 } else { 0 }
+    }
+
+    if usable == run_size {
+      flags[start..start + run_size].fill(:usable)
+    } else if usable == end - start {
+      flags[start..end].fill(:usable)
+    } else {
+      @flag_places(
+        latitudes[start..end],
+        longitudes[start..end],
+        edit first[start..end],
+        edit second[start..end],
+        edit flags[start..end],
+      )
+    }
+  }
+}
+
+// Sets each place's flag, and blanks the results of those that aren't usable.
 simd fn Projection.flag_places(
   self,
   latitudes: [F64],
   longitudes: [F64],
+  edit first: [F64],
+  edit second: [F64],
   edit flags: [Flag],
-) -> Bool {
-  require longitudes.size == latitudes.size, flags.size == latitudes.size
+) {
+  require longitudes.size == latitudes.size
+  require first.size == latitudes.size, second.size == latitudes.size, flags.size == latitudes.size
 
-  claim every i in 0..flags.size { flags[i] == @flag_for(latitudes[i], longitudes[i]) }
-  claim if result {
-    every flag in flags { flag == :usable }
-  }
-
+  hint.no_inline()
   simd512.enable()
-
-  // Most blocks have nothing to flag, and counting is faster than narrowing each test to a byte.
-  var flagged = 0
   for i in 0..flags.size {
-    flagged += if @is_usable(latitudes[i], longitudes[i]) { 0 } else { 1 }
+    is_usable = @is_usable(latitudes[i], longitudes[i])
+    flags[i] = flag_of(is_usable, is_place(latitudes[i], longitudes[i]))
+    first[i] = if is_usable { first[i] } else { F64.nan() }
+    second[i] = if is_usable { second[i] } else { F64.nan() }
   }
-
-  if flagged == 0 {
-    flags.fill(:usable)
-    return true
-  }
-
-  for i in 0..flags.size {
-    flags[i] =
-      flag_of(@is_usable(latitudes[i], longitudes[i]), is_place(latitudes[i], longitudes[i]))
-  }
-
-  false
 }
 
 simd fn blank_flagged(flags: [Flag], edit values: [F64]) {

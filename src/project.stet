@@ -47,7 +47,7 @@ pub fn Projection.project_into(
   })
 }
 
-fn Projection.project_block(
+simd fn Projection.project_block(
   self,
   latitudes: [F64],
   longitudes: [F64],
@@ -58,112 +58,60 @@ fn Projection.project_block(
   require longitudes.size == latitudes.size
   require xs.size == latitudes.size, ys.size == latitudes.size, flags.size == latitudes.size
 
-  claim @is_flagged_rightly(latitudes, longitudes, xs, ys, flags)
-
-  is_all_usable = @flag_places(latitudes, longitudes, edit flags)
-  @find_northings(latitudes, edit ys)
-  @spread_along_parallels(longitudes, edit xs, edit ys)
-  if not is_all_usable {
-    blank_flagged(flags, edit xs)
-    blank_flagged(flags, edit ys)
-  }
-}
-
-// A latitude's northing is the y at which its parallel crosses the central meridian.
-fn Projection.find_northings(self, latitudes: [F64], edit northings: [F64]) {
-  require northings.size == latitudes.size
-
-  match @surface {
-    :cylindrical(_) => @cylinder_northings(latitudes, edit northings)
-    :conic(_, _) => @cone_northings(latitudes, edit northings)
-    :polar(pole, parallel) => @polar_northings(pole, parallel, latitudes, edit northings)
-  }
-}
-
-simd fn Projection.cylinder_northings(self, latitudes: [F64], edit northings: [F64]) {
-  require northings.size == latitudes.size
+  tested claim @is_flagged_rightly(latitudes, longitudes, xs, ys, flags)
 
   simd512.enable()
-  match @preserves {
-    :angles => for i, latitude in latitudes {
-      northings[i] = @origin_girth * trig.isometric_latitude(latitude)
-    }
-    :areas => {
-      height = earth_radius * (earth_radius / @origin_girth)
-      for i, latitude in latitudes { northings[i] = height * trig.sin(latitude) }
-    }
-    :distances => for i, latitude in latitudes { northings[i] = meters_per_degree * latitude }
-  }
+  @with_kind(kind => {
+    @convert_places(
+      kind,
+      latitudes,
+      longitudes,
+      edit xs,
+      edit ys,
+      edit flags,
+      (_, longitude, northing) => {
+        @position(kind, northing, wrap_longitude(longitude - @central_meridian))
+      },
+    )
+  })
 }
 
-simd fn Projection.cone_northings(self, latitudes: [F64], edit northings: [F64]) {
-  require northings.size == latitudes.size
-
-  simd512.enable()
-  match @preserves {
-    :angles => {
-      apex = @origin_girth / @taper
-      for i, latitude in latitudes { northings[i] = trig.isometric_latitude(latitude) }
-      for edit northing in northings { northing = -apex * trig.exp_minus_one(-@taper * northing) }
-    }
-    :areas => for i, latitude in latitudes {
-      // The band from the equator to here is a trapezoid, with the area that it has on the globe.
-      twice_area = 2.0 * earth_radius * earth_radius * trig.sin(latitude)
-      girth = twice_area.mul_add(-@taper, @origin_girth * @origin_girth).sqrt()
-      northings[i] = twice_area / (@origin_girth + girth)
-    }
-    :distances => for i, latitude in latitudes { northings[i] = meters_per_degree * latitude }
-  }
-}
-
-simd fn Projection.polar_northings(
-  self,
-  pole: Pole,
-  standard_parallel: F64,
-  latitudes: [F64],
-  edit northings: [F64],
-) {
-  require northings.size == latitudes.size
-
-  simd512.enable()
-  center = pole.latitude
-  diameter = 2.0 * earth_radius * pole_scale(pole, standard_parallel)
-  match @preserves {
-    :angles => for i, latitude in latitudes {
-      half = 0.5 * (latitude - center)
-      northings[i] = diameter * trig.sin(half) / trig.cos(half)
-    }
-    :areas => for i, latitude in latitudes {
-      northings[i] = diameter * trig.sin(0.5 * (latitude - center))
-    }
-    :distances => for i, latitude in latitudes {
-      northings[i] = meters_per_degree * (latitude - center)
-    }
-  }
-}
-
-// Moves each place along its parallel, from the central meridian to its own. `ys` starts as the
-// northings.
-simd fn Projection.spread_along_parallels(self, longitudes: [F64], edit xs: [F64], edit ys: [F64]) {
-  require xs.size == longitudes.size, ys.size == longitudes.size
-
-  simd512.enable()
-  if @surface is :cylindrical(_) {
-    for i, longitude in longitudes {
-      xs[i] = @grid.keep_inside(@origin_degree() * wrap_longitude(longitude - @central_meridian))
-      ys[i] = @grid.keep_inside(ys[i])
-    }
-
-    return
+// Returns the position of a place that's so many degrees east of the central meridian.
+inline fn Projection.position(self, kind: Kind, northing: F64, east: F64) -> (F64, F64) {
+  if kind.is_cylinder() {
+    return (@grid.keep_inside(@origin_degree() * east), @grid.keep_inside(northing))
   }
 
   // The parallel is an arc. A chord of it leans by half of the angle that the arc turns through.
-  diameter_per_girth = 2.0 / @taper
-  for i, longitude in longitudes {
-    lean = 0.5 * @taper * wrap_longitude(longitude - @central_meridian)
-    sine = trig.sin(lean)
-    chord = diameter_per_girth * @girth_at(ys[i]) * sine
-    xs[i] = @grid.keep_inside(chord * trig.cos(lean))
-    ys[i] = @grid.keep_inside(chord.mul_add(sine, ys[i]))
+  lean = 0.5 * @taper * east
+  sine = trig.sin(lean)
+  chord = 2.0 / @taper * @girth_at(northing) * sine
+  (@grid.keep_inside(chord * trig.cos(lean)), @grid.keep_inside(chord.mul_add(sine, northing)))
+}
+
+// A latitude's northing is the y at which its parallel crosses the central meridian.
+inline fn Projection.northing(self, kind: Kind, latitude: F64) -> F64 {
+  match kind {
+    :mercator => @origin_girth * trig.isometric_latitude(latitude)
+    :equal_area_cylinder => earth_radius * (earth_radius / @origin_girth) * trig.sin(latitude)
+    :equirectangular | :equidistant_cone => meters_per_degree * latitude
+    :conformal_cone => @conformal_northing(trig.isometric_latitude(latitude))
+    :albers => {
+      // The band from the equator to here is a trapezoid, with the area that it has on the globe.
+      twice_area = 2.0 * earth_radius * earth_radius * trig.sin(latitude)
+      girth = twice_area.mul_add(-@taper, @origin_girth * @origin_girth).sqrt()
+      twice_area / (@origin_girth + girth)
+    }
+    :stereographic => {
+      half = 0.5 * (latitude - @pole_latitude())
+      @globe_diameter() * trig.sin(half) / trig.cos(half)
+    }
+    :equal_area_polar => @globe_diameter() * trig.sin(0.5 * (latitude - @pole_latitude()))
+    :equidistant_polar => meters_per_degree * (latitude - @pole_latitude())
   }
+}
+
+inline fn Projection.conformal_northing(self, isometric: F64) -> F64 {
+  apex = @origin_girth / @taper
+  -apex * trig.exp_minus_one(-@taper * isometric)
 }

@@ -18,6 +18,26 @@ pub type Surface =
   | conic(south_parallel: F64, north_parallel: F64)
   | polar(pole: Pole, standard_parallel: F64)
 
+// Each surface has its own formulas for each thing that it can preserve.
+type Kind =
+  | mercator
+  | equal_area_cylinder
+  | equirectangular
+  | conformal_cone
+  | albers
+  | equidistant_cone
+  | stereographic
+  | equal_area_polar
+  | equidistant_polar
+
+inline fn Kind.is_cylinder(self) -> Bool {
+  self is :mercator | :equal_area_cylinder | :equirectangular
+}
+
+inline fn Kind.is_polar(self) -> Bool {
+  self is :stereographic | :equal_area_polar | :equidistant_polar
+}
+
 pub table Pole | latitude: F64 {
   north        | 90.0
   south        | -90.0
@@ -56,6 +76,8 @@ pub type Projection {
   // the map for each degree between them on the globe. It's 0 for a cylinder, and ±1 for a polar
   // map.
   taper: F64,
+  // Only a polar map has one.
+  scale_at_pole: F64 = 1.0,
   grid: Grid = no_grid,
 }
   claim -90.0 <= @south_limit <= @north_limit <= 90.0
@@ -69,6 +91,22 @@ pub Projection is Shown {
     }
 
     "{usual_name(@surface, @preserves)}, true at {true_at}, centered on {@central_meridian.round_to(2)}"
+  }
+}
+
+// Calls `work` with this projection's kind. Each arm gets its own copy of `work`, in which the kind
+// is a constant, so a loop there has only that kind's formulas.
+inline fn Projection.with_kind(self, work: fn(Kind)) {
+  match (@surface, @preserves) {
+    (:cylindrical(_), :angles) => work(:mercator)
+    (:cylindrical(_), :areas) => work(:equal_area_cylinder)
+    (:cylindrical(_), :distances) => work(:equirectangular)
+    (:conic(_, _), :angles) => work(:conformal_cone)
+    (:conic(_, _), :areas) => work(:albers)
+    (:conic(_, _), :distances) => work(:equidistant_cone)
+    (:polar(_, _), :angles) => work(:stereographic)
+    (:polar(_, _), :areas) => work(:equal_area_polar)
+    (:polar(_, _), :distances) => work(:equidistant_polar)
   }
 }
 
@@ -214,6 +252,7 @@ fn plane(
     north_limit,
     origin_girth: 0.0,
     taper,
+    scale_at_pole: pole_scale(pole, standard_parallel),
   }.with_grid()
 }
 
@@ -245,3 +284,9 @@ inline fn Projection.origin_degree(self) -> F64 { @origin_girth * (pi / 180.0) }
 inline fn Projection.girth_at(self, northing: F64) -> F64 {
   northing.mul_add(-@taper, @origin_girth)
 }
+
+// On a polar map, this is the latitude of its pole.
+inline fn Projection.pole_latitude(self) -> F64 { 90.0 * @taper }
+
+// A polar map is drawn from a globe that's this wide.
+inline fn Projection.globe_diameter(self) -> F64 { 2.0 * earth_radius * @scale_at_pole }

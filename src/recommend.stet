@@ -58,7 +58,7 @@ fn Area.assess(self, projection: Projection, around_dip: (F64, F64)) -> Recommen
   var worst_stretch = 1.0
   for latitude in [@south, around_dip.0, around_dip.1, @north] {
     if not projection.is_usable(latitude, 0.0) { return none }
-    worst_stretch = max(worst_stretch, projection.stretch_at(latitude).worst())
+    worst_stretch = max(worst_stretch, projection.stretch_of(latitude).worst())
   }
 
   Recommendation { projection, worst_stretch }
@@ -91,15 +91,15 @@ fn Area.best_cone(self, preserves: Preserves) -> Recommendation? {
   // This cone is true at both ends, and too small between them.
   outer = try @cone_through(preserves, @south, @north)
   dip = bisect(@south, @north, latitude => {
-    stretch = outer.stretch_at(latitude)
+    stretch = outer.stretch_of(latitude)
     stretch.east_west * trig.sin(latitude) > outer.taper * stretch.north_south
   })
 
   // Enlarging it shares out the error, and moves its standard parallels inward.
   (below, above) = @around(dip)
-  target = min(outer.stretch_at(below).east_west, outer.stretch_at(above).east_west).sqrt()
-  first = bisect(@south, dip, latitude => outer.stretch_at(latitude).east_west < target)
-  second = bisect(@north, dip, latitude => outer.stretch_at(latitude).east_west < target)
+  target = min(outer.stretch_of(below).east_west, outer.stretch_of(above).east_west).sqrt()
+  first = bisect(@south, dip, latitude => outer.stretch_of(latitude).east_west < target)
+  second = bisect(@north, dip, latitude => outer.stretch_of(latitude).east_west < target)
   @assess(try @cone_through(preserves, first, second), (below, above))
 }
 
@@ -132,8 +132,11 @@ fn bisect(start: F64, end: F64, is_past: fn(F64) -> Bool) -> F64 {
   before
 }
 
-fn Projection.stretch_at(self, latitude: F64) -> Stretch {
-  var north_south = [0.0], east_west = [0.0]
-  @find_scales([latitude], edit north_south, edit east_west)
-  Stretch { north_south: north_south[0], east_west: east_west[0] }
+fn Projection.stretch_of(self, latitude: F64) -> Stretch {
+  var stretch = Stretch { north_south: 1.0, east_west: 1.0 }
+  @with_kind(kind => {
+    stretch = @stretch_at(kind, latitude, @northing(kind, latitude))
+  })
+
+  stretch
 }

@@ -4,6 +4,7 @@ import /tests/samples
 
 // The valid places' latitudes, and their middle meridian.
 type PlainArea { latitudes: List<F64>, south: F64, north: F64, meridian: F64 }
+  where -180.0 <= meridian <= 180.0
 
 fn plain_ranking(points: samples.Points) -> List<Recommendation> {
   var latitudes = List<F64>(), longitudes = List<F64>()

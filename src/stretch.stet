@@ -63,7 +63,7 @@ pub fn Projection.stretch_into(
   })
 }
 
-fn Projection.stretch_block(
+simd fn Projection.stretch_block(
   self,
   latitudes: [F64],
   longitudes: [F64],
@@ -74,50 +74,35 @@ fn Projection.stretch_block(
   require longitudes.size == latitudes.size, flags.size == latitudes.size
   require north_south.size == latitudes.size, east_west.size == latitudes.size
 
-  claim @is_flagged_rightly(latitudes, longitudes, north_south, east_west, flags)
-
-  is_all_usable = @flag_places(latitudes, longitudes, edit flags)
-  @find_scales(latitudes, edit north_south, edit east_west)
-  if not is_all_usable {
-    blank_flagged(flags, edit north_south)
-    blank_flagged(flags, edit east_west)
-  }
-}
-
-simd fn Projection.find_scales(
-  self,
-  latitudes: [F64],
-  edit north_south: [F64],
-  edit east_west: [F64],
-) {
-  require north_south.size == latitudes.size, east_west.size == latitudes.size
+  tested claim @is_flagged_rightly(latitudes, longitudes, north_south, east_west, flags)
 
   simd512.enable()
+  @with_kind(kind => {
+    @convert_places(
+      kind,
+      latitudes,
+      longitudes,
+      edit north_south,
+      edit east_west,
+      edit flags,
+      (latitude, _, northing) => {
+        stretch = @stretch_at(kind, latitude, northing)
+        (stretch.north_south, stretch.east_west)
+      },
+    )
+  })
+}
 
+inline fn Projection.stretch_at(self, kind: Kind, latitude: F64, northing: F64) -> Stretch {
   // The scale along a parallel is its girth on the map, over its girth on the globe.
-  match @surface {
-    :cylindrical(_) => for i, latitude in latitudes {
-      east_west[i] = @origin_girth / (earth_radius * trig.cos(latitude))
-    }
-    :conic(_, _) => {
-      @cone_northings(latitudes, edit east_west)
-      for i, latitude in latitudes {
-        east_west[i] = @girth_at(east_west[i]) / (earth_radius * trig.cos(latitude))
-      }
-    }
-    :polar(pole, parallel) => {
-      @polar_northings(pole, parallel, latitudes, edit east_west)
-      at_pole = pole_scale(pole, parallel)
-      for i, latitude in latitudes {
-        scale = @girth_at(east_west[i]) / (earth_radius * trig.cos(latitude))
-        east_west[i] = if latitude.abs() == 90.0 { at_pole } else { scale }
-      }
-    }
+  girth = if kind.is_cylinder() { @origin_girth } else { @girth_at(northing) }
+  scale = girth / (earth_radius * trig.cos(latitude))
+  east_west = if kind.is_polar() & (latitude.abs() == 90.0) { @scale_at_pole } else { scale }
+  north_south = match kind {
+    :mercator | :conformal_cone | :stereographic => east_west
+    :equal_area_cylinder | :albers | :equal_area_polar => 1.0 / east_west
+    :equirectangular | :equidistant_cone | :equidistant_polar => 1.0
   }
 
-  match @preserves {
-    :angles => north_south.copy_from(east_west)
-    :areas => for i, scale in east_west { north_south[i] = 1.0 / scale }
-    :distances => north_south.fill(1.0)
-  }
+  Stretch { north_south, east_west }
 }

@@ -163,14 +163,15 @@ fn Projection.with_grid(self) -> Projection {
 
   // A limit is farthest out at its middle, at its end, or where its arc has turned a right angle.
   sideways = if @taper.abs() > 0.5 { 90.0 / @taper.abs() } else { 180.0 }
-  centered = Projection { ..self, central_meridian: 0.0 }
   var reach = 0.0
-  for limit in [@south_limit, @north_limit] {
-    var xs = [0.0; 3], ys = [0.0; 3]
-    centered.find_northings([limit; 3], edit ys)
-    centered.spread_along_parallels([0.0, sideways, 180.0], edit xs, edit ys)
-    for i in 0..3 { reach = max(reach, max(xs[i].abs(), ys[i].abs())) }
-  }
+  @with_kind(kind => {
+    for limit in [@south_limit, @north_limit] {
+      for east in [0.0, sideways, 180.0] {
+        (x, y) = @position(kind, @northing(kind, limit), east)
+        reach = max(reach, max(x.abs(), y.abs()))
+      }
+    }
+  })
 
   Projection { ..self, grid: Grid { unit: reach / 180.0 } }
 }
