@@ -86,10 +86,8 @@ inline fn Projection.convert_places(
       usable += if @is_usable(latitudes[i], longitudes[i]) { 1 } else { 0 }
     }
 
-    if usable == run_size {
-      flags[start..start + run_size].fill(:usable)
-    } else if usable == end - start {
-      flags[start..end].fill(:usable)
+    if usable == end - start {
+      mark_usable(edit flags[start..end])
     } else {
       @flag_places(
         latitudes[start..end],
@@ -124,15 +122,7 @@ simd fn Projection.flag_places(
   }
 }
 
-simd fn blank_flagged(flags: [Flag], edit values: [F64]) {
-  require values.size == flags.size
-
-  claim every i in 0..flags.size {
-    if flags[i] != :usable { values[i].is_nan() } else { identical(values[i], (old values)[i]) }
-  }
-
-  simd512.enable()
-  for i in 0..flags.size {
-    values[i] = if flags[i] == :usable { values[i] } else { F64.nan() }
-  }
+// A whole run's size is a constant, so its flags are stored without a call.
+inline fn mark_usable(edit flags: [Flag]) {
+  if flags.size == run_size { flags[..run_size].fill(:usable) } else { flags.fill(:usable) }
 }

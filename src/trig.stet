@@ -14,25 +14,37 @@ pub inline fn cos(degrees: F64) -> F64 { sin(90.0 - degrees.abs()) }
 
 // Returns the direction of (x, y), from -180 to 180, or 0 for the origin.
 pub inline fn atan2(y: F64, x: F64) -> F64 {
-  is_steep = y.abs() > x.abs()
-  short = if is_steep { x.abs() } else { y.abs() }
-  long = if is_steep { y.abs() } else { x.abs() }
+  in_quadrant = atan_ratio(y.abs(), x.abs())
+  with_sign_of(y, if x < 0.0 { 180.0 - in_quadrant } else { in_quadrant })
+}
 
+// Like atan2, for an x and a y that aren't negative.
+pub inline fn atan_ratio(y: F64, x: F64) -> F64 {
+  short = if x < y { x } else { y }
+  long = if y > x { y } else { x }
+
+  // The origin has no direction. Any other `long` is at least the smallest float.
+  in_octant = atan_in_octant(short, if 5e-324 > long { 5e-324 } else { long })
+  if y > x { 90.0 - in_octant } else { in_octant }
+}
+
+// Like atan2, for 0 <= y <= x and a positive x.
+inline fn atan_in_octant(y: F64, x: F64) -> F64 {
   // Measure from the axis or the diagonal, whichever is nearer, with one division for both.
-  is_near_diagonal = short > tan_22_5 * long
-  rise = if is_near_diagonal { short - long } else { short }
-  run = if is_near_diagonal { short + long } else { long }
-  slope = rise / if run == 0.0 { 1.0 } else { run }
+  is_near_diagonal = y > tan_22_5 * x
+  slope = (if is_near_diagonal { y - x } else { y }) / if is_near_diagonal { y + x } else { x }
   start = if is_near_diagonal { 45.0 } else { 0.0 }
-  in_octant = slope.mul_add(polynomial(slope * slope, atan_terms), start)
+  slope.mul_add(polynomial(slope * slope, atan_terms), start)
+}
 
-  in_quadrant = if is_steep { 90.0 - in_octant } else { in_octant }
-  in_half = if x < 0.0 { 180.0 - in_quadrant } else { in_quadrant }
-  if y < 0.0 { -in_half } else { in_half }
+inline fn with_sign_of(signed: F64, size: F64) -> F64 {
+  if signed < 0.0 { -size } else { size }
 }
 
 // Returns the angle from -90 to 90 that has this sine, or NaN if there's none.
-pub inline fn asin(sine: F64) -> F64 { atan2(sine, ((1.0 - sine) * (1.0 + sine)).sqrt()) }
+pub inline fn asin(sine: F64) -> F64 {
+  with_sign_of(sine, atan_ratio(sine.abs(), ((1.0 - sine) * (1.0 + sine)).sqrt()))
+}
 
 // Returns ln(a / b) for positive a and b. `difference` is a - b, which the caller works out by a
 // formula of its own, since subtracting would lose digits when they're close.
@@ -65,11 +77,14 @@ pub inline fn isometric_latitude(latitude: F64) -> F64 {
   latitude.mul_add(polynomial(latitude * latitude, mercator_terms), near_poles)
 }
 
-// Undoes isometric_latitude, for any number.
-pub inline fn latitude_of_isometric(isometric: F64) -> F64 {
-  // Beyond 40, the answer rounds to a pole anyway.
-  grown = exp_minus_one(isometric.clamp(-40.0, 40.0))
-  2.0 * atan2(grown, grown + 2.0)
+// Undoes isometric_latitude, for any number. Its two halves can also be run in separate loops.
+pub inline fn latitude_of_isometric(isometric: F64) -> F64 { latitude_of_growth(growth(isometric)) }
+
+// Beyond 40, the latitude rounds to a pole anyway.
+pub inline fn growth(isometric: F64) -> F64 { exp_minus_one(isometric.clamp(-40.0, 40.0)) }
+
+pub inline fn latitude_of_growth(grown: F64) -> F64 {
+  2.0 * with_sign_of(grown, atan_in_octant(grown.abs(), grown + 2.0))
 }
 
 // Horner's rule, with the highest power first. It's written out because a loop over the terms would

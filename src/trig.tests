@@ -67,3 +67,43 @@ test "the isometric latitude agrees with its definition, and can be undone" {
 
   expect latitude_of_isometric(1e300) == 90.0 and latitude_of_isometric(-1e300) == -90.0
 }
+
+// The general form, which the shorter ones for a quadrant or an octant have to match bit for bit.
+fn plain_atan2(y: F64, x: F64) -> F64 {
+  is_steep = y.abs() > x.abs()
+  (short, long) = if is_steep { (x.abs(), y.abs()) } else { (y.abs(), x.abs()) }
+  var rise = short, run = long, start = 0.0
+  if short > tan_22_5 * long { (rise, run, start) = (short - long, short + long, 45.0) }
+  slope = if run == 0.0 { rise } else { rise / run }
+
+  var angle = slope.mul_add(polynomial(slope * slope, atan_terms), start)
+  if is_steep { angle = 90.0 - angle }
+  if x < 0.0 { angle = 180.0 - angle }
+  if y < 0.0 { -angle } else { angle }
+}
+
+const odd_numbers = [
+  0.0,
+  5e-324,
+  1e-300,
+  0.41421356237309503,
+  1.0,
+  36.9,
+  1e300,
+  F64.infinity(),
+  F64.nan(),
+]
+
+test "the inverse functions are exactly what the general atan2 makes them" {
+  numbers = sweep(-4.0, 4.0) + odd_numbers.flat_map(x => [x, -x])
+  for y in numbers {
+    for x in odd_numbers {
+      expect atan2(y, x).bits() == plain_atan2(y, x).bits()
+      expect atan2(y, -x).bits() == plain_atan2(y, -x).bits()
+    }
+
+    expect asin(y).bits() == plain_atan2(y, ((1.0 - y) * (1.0 + y)).sqrt()).bits()
+    grown = exp_minus_one(y.clamp(-40.0, 40.0))
+    expect latitude_of_isometric(y).bits() == (2.0 * plain_atan2(grown, grown + 2.0)).bits()
+  }
+}

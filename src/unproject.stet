@@ -72,7 +72,7 @@ pub fn Projection.unproject_into(
   })
 }
 
-fn Projection.unproject_block(
+simd fn Projection.unproject_block(
   self,
   xs: [F64],
   ys: [F64],
@@ -83,78 +83,98 @@ fn Projection.unproject_block(
   require ys.size == xs.size
   require latitudes.size == xs.size, longitudes.size == xs.size, flags.size == xs.size
 
-  claim @is_usable_or_blank(latitudes, longitudes, flags)
+  tested claim @is_usable_or_blank(latitudes, longitudes, flags)
 
-  @find_degrees_east(xs, ys, edit longitudes)
-  match @surface {
-    :cylindrical(_) => @cylinder_latitudes(ys, edit latitudes)
-    :conic(_, _) => @cone_latitudes(xs, ys, edit latitudes)
-    :polar(pole, parallel) => @polar_latitudes(pole, parallel, xs, ys, edit latitudes)
-  }
+  simd512.enable()
+  @with_kind(kind => {
+    for start in 0..flags.size by run_size {
+      end = min(start + run_size, flags.size)
+      fetch_ahead(xs, start)
+      @find_latitudes(kind, xs[start..end], ys[start..end], edit latitudes[start..end])
+      fetch_ahead(ys, start)
 
-  is_all_usable = @flag_positions(xs, ys, latitudes, longitudes, edit flags)
-  @finish_places(edit latitudes, edit longitudes)
-  if not is_all_usable {
-    blank_flagged(flags, edit latitudes)
-    blank_flagged(flags, edit longitudes)
-  }
+      // Most runs have nothing to flag, and nothing that's in the slack.
+      var inside = 0
+      for i in start..end {
+        east = @degrees_east(kind, xs[i], ys[i])
+        longitudes[i] = east
+        inside += if (@south_limit <= latitudes[i])
+            & (latitudes[i] <= @north_limit)
+            & (east.abs() <= 180.0) {
+          1
+        } else {
+          0
+        }
+      }
+
+      if inside == end - start {
+        for i in start..end {
+          longitudes[i] = wrap_longitude(@central_meridian + longitudes[i])
+        }
+
+        mark_usable(edit flags[start..end])
+      } else {
+        @flag_positions(
+          xs[start..end],
+          ys[start..end],
+          edit latitudes[start..end],
+          edit longitudes[start..end],
+          edit flags[start..end],
+        )
+      }
+    }
+  })
 }
 
-// Finds how many degrees east of the central meridian each position is. That's past ±180 for one
+// Returns how many degrees east of the central meridian a position is. That's past ±180 for one
 // that's beside a cylinder's map, or in the gap where a cone was cut open.
-simd fn Projection.find_degrees_east(self, xs: [F64], ys: [F64], edit degrees_east: [F64]) {
-  require ys.size == xs.size, degrees_east.size == xs.size
-
-  simd512.enable()
-  if @surface is :cylindrical(_) {
-    degrees_per_meter = 1.0 / @origin_degree()
-    for i, x in xs { degrees_east[i] = degrees_per_meter * x }
-  } else {
-    degrees_per_turn = 1.0 / @taper
-    for i, x in xs {
-      degrees_east[i] = degrees_per_turn * trig.atan2(@taper * x, @girth_at(ys[i]))
-    }
-  }
+inline fn Projection.degrees_east(self, kind: Kind, x: F64, y: F64) -> F64 {
+  if kind.is_cylinder() { return 1.0 / @origin_degree() * x }
+  1.0 / @taper * trig.atan2(@taper * x, @girth_at(y))
 }
 
-simd fn Projection.cylinder_latitudes(self, ys: [F64], edit latitudes: [F64]) {
-  require latitudes.size == ys.size
+// A formula that takes many steps is split into several loops, which keep more vectors in flight.
+inline fn Projection.find_latitudes(self, kind: Kind, xs: [F64], ys: [F64], edit latitudes: [F64]) {
+  require ys.size == xs.size, latitudes.size == xs.size
 
-  simd512.enable()
-  match @preserves {
-    :angles => {
-      per_meter = 1.0 / @origin_girth
-      for i, y in ys { latitudes[i] = trig.latitude_of_isometric(per_meter * y) }
+  match kind {
+    :mercator => {
+      for i, y in ys { latitudes[i] = trig.growth(1.0 / @origin_girth * y) }
+      for edit latitude in latitudes { latitude = trig.latitude_of_growth(latitude) }
     }
-    :areas => {
+    :equal_area_cylinder => {
       per_meter = @origin_girth / (earth_radius * earth_radius)
       for i, y in ys { latitudes[i] = trig.asin(per_meter * y) }
     }
-    :distances => for i, y in ys { latitudes[i] = (1.0 / meters_per_degree) * y }
-  }
-}
-
-simd fn Projection.cone_latitudes(self, xs: [F64], ys: [F64], edit latitudes: [F64]) {
-  require ys.size == xs.size, latitudes.size == xs.size
-
-  simd512.enable()
-  match @preserves {
-    :angles => {
+    :equirectangular => for i, y in ys { latitudes[i] = (1.0 / meters_per_degree) * y }
+    :conformal_cone => {
       (origin_squared, per_logarithm) = (@origin_girth * @origin_girth, -0.5 / @taper)
       for i, x in xs {
         difference = -@taper * @twice_band_area(x, ys[i])
-        logarithm = trig.ln_ratio(@girth_squared(x, ys[i]), origin_squared, difference)
-        latitudes[i] = per_logarithm * logarithm
+        latitudes[i] = trig.ln_ratio(@girth_squared(x, ys[i]), origin_squared, difference)
       }
 
-      for edit latitude in latitudes { latitude = trig.latitude_of_isometric(latitude) }
+      for edit latitude in latitudes { latitude = trig.growth(per_logarithm * latitude) }
+      for edit latitude in latitudes { latitude = trig.latitude_of_growth(latitude) }
     }
-    :areas => for i, x in xs {
+    :albers => for i, x in xs {
       latitudes[i] = trig.asin(0.5 / (earth_radius * earth_radius) * @twice_band_area(x, ys[i]))
     }
-    :distances => for i, x in xs {
+    :equidistant_cone => for i, x in xs {
       girths = @origin_girth + @girth_squared(x, ys[i]).sqrt()
       latitudes[i] = @twice_band_area(x, ys[i]) / (meters_per_degree * girths)
+    }
+    :stereographic => for i, x in xs {
+      half = trig.atan_ratio(length_squared(x, ys[i]).sqrt(), @globe_diameter())
+      latitudes[i] = @pole_latitude() - 2.0 * @taper * half
+    }
+    :equal_area_polar => for i, x in xs {
+      (squared, diameter) = (length_squared(x, ys[i]), @globe_diameter())
+      half = trig.atan_ratio(squared.sqrt(), (diameter * diameter - squared).sqrt())
+      latitudes[i] = @pole_latitude() - 2.0 * @taper * half
+    }
+    :equidistant_polar => for i, x in xs {
+      latitudes[i] = @pole_latitude() - @taper / meters_per_degree * length_squared(x, ys[i]).sqrt()
     }
   }
 }
@@ -172,34 +192,6 @@ inline fn Projection.twice_band_area(self, x: F64, y: F64) -> F64 {
 
 inline fn length_squared(x: F64, y: F64) -> F64 { x.mul_add(x, y * y) }
 
-simd fn Projection.polar_latitudes(
-  self,
-  pole: Pole,
-  standard_parallel: F64,
-  xs: [F64],
-  ys: [F64],
-  edit latitudes: [F64],
-) {
-  require ys.size == xs.size, latitudes.size == xs.size
-
-  simd512.enable()
-  center = pole.latitude
-  diameter = 2.0 * earth_radius * pole_scale(pole, standard_parallel)
-  match @preserves {
-    :angles => for i, x in xs {
-      latitudes[i] = center - 2.0 * @taper * trig.atan2(length_squared(x, ys[i]).sqrt(), diameter)
-    }
-    :areas => for i, x in xs {
-      squared = length_squared(x, ys[i])
-      half = trig.atan2(squared.sqrt(), (diameter * diameter - squared).sqrt())
-      latitudes[i] = center - 2.0 * @taper * half
-    }
-    :distances => for i, x in xs {
-      latitudes[i] = center - @taper / meters_per_degree * length_squared(x, ys[i]).sqrt()
-    }
-  }
-}
-
 // This is false for a NaN, which is what the formulas make of a NaN or of a square that overflows.
 inline fn Projection.is_on_map(self, latitude: F64, degrees_east: F64) -> Bool {
   is_between_limits =
@@ -207,58 +199,29 @@ inline fn Projection.is_on_map(self, latitude: F64, degrees_east: F64) -> Bool {
   is_between_limits & (degrees_east.abs() <= 180.0 + edge_slack)
 }
 
-// Sets each position's flag, and returns true if they're all usable.
+// Sets each position's flag, and blanks the places of those that aren't usable. It takes back the
+// others' slack, so that each can be projected again, and turns `longitudes` from degrees east of
+// the central meridian into degrees east of Greenwich.
 simd fn Projection.flag_positions(
   self,
   xs: [F64],
   ys: [F64],
-  latitudes: [F64],
-  degrees_east: [F64],
+  edit latitudes: [F64],
+  edit longitudes: [F64],
   edit flags: [Flag],
-) -> Bool {
+) {
   require xs.size == flags.size, ys.size == flags.size
-  require latitudes.size == flags.size, degrees_east.size == flags.size
+  require latitudes.size == flags.size, longitudes.size == flags.size
 
-  claim every i in 0..flags.size {
-    (flags[i] == :usable) == @is_on_map(latitudes[i], degrees_east[i])
-  }
-
-  claim if result {
-    every flag in flags { flag == :usable }
-  }
-
+  hint.no_inline()
   simd512.enable()
-  var flagged = 0
   for i in 0..flags.size {
-    invariant flagged >= 0
-    invariant if flagged == 0 {
-      every j in 0..i { @is_on_map(latitudes[j], degrees_east[j]) }
-    }
-
-    flagged += if @is_on_map(latitudes[i], degrees_east[i]) { 0 } else { 1 }
-  }
-
-  if flagged == 0 {
-    flags.fill(:usable)
-    return true
-  }
-
-  for i in 0..flags.size {
+    is_usable = @is_on_map(latitudes[i], longitudes[i])
     is_finite = (xs[i].abs() <= F64.max_value()) & (ys[i].abs() <= F64.max_value())
-    flags[i] = flag_of(@is_on_map(latitudes[i], degrees_east[i]), is_finite)
-  }
-
-  false
-}
-
-// Takes back the slack, so that each place can be projected again, and turns `longitudes` from
-// degrees east of the central meridian into degrees east of Greenwich.
-simd fn Projection.finish_places(self, edit latitudes: [F64], edit longitudes: [F64]) {
-  require longitudes.size == latitudes.size
-
-  simd512.enable()
-  for i in 0..latitudes.size {
-    latitudes[i] = latitudes[i].clamp(@south_limit, @north_limit)
-    longitudes[i] = wrap_longitude(@central_meridian + longitudes[i].clamp(-180.0, 180.0))
+    latitude = latitudes[i].clamp(@south_limit, @north_limit)
+    longitude = wrap_longitude(@central_meridian + longitudes[i].clamp(-180.0, 180.0))
+    flags[i] = flag_of(is_usable, is_finite)
+    latitudes[i] = if is_usable { latitude } else { F64.nan() }
+    longitudes[i] = if is_usable { longitude } else { F64.nan() }
   }
 }
