@@ -110,23 +110,25 @@ const cell_count = 1 << max_zoom
 // far west.
 type Grid { unit: F64 }
 
+const units_per_cell = 360.0 / F64(cell_count)
+
 // What a projection has while it's being set up.
 const no_grid = Grid { unit: F64.infinity() }
 
 inline fn Grid.half_side(self) -> F64 { @unit * 180.0 }
 
 // Returns where a cell begins.
-inline fn Grid.edge(self, cell: F64) -> F64 {
-  @unit * cell.mul_add(360.0 / F64(cell_count), -180.0)
-}
+inline fn Grid.edge(self, cell: F64) -> F64 { @unit * cell.mul_add(units_per_cell, -180.0) }
 
 // Estimates which edge is nearest, and then compares with it, so that rounding can't make the
 // answer disagree with `bounds`.
-inline fn Grid.cell_of(self, offset: F64) -> Int {
-  cells_per_meter = F64(cell_count) / (360.0 * @unit)
-  nearest = offset.mul_add(cells_per_meter, F64(cell_count / 2) + 0.5).floor()
-  cell = if offset < @edge(nearest) { nearest - 1.0 } else { nearest }
-  cell.to_int_clamped(0, cell_count - 1)  // The square's far edge belongs to the last cell.
+inline fn Grid.cell_of(self, offset: F64) -> u32 {
+  // Adding this rounds a number to an integer, and leaves its cell in the float's low bits.
+  shifter = F64(3 << 51) + F64(cell_count / 2)
+  nearest = offset.mul_add(F64(cell_count) / (360.0 * @unit), shifter)
+  edge = @unit * nearest.mul_add(units_per_cell, -shifter * units_per_cell)
+  cell = if offset < edge { nearest - 1.0 } else { nearest }
+  min(u32.wrap(cell.bits()), cell_count - 1)  // The square's far edge belongs to the last cell.
 }
 
 inline fn Grid.has(self, x: F64, y: F64) -> Bool {
@@ -143,15 +145,19 @@ simd fn Grid.find_tiles(
 ) {
   require ys.size == xs.size, columns.size == xs.size, rows.size == xs.size
 
-  claim @has_numbered(xs, ys, zoom, columns, rows)
+  tested claim @has_numbered(xs, ys, zoom, columns, rows)
 
   simd512.enable()
-  for i in 0..xs.size {
-    column = u32(@cell_of(xs[i])) >> (max_zoom - zoom)
-    row = u32(@cell_of(-ys[i])) >> (max_zoom - zoom)
-    is_inside = @has(xs[i], ys[i])
-    columns[i] = if is_inside { column } else { no_tile }
-    rows[i] = if is_inside { row } else { no_tile }
+  for start in 0..xs.size by run_size {
+    fetch_ahead(xs, start)
+    fetch_ahead(ys, start)
+    for i in start..min(start + run_size, xs.size) {
+      column = @cell_of(xs[i]) >> (max_zoom - zoom)
+      row = @cell_of(-ys[i]) >> (max_zoom - zoom)
+      is_inside = @has(xs[i], ys[i])
+      columns[i] = if is_inside { column } else { no_tile }
+      rows[i] = if is_inside { row } else { no_tile }
+    }
   }
 }
 
