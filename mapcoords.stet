@@ -12,6 +12,7 @@ part src/tiles
 part src/coverage
 part src/recommend
 
+import arrays
 import hint
 import math { pi }
 import parallel

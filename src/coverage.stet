@@ -1,81 +1,182 @@
 // What area a list of places covers. Places that aren't valid are left out.
+//
+// The loops compare numbers by their `ordered_bits`, since an integer's minimum is one instruction
+// and a float's is several. In place of an invalid place they see a valid one again, which changes
+// no minimum or maximum.
 part of mapcoords
 
-// Returns the latitudes of the nearest places at or below `pivot`, and at or above it. Each is
-// infinite if there's no such place.
-fn nearest_latitudes(latitudes: [F64], longitudes: [F64], pivot: F64) -> (F64, F64) {
+// Lists that have a valid place, which is the `stand_in` for each one that isn't.
+type Sites { latitudes: [F64], longitudes: [F64], stand_in: (F64, F64) }
+  where longitudes.size == latitudes.size
+
+fn Sites.of(latitudes: [F64], longitudes: [F64]) -> Sites? {
   require longitudes.size == latitudes.size
 
-  var below = -F64.infinity(), above = F64.infinity()
-  nearest_in_blocks = parallel.filled_by(block_count(latitudes.size), block => {
-    nearest_in_block(
-      latitudes.chunk_up_to(block, block_size),
-      longitudes.chunk_up_to(block, block_size),
-      pivot,
-    )
-  })
-
-  for (block_below, block_above) in nearest_in_blocks {
-    (below, above) = (max(below, block_below), min(above, block_above))
-  }
-
-  (below, above)
-}
-
-simd fn nearest_in_block(latitudes: [F64], longitudes: [F64], pivot: F64) -> (F64, F64) {
-  require longitudes.size == latitudes.size
-
-  simd512.enable()
-  var below = -F64.infinity(), above = F64.infinity()
   for i, latitude in latitudes {
-    is_valid = is_place(latitude, longitudes[i])
-    below = max(below, if is_valid & (latitude <= pivot) { latitude } else { -F64.infinity() })
-    above = min(above, if is_valid & (latitude >= pivot) { latitude } else { F64.infinity() })
+    if is_place(latitude, longitudes[i]) {
+      return Sites { latitudes, longitudes, stand_in: (latitude, longitudes[i]) }
+    }
   }
 
+  none
+}
+
+inline fn Sites.latitude(self, i: Size) -> F64 {
+  require i < @latitudes.size
+
+  if is_place(@latitudes[i], @longitudes[i]) { @latitudes[i] } else { @stand_in.0 }
+}
+
+inline fn Sites.longitude(self, i: Size) -> F64 {
+  require i < @latitudes.size
+
+  wrap_longitude(if is_place(@latitudes[i], @longitudes[i]) { @longitudes[i] } else { @stand_in.1 })
+}
+
+// Adds each block of places to a summary, on several cores if there are many.
+inline fn Sites.summarize<T: Plain>(
+  self,
+  empty: T,
+  add: pure fn(edit T, Sites),
+  join: pure fn(edit T, take T),
+) -> T {
+  blocks = block_count(@latitudes.size)
+  parallel.fold(blocks, (blocks / 16).clamp(1, 64), empty, (edit summary, block) => {
+    latitudes = @latitudes.chunk_up_to(block, block_size)
+    longitudes = @longitudes.chunk_up_to(block, block_size)
+    add(edit summary, Sites { latitudes, longitudes, stand_in: @stand_in })
+  }, join)
+}
+
+// The nearest latitudes on each side of a pivot, as steps up from it. The steps wrap around, so the
+// fewest lead to the nearest above it, and the most to the nearest below.
+type Neighbors { pivot: u64, fewest: u64 = u64.max_value(), most: u64 = 0 }
+
+inline fn Neighbors.of(pivot: F64) -> Neighbors { Neighbors { pivot: pivot.ordered_bits() } }
+
+inline fn Neighbors.add(edit self, latitude: F64) {
+  steps = latitude.ordered_bits() -% @pivot
+  (@fewest, @most) = (min(@fewest, steps), max(@most, steps))
+}
+
+fn Neighbors.join(edit self, other: Neighbors) {
+  (@fewest, @most) = (min(@fewest, other.fewest), max(@most, other.most))
+}
+
+// Returns the nearest latitude at or below the pivot, and at or above it. If they're all on one
+// side, it returns the nearest twice.
+fn Neighbors.latitudes(self) -> (F64, F64) {
+  pivot = F64.from_ordered_bits(@pivot)
+  (below, above) =
+    (F64.from_ordered_bits(@pivot +% @most), F64.from_ordered_bits(@pivot +% @fewest))
+  if above == pivot or below > pivot { return (above, above) }
+  if below == pivot or above < pivot { return (below, below) }
   (below, above)
 }
 
-// The westernmost and easternmost longitudes in one degree. With none, west is greater than east.
-type Strip { west: F64 = F64.infinity(), east: F64 = -F64.infinity() }
+// Returns the latitudes of the places on each side of each pivot.
+fn Sites.around(self, pivots: [F64; 3]) -> [(F64, F64); 3] {
+  found = @summarize(
+    arrays.map(pivots, pivot => Neighbors.of(pivot)),
+    (edit found, block) => block.add_neighbors(edit found),
+    (edit found, take more) => for k in 0..3 { found[k].join(more[k]) },
+  )
+
+  arrays.map(found, neighbors => neighbors.latitudes())
+}
+
+simd fn Sites.add_neighbors(self, edit found: [Neighbors; 3]) {
+  simd512.enable()
+  var first = found[0], second = found[1], third = found[2]
+  for i in 0..@latitudes.size {
+    first.add(@latitude(i))
+    second.add(@latitude(i))
+    third.add(@latitude(i))
+  }
+
+  found = [first, second, third]
+}
+
+// The least and the greatest of some numbers. With none, `low` is greater than `high`.
+type Span { low: F64 = F64.infinity(), high: F64 = -F64.infinity() }
+
+inline fn Span.widen(edit self, low: F64, high: F64) {
+  @low = if low < @low { low } else { @low }
+  @high = if high > @high { high } else { @high }
+}
+
+// All that one look at the places finds.
+type Coverage {
+  // The `ordered_bits` of the southernmost and northernmost latitudes.
+  south: u64 = u64.max_value(),
+  north: u64 = 0,
+  equator: Neighbors = Neighbors.of(0.0),
+  // The longitudes in each degree.
+  strips: [Span; 361] = [Span {}; 361],
+}
+
+fn Sites.coverage(self) -> Coverage {
+  @summarize(
+    Coverage {},
+    (edit coverage, block) => coverage.add(block),
+    (edit coverage, take more) => {
+      (coverage.south, coverage.north) =
+        (min(coverage.south, more.south), max(coverage.north, more.north))
+      coverage.equator.join(more.equator)
+      for i, strip in more.strips { coverage.strips[i].widen(strip.low, strip.high) }
+    },
+  )
+}
+
+inline fn strip_of(longitude: F64) -> Int { (longitude + 180.0).to_int_clamped(0, 360) }
+
+simd fn Coverage.add(edit self, block: Sites) {
+  simd512.enable()
+  var south = @south, north = @north, equator = @equator
+  var longitudes = [0.0; run_size], strips = [u32(0); run_size]
+  for start in 0..block.latitudes.size by run_size {
+    count = min(run_size, block.latitudes.size - start)
+    fetch_ahead(block.latitudes, start)
+    fetch_ahead(block.longitudes, start)
+    var west = u64.max_value(), east = u64(0)
+    for k in 0..count {
+      (latitude, longitude) = (block.latitude(start + k), block.longitude(start + k))
+      (south, north) = (min(south, latitude.ordered_bits()), max(north, latitude.ordered_bits()))
+      (west, east) = (min(west, longitude.ordered_bits()), max(east, longitude.ordered_bits()))
+      equator.add(latitude)
+      longitudes[k] = longitude
+    }
+
+    (low, high) = (F64.from_ordered_bits(west), F64.from_ordered_bits(east))
+    if strip_of(low) == strip_of(high) {
+      @strips[strip_of(low)].widen(low, high)
+    } else {
+      for k in 0..count { strips[k] = u32(strip_of(longitudes[k])) }
+      for k in 0..count { @strips[strips[k]].widen(longitudes[k], longitudes[k]) }
+    }
+  }
+
+  (@south, @north, @equator) = (south, north, equator)
+}
 
 // Returns the meridian that's opposite the widest gap between the places' longitudes, so that a map
 // centered on it is cut open as far from them as it can be. Gaps inside one degree aren't seen.
-fn middle_meridian(latitudes: [F64], longitudes: [F64]) -> F64 {
-  require longitudes.size == latitudes.size
-
+fn Coverage.middle_meridian(self) -> F64 {
   claim -180.0 <= result <= 180.0
 
-  strips = parallel
-    .fold(
-      latitudes.size,
-      block_count(latitudes.size).clamp(1, 16),
-      [Strip {}; 361],
-      (edit strips, i) => if is_place(latitudes[i], longitudes[i]) {
-        longitude = wrap_longitude(longitudes[i])
-        strips[(longitude + 180.0).to_int_clamped(0, 360)].widen(longitude, longitude)
-      },
-      (edit strips, take more) => for i, strip in more { strips[i].widen(strip.west, strip.east) },
-    )
-    .filter(strip => strip.west <= strip.east)
-
   // The gap across longitude 180 comes first, so it wins a tie.
-  last = strips.last() else panic("the caller has found a valid place")
-  var previous = last.east - 360.0, widest = -1.0, middle = 0.0
-  for strip in strips {
-    if strip.west - previous > widest {
-      widest = strip.west - previous
-      middle = (previous + strip.west) / 2.0 + 180.0
+  last = @strips.last_where(strip => strip.low <= strip.high) else panic("there's a valid place")
+  var previous = last.high - 360.0, widest = -1.0, middle = 0.0
+  for strip in @strips {
+    if strip.low > strip.high { continue }
+    if strip.low - previous > widest {
+      widest = strip.low - previous
+      middle = (previous + strip.low) / 2.0 + 180.0
     }
 
-    previous = strip.east
+    previous = strip.high
   }
 
   if not is_longitude(middle) { panic("a gap's middle is from -360 to 180") }
   wrap_longitude(middle)
-}
-
-inline fn Strip.widen(edit self, west: F64, east: F64) {
-  if west < @west { @west = west }
-  if east > @east { @east = east }
 }

@@ -4,6 +4,17 @@ fn meridian_of(longitudes: [F64]) -> F64 {
   middle_meridian(List.filled(longitudes.size, 0.0), longitudes)
 }
 
+fn middle_meridian(latitudes: [F64], longitudes: [F64]) -> F64 {
+  if longitudes.size != latitudes.size { return F64.nan() }
+  Sites.of(latitudes, longitudes)?.coverage().middle_meridian() else F64.nan()
+}
+
+fn nearest_latitudes(latitudes: [F64], longitudes: [F64], pivot: F64) -> (F64, F64)? {
+  require longitudes.size == latitudes.size
+
+  (try Sites.of(latitudes, longitudes)).around([-90.0, pivot, 90.0])[1]
+}
+
 test "the middle meridian is opposite the widest gap" {
   expect meridian_of([10.0]) == 10.0
   expect meridian_of([30.0, -10.0, 0.0]) == 10.0
@@ -37,5 +48,5 @@ test "the nearest latitudes and the middle meridian come from any block" {
   expect middle_meridian(latitudes, longitudes) == 15.0
 
   longitudes[at + 1] = F64.nan()
-  expect nearest_latitudes(latitudes, longitudes, 20.0) == (10.0, F64.infinity())
+  expect nearest_latitudes(latitudes, longitudes, 20.0) == (10.0, 10.0)
 }

@@ -22,36 +22,25 @@ pub fn recommend(latitudes: [F64], longitudes: [F64]) -> Recommendation? {
 pub fn rank_projections(latitudes: [F64], longitudes: [F64]) -> List<Recommendation> {
   require longitudes.size == latitudes.size
 
-  (_, south) = nearest_latitudes(latitudes, longitudes, -90.0)
-  (north, _) = nearest_latitudes(latitudes, longitudes, 90.0)
-  if south > north { return [] }
-
+  sites = Sites.of(latitudes, longitudes) else return []
+  coverage = sites.coverage()
   area = Area {
-    latitudes,
-    longitudes,
-    south,
-    north,
-    meridian: middle_meridian(latitudes, longitudes),
+    south: F64.from_ordered_bits(coverage.south),
+    north: F64.from_ordered_bits(coverage.north),
+    meridian: coverage.middle_meridian(),
   }
 
-  around_equator = area.around(0.0)
+  around_equator = coverage.equator.latitudes()
   var ranking = Preserves.all.filter_map(preserves => area.best_cylinder(preserves, around_equator))
   ranking += Preserves.all.filter_map(preserves => area.best_polar(preserves))
-  ranking += Preserves.all.filter_map(preserves => area.best_cone(preserves))
+  ranking += area.best_cones(sites)
 
   // A difference that's only rounding is a tie, and leaves the simpler surface first.
   ranking.sort_by(each => (each.worst_stretch * 1e12).round())
   ranking
 }
 
-type Area { latitudes: [F64], longitudes: [F64], south: F64, north: F64, meridian: F64 }
-  where longitudes.size == latitudes.size and -180.0 <= meridian <= 180.0
-
-// Returns the latitudes of the places on each side of a dip, or of the nearest one if they're all
-// on one side.
-fn Area.around(self, dip: F64) -> (F64, F64) {
-  nearest_latitudes(@latitudes, @longitudes, dip.clamp(@south, @north))
-}
+type Area { south: F64, north: F64, meridian: F64 } where -180.0 <= meridian <= 180.0
 
 // Returns none if the projection can't show every place.
 fn Area.assess(self, projection: Projection, around_dip: (F64, F64)) -> Recommendation? {
@@ -87,20 +76,29 @@ fn Area.best_polar(self, preserves: Preserves) -> Recommendation? {
   @assess(plane(preserves, pole, standard_parallel, @meridian), (@south, @north))
 }
 
-fn Area.best_cone(self, preserves: Preserves) -> Recommendation? {
-  // This cone is true at both ends, and too small between them.
-  outer = try @cone_through(preserves, @south, @north)
-  dip = bisect(@south, @north, latitude => {
-    stretch = outer.stretch_of(latitude)
-    stretch.east_west * trig.sin(latitude) > outer.taper * stretch.north_south
-  })
+fn Area.best_cones(self, sites: Sites) -> List<Recommendation> {
+  // These cones are true at both ends, and too small between them.
+  [angles, areas, distances] =
+    Preserves.all.filter_map(preserves => @cone_through(preserves, @south, @north)) else return []
+  outer = [angles, areas, distances]
+  dips = arrays.map(outer, cone => bisect(@south, @north, latitude => {
+    stretch = cone.stretch_of(latitude)
+    stretch.east_west * trig.sin(latitude) > cone.taper * stretch.north_south
+  }))
 
-  // Enlarging it shares out the error, and moves its standard parallels inward.
-  (below, above) = @around(dip)
-  target = min(outer.stretch_of(below).east_west, outer.stretch_of(above).east_west).sqrt()
-  first = bisect(@south, dip, latitude => outer.stretch_of(latitude).east_west < target)
-  second = bisect(@north, dip, latitude => outer.stretch_of(latitude).east_west < target)
-  @assess(try @cone_through(preserves, first, second), (below, above))
+  // Enlarging one shares out the error, and moves its standard parallels inward.
+  around_dips = sites.around(dips)
+  var best = List<Recommendation>()
+  for k, cone in outer {
+    (below, above) = around_dips[k]
+    target = min(cone.stretch_of(below).east_west, cone.stretch_of(above).east_west).sqrt()
+    first = bisect(@south, dips[k], latitude => cone.stretch_of(latitude).east_west < target)
+    second = bisect(@north, dips[k], latitude => cone.stretch_of(latitude).east_west < target)
+    inner = @cone_through(cone.preserves, first, second) else continue
+    if @assess(inner, around_dips[k]) is some(candidate) { best.push(candidate) }
+  }
+
+  best
 }
 
 // Returns none if no cone reaches both parallels, or if they'd make a cylinder, which is ranked
