@@ -81,24 +81,78 @@ fn Area.best_cones(self, sites: Sites) -> List<Recommendation> {
   [angles, areas, distances] =
     Preserves.all.filter_map(preserves => @cone_through(preserves, @south, @north)) else return []
   outer = [angles, areas, distances]
-  dips = arrays.map(outer, cone => bisect(@south, @north, latitude => {
-    stretch = cone.stretch_of(latitude)
-    stretch.east_west * trig.sin(latitude) > cone.taper * stretch.north_south
-  }))
+  dips = find_dips(outer, @south, @north)
 
   // Enlarging one shares out the error, and moves its standard parallels inward.
   around_dips = sites.around(dips)
-  var best = List<Recommendation>()
+  var targets = [0.0; 3]
   for k, cone in outer {
     (below, above) = around_dips[k]
-    target = min(cone.stretch_of(below).east_west, cone.stretch_of(above).east_west).sqrt()
-    first = bisect(@south, dips[k], latitude => cone.stretch_of(latitude).east_west < target)
-    second = bisect(@north, dips[k], latitude => cone.stretch_of(latitude).east_west < target)
-    inner = @cone_through(cone.preserves, first, second) else continue
+    targets[k] = min(cone.stretch_of(below).east_west, cone.stretch_of(above).east_west).sqrt()
+  }
+
+  var best = List<Recommendation>()
+  for k, (first, second) in find_parallels(outer, @south, @north, dips, targets) {
+    inner = @cone_through(outer[k].preserves, first, second) else continue
     if @assess(inner, around_dips[k]) is some(candidate) { best.push(candidate) }
   }
 
   best
+}
+
+// Calls `work` with the index and the kind of each of three cones, which are in the order of
+// `Preserves.all`. As in `with_kind`, each call has its own copy of it.
+inline fn each_cone(work: fn(Size, Kind)) {
+  work(0, :conformal_cone)
+  work(1, :albers)
+  work(2, :equidistant_cone)
+}
+
+// Returns the latitude at which each cone's scale along the parallels is least.
+simd fn find_dips(cones: [Projection; 3], south: F64, north: F64) -> [F64; 3] {
+  simd512.enable()
+  var searches = [[Bisection { before: south, past: north }]; 3]
+  for _ in 0..bisection_rounds {
+    var has_moved = false
+    each_cone((k, kind) => {
+      has_moved |= narrow(edit searches[k], latitude => {
+        stretch = cones[k].stretch_at(kind, latitude, cones[k].northing(kind, latitude))
+        stretch.east_west * trig.sin(latitude) > cones[k].taper * stretch.north_south
+      })
+    })
+
+    if not has_moved { break }
+  }
+
+  arrays.map(searches, search => search[0].before)
+}
+
+// Returns the latitudes on each side of each cone's dip at which its scale falls to its target.
+simd fn find_parallels(
+  cones: [Projection; 3],
+  south: F64,
+  north: F64,
+  dips: [F64; 3],
+  targets: [F64; 3],
+) -> [(F64, F64); 3] {
+  simd512.enable()
+  var searches = arrays.map(dips, dip => [
+    Bisection { before: south, past: dip },
+    Bisection { before: north, past: dip },
+  ])
+  for _ in 0..bisection_rounds {
+    var has_moved = false
+    each_cone((k, kind) => {
+      has_moved |= narrow(edit searches[k], latitude => {
+        cones[k].stretch_at(kind, latitude, cones[k].northing(kind, latitude)).east_west
+          < targets[k]
+      })
+    })
+
+    if not has_moved { break }
+  }
+
+  arrays.map(searches, sides => (sides[0].before, sides[1].before))
 }
 
 // Returns none if no cone reaches both parallels, or if they'd make a cylinder, which is ranked
@@ -119,15 +173,59 @@ fn between_cosines(a: F64, b: F64) -> F64 {
   (trig.cos(a) * trig.cos(b)).sqrt().clamp(0.0, 1.0).acos().to_degrees()
 }
 
-// Goes from `start` toward `end`, and returns the last latitude before `is_past` turns true.
-fn bisect(start: F64, end: F64, is_past: fn(F64) -> Bool) -> F64 {
-  var before = start, past = end
-  for _ in 0..60 {
-    middle = (before + past) / 2.0
-    if is_past(middle) { past = middle } else { before = middle }
+// A search for the last latitude before a test turns true. Each step waits for the one before, so
+// several searches take turns, and the processor overlaps them.
+type Bisection { before: F64, past: F64 }
+
+// Each round halves the range three times, and 60 halvings leave less than a nanometer.
+const bisection_rounds = 20
+
+// For each search, tests the start of all eight ranges that three halvings could lead to, side by
+// side, and then sees which of them they do lead to. It returns false if that changed nothing.
+inline fn narrow<n>(edit searches: [Bisection; n], is_past: fn(F64) -> Bool) -> Bool {
+  require 1 <= n <= 2
+
+  var befores = [0.0; 8 * n], pasts = [0.0; 8 * n]
+  for k in 0..8 * n {
+    befores[k] = if k < 8 { searches[0].before } else { searches[n - 1].before }
   }
 
-  before
+  for k in 0..8 * n {
+    pasts[k] = if k < 8 { searches[0].past } else { searches[n - 1].past }
+  }
+
+  halve(edit befores, edit pasts, 4)
+  halve(edit befores, edit pasts, 2)
+  halve(edit befores, edit pasts, 1)
+
+  var is_before: u64 = 0
+  for k in 0..8 * n {
+    is_before |= if is_past(befores[k]) { 0 } else { u64(1) << k }
+  }
+
+  var has_moved = false
+  for s in 0..n {
+    var at = 8 * s + 4 * Int((is_before >> (8 * s + 4)) & 1)
+    at += 2 * Int((is_before >> (at + 2)) & 1)
+    at += Int((is_before >> (at + 1)) & 1)
+    has_moved |= (befores[at] != searches[s].before) | (pasts[at] != searches[s].past)
+    searches[s] = Bisection { before: befores[at], past: pasts[at] }
+  }
+
+  has_moved
+}
+
+// A lane keeps the later half of its range if its number has this bit.
+inline fn halve<n>(edit befores: [F64; n], edit pasts: [F64; n], bit: Int) {
+  var middles = [0.0; n]
+  for k in 0..n { middles[k] = (befores[k] + pasts[k]) / 2.0 }
+  for k in 0..n {
+    befores[k] = if k & bit != 0 { middles[k] } else { befores[k] }
+  }
+
+  for k in 0..n {
+    pasts[k] = if k & bit != 0 { pasts[k] } else { middles[k] }
+  }
 }
 
 fn Projection.stretch_of(self, latitude: F64) -> Stretch {
