@@ -29,6 +29,10 @@ const meters_per_degree = earth_radius * pi / 180.0
 // A list is converted in blocks, which the cores share out.
 const block_size = 1024
 
+// A new list this short is filled by one core. It starts in that core's cache, and moving it to the
+// others and back would take longer than they save.
+const short_list = 16 * 1024
+
 fn block_count(size: Size) -> Size { size.ceil_div(block_size) }
 
 // A block is converted in runs. Each starts to load a later run's input, so that the arithmetic and

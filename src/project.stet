@@ -18,7 +18,12 @@ pub fn Projection.project(self, latitudes: [F64], longitudes: [F64]) -> Position
 
   var xs = List.filled(latitudes.size, 0.0), ys = List.filled(latitudes.size, 0.0)
   var flags = List.filled(latitudes.size, Flag.usable)
-  @project_into(latitudes, longitudes, edit xs, edit ys, edit flags)
+  if latitudes.size <= short_list {
+    @project_block(latitudes, longitudes, edit xs, edit ys, edit flags)
+  } else {
+    @project_into(latitudes, longitudes, edit xs, edit ys, edit flags)
+  }
+
   Positions { xs, ys, flags }
 }
 

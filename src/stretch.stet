@@ -34,7 +34,12 @@ pub fn Projection.stretch(self, latitudes: [F64], longitudes: [F64]) -> Stretche
 
   var north_south = List.filled(latitudes.size, 0.0), east_west = List.filled(latitudes.size, 0.0)
   var flags = List.filled(latitudes.size, Flag.usable)
-  @stretch_into(latitudes, longitudes, edit north_south, edit east_west, edit flags)
+  if latitudes.size <= short_list {
+    @stretch_block(latitudes, longitudes, edit north_south, edit east_west, edit flags)
+  } else {
+    @stretch_into(latitudes, longitudes, edit north_south, edit east_west, edit flags)
+  }
+
   Stretches { north_south, east_west, flags }
 }
 

@@ -43,7 +43,12 @@ pub fn Projection.unproject(self, xs: [F64], ys: [F64]) -> Places {
 
   var latitudes = List.filled(xs.size, 0.0), longitudes = List.filled(xs.size, 0.0)
   var flags = List.filled(xs.size, Flag.usable)
-  @unproject_into(xs, ys, edit latitudes, edit longitudes, edit flags)
+  if xs.size <= short_list {
+    @unproject_block(xs, ys, edit latitudes, edit longitudes, edit flags)
+  } else {
+    @unproject_into(xs, ys, edit latitudes, edit longitudes, edit flags)
+  }
+
   Places { latitudes, longitudes, flags }
 }
 
