@@ -26,8 +26,12 @@ pub const earth_radius = 6_378_137.0
 
 const meters_per_degree = earth_radius * pi / 180.0
 
-// A list is converted in blocks, which the cores share out.
+// The least that a core takes of a list at a time.
 const block_size = 1024
+
+// Returns how much of a list a core takes at a time. A long list's share covers whole huge pages,
+// since two cores that touch a new page at once both wait for it to be zeroed.
+fn share_size(size: Size) -> Size { (size / (64 * block_size)).clamp(1, 512) * block_size }
 
 // A new list this short is filled by one core. It starts in that core's cache, and moving it to the
 // others and back would take longer than they save.

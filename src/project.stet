@@ -41,13 +41,14 @@ pub fn Projection.project_into(
 
   claim @is_flagged_rightly(latitudes, longitudes, xs, ys, flags)
 
-  parallel.each_index(block_count(latitudes.size), block => {
+  size = share_size(latitudes.size)
+  parallel.each_index(latitudes.size.ceil_div(size), block => {
     @project_block(
-      latitudes.chunk_up_to(block, block_size),
-      longitudes.chunk_up_to(block, block_size),
-      edit xs.chunk_up_to(block, block_size),
-      edit ys.chunk_up_to(block, block_size),
-      edit flags.chunk_up_to(block, block_size),
+      latitudes.chunk_up_to(block, size),
+      longitudes.chunk_up_to(block, size),
+      edit xs.chunk_up_to(block, size),
+      edit ys.chunk_up_to(block, size),
+      edit flags.chunk_up_to(block, size),
     )
   })
 }

@@ -57,13 +57,14 @@ pub fn Projection.stretch_into(
 
   claim @is_flagged_rightly(latitudes, longitudes, north_south, east_west, flags)
 
-  parallel.each_index(block_count(latitudes.size), block => {
+  size = share_size(latitudes.size)
+  parallel.each_index(latitudes.size.ceil_div(size), block => {
     @stretch_block(
-      latitudes.chunk_up_to(block, block_size),
-      longitudes.chunk_up_to(block, block_size),
-      edit north_south.chunk_up_to(block, block_size),
-      edit east_west.chunk_up_to(block, block_size),
-      edit flags.chunk_up_to(block, block_size),
+      latitudes.chunk_up_to(block, size),
+      longitudes.chunk_up_to(block, size),
+      edit north_south.chunk_up_to(block, size),
+      edit east_west.chunk_up_to(block, size),
+      edit flags.chunk_up_to(block, size),
     )
   })
 }

@@ -79,13 +79,14 @@ pub fn Projection.tiles_into(
 
   claim @grid.has_numbered(xs, ys, zoom, columns, rows)
 
-  parallel.each_index(block_count(xs.size), block => {
+  size = share_size(xs.size)
+  parallel.each_index(xs.size.ceil_div(size), block => {
     @grid.find_tiles(
-      xs.chunk_up_to(block, block_size),
-      ys.chunk_up_to(block, block_size),
+      xs.chunk_up_to(block, size),
+      ys.chunk_up_to(block, size),
       zoom,
-      edit columns.chunk_up_to(block, block_size),
-      edit rows.chunk_up_to(block, block_size),
+      edit columns.chunk_up_to(block, size),
+      edit rows.chunk_up_to(block, size),
     )
   })
 }

@@ -66,13 +66,14 @@ pub fn Projection.unproject_into(
 
   claim @is_usable_or_blank(latitudes, longitudes, flags)
 
-  parallel.each_index(block_count(xs.size), block => {
+  size = share_size(xs.size)
+  parallel.each_index(xs.size.ceil_div(size), block => {
     @unproject_block(
-      xs.chunk_up_to(block, block_size),
-      ys.chunk_up_to(block, block_size),
-      edit latitudes.chunk_up_to(block, block_size),
-      edit longitudes.chunk_up_to(block, block_size),
-      edit flags.chunk_up_to(block, block_size),
+      xs.chunk_up_to(block, size),
+      ys.chunk_up_to(block, size),
+      edit latitudes.chunk_up_to(block, size),
+      edit longitudes.chunk_up_to(block, size),
+      edit flags.chunk_up_to(block, size),
     )
   })
 }
