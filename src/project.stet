@@ -41,6 +41,11 @@ pub fn Projection.project_into(
 
   claim @is_flagged_rightly(latitudes, longitudes, xs, ys, flags)
 
+  if latitudes.size <= block_size {
+    @project_block(latitudes, longitudes, edit xs, edit ys, edit flags)
+    return
+  }
+
   size = share_size(latitudes.size)
   parallel.each_index(latitudes.size.ceil_div(size), block => {
     @project_block(

@@ -57,6 +57,11 @@ pub fn Projection.stretch_into(
 
   claim @is_flagged_rightly(latitudes, longitudes, north_south, east_west, flags)
 
+  if latitudes.size <= block_size {
+    @stretch_block(latitudes, longitudes, edit north_south, edit east_west, edit flags)
+    return
+  }
+
   size = share_size(latitudes.size)
   parallel.each_index(latitudes.size.ceil_div(size), block => {
     @stretch_block(

@@ -79,6 +79,11 @@ pub fn Projection.tiles_into(
 
   claim @grid.has_numbered(xs, ys, zoom, columns, rows)
 
+  if xs.size <= block_size {
+    @grid.find_tiles(xs, ys, zoom, edit columns, edit rows)
+    return
+  }
+
   size = share_size(xs.size)
   parallel.each_index(xs.size.ceil_div(size), block => {
     @grid.find_tiles(

@@ -66,6 +66,11 @@ pub fn Projection.unproject_into(
 
   claim @is_usable_or_blank(latitudes, longitudes, flags)
 
+  if xs.size <= block_size {
+    @unproject_block(xs, ys, edit latitudes, edit longitudes, edit flags)
+    return
+  }
+
   size = share_size(xs.size)
   parallel.each_index(xs.size.ceil_div(size), block => {
     @unproject_block(
