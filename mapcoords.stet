@@ -44,6 +44,7 @@ fn block_count(size: Size) -> Size { size.ceil_div(block_size) }
 const run_size = 64
 const fetch_distance = 256
 
-inline fn fetch_ahead(values: [F64], start: Size) {
-  for line in 0..run_size / 8 { values.prefetch(start + fetch_distance + 8 * line) }
+// A prefetch is only a hint, so it may look past the end of the run or the list.
+inline fn fetch_ahead(run: [F64]) {
+  for line in 0..run_size / 8 { run.prefetch(fetch_distance + 8 * line) }
 }

@@ -136,8 +136,8 @@ simd fn Coverage.add(edit self, block: Sites) {
   var longitudes = [0.0; run_size], strips = [u32(0); run_size]
   for start in 0..block.latitudes.size by run_size {
     count = min(run_size, block.latitudes.size - start)
-    fetch_ahead(block.latitudes, start)
-    fetch_ahead(block.longitudes, start)
+    fetch_ahead(block.latitudes[start..])
+    fetch_ahead(block.longitudes[start..])
     var west = u64.max_value(), east = u64(0)
     for k in 0..count {
       (latitude, longitude) = (block.latitude(start + k), block.longitude(start + k))

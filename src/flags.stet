@@ -64,39 +64,71 @@ inline fn Projection.convert_places(
   require longitudes.size == latitudes.size
   require first.size == latitudes.size, second.size == latitudes.size, flags.size == latitudes.size
 
+  claim @is_flagged_rightly(latitudes, longitudes, first, second, flags)
+
+  for start in 0..flags.size by run_size {
+    invariant every i in 0..min(start, flags.size) {
+      flags[i] == @flag_for(latitudes[i], longitudes[i])
+        and (flags[i] == :usable or (first[i].is_nan() and second[i].is_nan()))
+    }
+
+    end = min(start + run_size, flags.size)
+    @convert_run(
+      kind,
+      latitudes[start..end],
+      longitudes[start..end],
+      edit first[start..end],
+      edit second[start..end],
+      edit flags[start..end],
+      formula,
+    )
+  }
+}
+
+inline fn Projection.convert_run(
+  self,
+  kind: Kind,
+  latitudes: [F64],
+  longitudes: [F64],
+  edit first: [F64],
+  edit second: [F64],
+  edit flags: [Flag],
+  formula: fn(F64, F64, F64) -> (F64, F64),
+) {
+  require longitudes.size == latitudes.size
+  require first.size == latitudes.size, second.size == latitudes.size, flags.size == latitudes.size
+
+  claim @is_flagged_rightly(latitudes, longitudes, first, second, flags)
+
   // Several short loops keep more vectors in flight than one long one, so a northing that takes
   // many steps is found first.
   has_slow_northing = kind is :conformal_cone | :albers | :stereographic | :equal_area_polar
-  for start in 0..flags.size by run_size {
-    end = min(start + run_size, flags.size)
-    fetch_ahead(latitudes, start)
-    if kind is :conformal_cone {
-      for i in start..end { second[i] = trig.isometric_latitude(latitudes[i]) }
-      for i in start..end { second[i] = @conformal_northing(second[i]) }
-    } else if has_slow_northing {
-      for i in start..end { second[i] = @northing(kind, latitudes[i]) }
+  fetch_ahead(latitudes)
+  if kind is :conformal_cone {
+    for i, latitude in latitudes { second[i] = trig.isometric_latitude(latitude) }
+    for edit northing in second { northing = @conformal_northing(northing) }
+  } else if has_slow_northing {
+    for i, latitude in latitudes { second[i] = @northing(kind, latitude) }
+  }
+
+  // Most runs have nothing to flag, and counting is faster than narrowing each test to a byte.
+  fetch_ahead(longitudes)
+  var usable = 0
+  for i, latitude in latitudes {
+    invariant usable <= i
+    invariant if usable == i {
+      every j in 0..i { @is_usable(latitudes[j], longitudes[j]) }
     }
 
-    // Most runs have nothing to flag, and counting is faster than narrowing each test to a byte.
-    fetch_ahead(longitudes, start)
-    var usable = 0
-    for i in start..end {
-      northing = if has_slow_northing { second[i] } else { @northing(kind, latitudes[i]) }
-      (first[i], second[i]) = formula(latitudes[i], longitudes[i], northing)
-      usable += if @is_usable(latitudes[i], longitudes[i]) { 1 } else { 0 }
-    }
+    northing = if has_slow_northing { second[i] } else { @northing(kind, latitude) }
+    (first[i], second[i]) = formula(latitude, longitudes[i], northing)
+    usable += if @is_usable(latitude, longitudes[i]) { 1 } else { 0 }
+  }
 
-    if usable == end - start {
-      mark_usable(edit flags[start..end])
-    } else {
-      @flag_places(
-        latitudes[start..end],
-        longitudes[start..end],
-        edit first[start..end],
-        edit second[start..end],
-        edit flags[start..end],
-      )
-    }
+  if usable == flags.size {
+    mark_usable(edit flags)
+  } else {
+    @flag_places(latitudes, longitudes, edit first, edit second, edit flags)
   }
 }
 
@@ -112,6 +144,8 @@ simd fn Projection.flag_places(
   require longitudes.size == latitudes.size
   require first.size == latitudes.size, second.size == latitudes.size, flags.size == latitudes.size
 
+  claim @is_flagged_rightly(latitudes, longitudes, first, second, flags)
+
   hint.no_inline()
   simd512.enable()
   for i in 0..flags.size {
@@ -124,5 +158,7 @@ simd fn Projection.flag_places(
 
 // A whole run's size is a constant, so its flags are stored without a call.
 inline fn mark_usable(edit flags: [Flag]) {
+  claim every flag in flags { flag == :usable }
+
   if flags.size == run_size { flags[..run_size].fill(:usable) } else { flags.fill(:usable) }
 }

@@ -69,7 +69,7 @@ simd fn Projection.project_block(
   require longitudes.size == latitudes.size
   require xs.size == latitudes.size, ys.size == latitudes.size, flags.size == latitudes.size
 
-  tested claim @is_flagged_rightly(latitudes, longitudes, xs, ys, flags)
+  claim @is_flagged_rightly(latitudes, longitudes, xs, ys, flags)
 
   simd512.enable()
   @with_kind(kind => {

@@ -85,7 +85,7 @@ simd fn Projection.stretch_block(
   require longitudes.size == latitudes.size, flags.size == latitudes.size
   require north_south.size == latitudes.size, east_west.size == latitudes.size
 
-  tested claim @is_flagged_rightly(latitudes, longitudes, north_south, east_west, flags)
+  claim @is_flagged_rightly(latitudes, longitudes, north_south, east_west, flags)
 
   simd512.enable()
   @with_kind(kind => {

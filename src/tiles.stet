@@ -152,13 +152,19 @@ simd fn Grid.find_tiles(
 ) {
   require ys.size == xs.size, columns.size == xs.size, rows.size == xs.size
 
-  tested claim @has_numbered(xs, ys, zoom, columns, rows)
+  claim @has_numbered(xs, ys, zoom, columns, rows)
 
   simd512.enable()
   for start in 0..xs.size by run_size {
-    fetch_ahead(xs, start)
-    fetch_ahead(ys, start)
+    invariant every j in 0..min(start, xs.size) {
+      (columns[j], rows[j]) == @tile_of(xs[j], ys[j], zoom)
+    }
+
+    fetch_ahead(xs[start..])
+    fetch_ahead(ys[start..])
     for i in start..min(start + run_size, xs.size) {
+      invariant every j in 0..i { (columns[j], rows[j]) == @tile_of(xs[j], ys[j], zoom) }
+
       (columns[i], rows[i]) = @tile_of(xs[i], ys[i], zoom)
     }
   }
@@ -168,7 +174,7 @@ simd fn Grid.find_tiles(
 simd fn Grid.list_tiles(self, xs: [F64], ys: [F64], zoom: Zoom) -> Tiles {
   require ys.size == xs.size
 
-  tested claim result.zoom == zoom and @has_numbered(xs, ys, zoom, result.columns, result.rows)
+  claim result.zoom == zoom and @has_numbered(xs, ys, zoom, result.columns, result.rows)
 
   simd512.enable()
   var columns = List<u32>(), rows = List<u32>()

@@ -94,47 +94,66 @@ simd fn Projection.unproject_block(
   require ys.size == xs.size
   require latitudes.size == xs.size, longitudes.size == xs.size, flags.size == xs.size
 
-  tested claim @is_usable_or_blank(latitudes, longitudes, flags)
+  claim @is_usable_or_blank(latitudes, longitudes, flags)
 
   simd512.enable()
   @with_kind(kind => {
     for start in 0..flags.size by run_size {
+      invariant @is_usable_or_blank(
+        latitudes[..min(start, flags.size)],
+        longitudes[..min(start, flags.size)],
+        flags[..min(start, flags.size)],
+      )
+
       end = min(start + run_size, flags.size)
-      fetch_ahead(xs, start)
-      @find_latitudes(kind, xs[start..end], ys[start..end], edit latitudes[start..end])
-      fetch_ahead(ys, start)
-
-      // Most runs have nothing to flag, and nothing that's in the slack.
-      var inside = 0
-      for i in start..end {
-        east = @degrees_east(kind, xs[i], ys[i])
-        longitudes[i] = east
-        inside += if (@south_limit <= latitudes[i])
-            & (latitudes[i] <= @north_limit)
-            & (east.abs() <= 180.0) {
-          1
-        } else {
-          0
-        }
-      }
-
-      if inside == end - start {
-        for i in start..end {
-          longitudes[i] = wrap_longitude(@central_meridian + longitudes[i])
-        }
-
-        mark_usable(edit flags[start..end])
-      } else {
-        @flag_positions(
-          xs[start..end],
-          ys[start..end],
-          edit latitudes[start..end],
-          edit longitudes[start..end],
-          edit flags[start..end],
-        )
-      }
+      @unproject_run(
+        kind,
+        xs[start..end],
+        ys[start..end],
+        edit latitudes[start..end],
+        edit longitudes[start..end],
+        edit flags[start..end],
+      )
     }
   })
+}
+
+inline fn Projection.unproject_run(
+  self,
+  kind: Kind,
+  xs: [F64],
+  ys: [F64],
+  edit latitudes: [F64],
+  edit longitudes: [F64],
+  edit flags: [Flag],
+) {
+  require ys.size == xs.size
+  require latitudes.size == xs.size, longitudes.size == xs.size, flags.size == xs.size
+
+  claim @is_usable_or_blank(latitudes, longitudes, flags)
+
+  fetch_ahead(xs)
+  @find_latitudes(kind, xs, ys, edit latitudes)
+
+  // Most runs have nothing to flag, and nothing that's in the slack.
+  fetch_ahead(ys)
+  var inside = 0
+  for i, x in xs {
+    invariant inside <= i
+    invariant if inside == i {
+      every j in 0..i { @is_inside(latitudes[j], longitudes[j]) }
+    }
+
+    longitudes[i] = @degrees_east(kind, x, ys[i])
+    inside += if @is_inside(latitudes[i], longitudes[i]) { 1 } else { 0 }
+  }
+
+  if inside == flags.size {
+    for edit longitude in longitudes { longitude = wrap_longitude(@central_meridian + longitude) }
+    mark_usable(edit flags)
+  } else {
+    @flag_positions(xs, ys, edit latitudes, edit longitudes, edit flags)
+  }
 }
 
 // Returns how many degrees east of the central meridian a position is. That's past ±180 for one
@@ -203,7 +222,12 @@ inline fn Projection.twice_band_area(self, x: F64, y: F64) -> F64 {
 
 inline fn length_squared(x: F64, y: F64) -> F64 { x.mul_add(x, y * y) }
 
-// This is false for a NaN, which is what the formulas make of a NaN or of a square that overflows.
+inline fn Projection.is_inside(self, latitude: F64, degrees_east: F64) -> Bool {
+  (@south_limit <= latitude) & (latitude <= @north_limit) & (degrees_east.abs() <= 180.0)
+}
+
+// Like `is_inside`, with the slack. This is false for a NaN, which is what the formulas make of a
+// NaN or of a square that overflows.
 inline fn Projection.is_on_map(self, latitude: F64, degrees_east: F64) -> Bool {
   is_between_limits =
     (@south_limit - edge_slack <= latitude) & (latitude <= @north_limit + edge_slack)
@@ -223,6 +247,8 @@ simd fn Projection.flag_positions(
 ) {
   require xs.size == flags.size, ys.size == flags.size
   require latitudes.size == flags.size, longitudes.size == flags.size
+
+  claim @is_usable_or_blank(latitudes, longitudes, flags)
 
   hint.no_inline()
   simd512.enable()
