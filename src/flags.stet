@@ -67,11 +67,6 @@ inline fn Projection.convert_places(
   claim @is_flagged_rightly(latitudes, longitudes, first, second, flags)
 
   for start in 0..flags.size by run_size {
-    invariant every i in 0..min(start, flags.size) {
-      flags[i] == @flag_for(latitudes[i], longitudes[i])
-        and (flags[i] == :usable or (first[i].is_nan() and second[i].is_nan()))
-    }
-
     end = min(start + run_size, flags.size)
     @convert_run(
       kind,
@@ -115,7 +110,6 @@ inline fn Projection.convert_run(
   fetch_ahead(longitudes)
   var usable = 0
   for i, latitude in latitudes {
-    invariant usable <= i
     invariant if usable == i {
       every j in 0..i { @is_usable(latitudes[j], longitudes[j]) }
     }

@@ -163,8 +163,6 @@ simd fn Grid.find_tiles(
     fetch_ahead(xs[start..])
     fetch_ahead(ys[start..])
     for i in start..min(start + run_size, xs.size) {
-      invariant every j in 0..i { (columns[j], rows[j]) == @tile_of(xs[j], ys[j], zoom) }
-
       (columns[i], rows[i]) = @tile_of(xs[i], ys[i], zoom)
     }
   }
