@@ -74,8 +74,15 @@ demo.
 
 | Cores | `project` | `project_into` | `unproject_into` | `stretch_into` | `tiles_into` | `recommend` |
 |-|-|-|-|-|-|-|
-| 1 | 4.3 to 6.1 | 3.3 to 4.6 | 2.6 to 6.5 | 2.8 to 4.6 | 1.6 | 10 |
-| 4 | 2.0 to 2.6 | 1.0 to 1.5 | 0.9 to 2.2 | 0.9 to 1.5 | 0.5 | 3 |
+| 1 | 3.8 to 6.6 | 2.3 to 5.3 | 2.9 to 6.8 | 2.2 to 4.6 | 2.0 | 5 |
+| 4 | 1.2 to 1.9 | 0.6 to 1.2 | 0.9 to 1.4 | 0.6 to 1.2 | 0.6 | 1.4 |
+
+That machine is shared, and the same code can take twice as long when it's busy. A recommendation
+for a short list takes about 5 microseconds. A call allocates only its results, apart from at most
+400 KB in a recommendation.
+
+bench/load.stet is a mapping app's whole load: a worldwide layer of 20 million places, ten regions of
+a million and 2,000 tracks. A round of it takes about 1 s on four cores, and 2.8 s on one.
 
 ## What's proved
 - `project` and `stretch` give each place its own flag, at its own index. It's flagged exactly when it's
@@ -90,6 +97,7 @@ demo.
 ## What's only tested
 - Positions are within a micrometer of the textbook formulas, and match published examples.
 - The round trip is within a micrometer. The worst that a search of 36 million places found was 0.08.
+- Every call gives exactly the answers of a plain version that takes one point at a time.
 - The stretch is what a ruler finds on the map.
 - Every usable place lands in the zoom 0 square, and is inside the `bounds` of its tile and of no
   neighbor. Web Mercator's tiles are OpenStreetMap's.
