@@ -12,8 +12,6 @@ part src/tiles
 part src/coverage
 part src/recommend
 
-import arrays
-import hint
 import math { pi }
 import parallel
 import cpu/simd512

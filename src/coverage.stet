@@ -77,12 +77,12 @@ fn Neighbors.latitudes(self) -> (F64, F64) {
 // Returns the latitudes of the places on each side of each pivot.
 fn Sites.around(self, pivots: [F64; 3]) -> [(F64, F64); 3] {
   found = @summarize(
-    arrays.map(pivots, pivot => Neighbors.of(pivot)),
+    [Neighbors.of(pivots[0]), Neighbors.of(pivots[1]), Neighbors.of(pivots[2])],
     (edit found, block) => block.add_neighbors(edit found),
     (edit found, take more) => for k in 0..3 { found[k].join(more[k]) },
   )
 
-  arrays.map(found, neighbors => neighbors.latitudes())
+  [found[0].latitudes(), found[1].latitudes(), found[2].latitudes()]
 }
 
 simd fn Sites.add_neighbors(self, edit found: [Neighbors; 3]) {

@@ -140,7 +140,6 @@ simd fn Projection.flag_places(
 
   claim @is_flagged_rightly(latitudes, longitudes, first, second, flags)
 
-  hint.no_inline()
   simd512.enable()
   for i in 0..flags.size {
     is_usable = @is_usable(latitudes[i], longitudes[i])

@@ -124,7 +124,7 @@ simd fn find_dips(cones: [Projection; 3], south: F64, north: F64) -> [F64; 3] {
     if not has_moved { break }
   }
 
-  arrays.map(searches, search => search[0].before)
+  [searches[0][0].before, searches[1][0].before, searches[2][0].before]
 }
 
 // Returns the latitudes on each side of each cone's dip at which its scale falls to its target.
@@ -136,10 +136,11 @@ simd fn find_parallels(
   targets: [F64; 3],
 ) -> [(F64, F64); 3] {
   simd512.enable()
-  var searches = arrays.map(dips, dip => [
-    Bisection { before: south, past: dip },
-    Bisection { before: north, past: dip },
-  ])
+  var searches = [[Bisection { before: south, past: north }; 2]; 3]
+  for k, dip in dips {
+    searches[k] = [Bisection { before: south, past: dip }, Bisection { before: north, past: dip }]
+  }
+
   for _ in 0..bisection_rounds {
     var has_moved = false
     each_cone((k, kind) => {
@@ -152,7 +153,9 @@ simd fn find_parallels(
     if not has_moved { break }
   }
 
-  arrays.map(searches, sides => (sides[0].before, sides[1].before))
+  var parallels = [(south, north); 3]
+  for k, sides in searches { parallels[k] = (sides[0].before, sides[1].before) }
+  parallels
 }
 
 // Returns none if no cone reaches both parallels, or if they'd make a cylinder, which is ranked

@@ -250,7 +250,6 @@ simd fn Projection.flag_positions(
 
   claim @is_usable_or_blank(latitudes, longitudes, flags)
 
-  hint.no_inline()
   simd512.enable()
   for i in 0..flags.size {
     is_usable = @is_on_map(latitudes[i], longitudes[i])
