@@ -14,6 +14,15 @@ pub fn between(edit rng: random.Rng, low: F64, high: F64) -> F64 {
   low + (high - low) * rng.float()
 }
 
+// One ordinary projection of each kind.
+pub fn nine_kinds() -> List<Projection> {
+  Preserves.all.flat_map(preserves => [
+    Projection.cylindrical(preserves, 37.5, -96.0),
+    Projection.conic(preserves, 29.5, 45.5, -96.0),
+    Projection.polar(preserves, :south, 70.0),
+  ])
+}
+
 // Every kind of projection, with ordinary settings and with the most extreme that it accepts.
 pub fn projections() -> List<Projection> {
   limit = mapcoords.max_latitude
