@@ -1,6 +1,25 @@
 // Laws about several calls. This file is only here for its proofs, and callers can't import it.
 import ./mapcoords { Projection, Tile, Zoom, max_zoom }
 
+// A place gets the same answers wherever it is in a list, and whatever else is there.
+pub proof fn a_place_has_its_own_answers(
+  projection: Projection,
+  latitudes: [F64],
+  longitudes: [F64],
+  i: Size,
+) {
+  require longitudes.size == latitudes.size, i < latitudes.size
+
+  claim identical(
+    projection.project(latitudes, longitudes).get(i),
+    projection.project([latitudes[i]], [longitudes[i]]).get(0),
+  )
+  claim identical(
+    projection.stretch(latitudes, longitudes).get(i),
+    projection.stretch([latitudes[i]], [longitudes[i]]).get(0),
+  )
+}
+
 // A position has a tile at every zoom level if it's in the top tile's square, and otherwise at
 // none.
 pub proof fn the_square_is_tiled(

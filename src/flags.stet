@@ -59,12 +59,17 @@ inline fn Projection.convert_places(
   edit first: [F64],
   edit second: [F64],
   edit flags: [Flag],
-  formula: fn(F64, F64, F64) -> (F64, F64),
+  formula: pure fn(F64, F64, F64) -> (F64, F64),
 ) {
   require longitudes.size == latitudes.size
   require first.size == latitudes.size, second.size == latitudes.size, flags.size == latitudes.size
 
   claim @is_flagged_rightly(latitudes, longitudes, first, second, flags)
+  claim every i, latitude in latitudes {
+    if flags[i] == :usable {
+      identical((first[i], second[i]), formula(latitude, longitudes[i], @northing(kind, latitude)))
+    }
+  }
 
   for start in 0..flags.size by run_size {
     end = min(start + run_size, flags.size)
@@ -88,12 +93,17 @@ inline fn Projection.convert_run(
   edit first: [F64],
   edit second: [F64],
   edit flags: [Flag],
-  formula: fn(F64, F64, F64) -> (F64, F64),
+  formula: pure fn(F64, F64, F64) -> (F64, F64),
 ) {
   require longitudes.size == latitudes.size
   require first.size == latitudes.size, second.size == latitudes.size, flags.size == latitudes.size
 
   claim @is_flagged_rightly(latitudes, longitudes, first, second, flags)
+  claim every i, latitude in latitudes {
+    if flags[i] == :usable {
+      identical((first[i], second[i]), formula(latitude, longitudes[i], @northing(kind, latitude)))
+    }
+  }
 
   // Several short loops keep more vectors in flight than one long one, so a northing that takes
   // many steps is found first.
@@ -139,6 +149,11 @@ simd fn Projection.flag_places(
   require first.size == latitudes.size, second.size == latitudes.size, flags.size == latitudes.size
 
   claim @is_flagged_rightly(latitudes, longitudes, first, second, flags)
+  claim every i in 0..flags.size {
+    if flags[i] == :usable {
+      identical((first[i], second[i]), (old first[i], old second[i]))
+    }
+  }
 
   simd512.enable()
   for i in 0..flags.size {

@@ -10,11 +10,32 @@ pub fn Positions.get(self, i: Int) -> (F64, F64)? {
   if 0 <= i < @flags.size and @flags[i] == :usable { (@xs[i], @ys[i]) } else { none }
 }
 
+// Where a usable place is drawn.
+pub spec fn Projection.position_for(self, latitude: F64, longitude: F64) -> (F64, F64) {
+  @position(@kind(), @northing(@kind(), latitude), wrap_longitude(longitude - @central_meridian))
+}
+
+// Each usable place has its own position, at its own index, and the others are flagged.
+pub spec fn Projection.has_projected(
+  self,
+  latitudes: [F64],
+  longitudes: [F64],
+  xs: [F64],
+  ys: [F64],
+  flags: [Flag],
+) -> Bool {
+  @is_flagged_rightly(latitudes, longitudes, xs, ys, flags) and every i, flag in flags {
+    if flag == :usable {
+      identical((xs[i], ys[i]), @position_for(latitudes[i], longitudes[i]))
+    }
+  }
+}
+
 // Returns where each place is on the map.
 pub fn Projection.project(self, latitudes: [F64], longitudes: [F64]) -> Positions {
   require longitudes.size == latitudes.size
 
-  claim @is_flagged_rightly(latitudes, longitudes, result.xs, result.ys, result.flags)
+  claim @has_projected(latitudes, longitudes, result.xs, result.ys, result.flags)
 
   var xs = List.filled(latitudes.size, 0.0), ys = List.filled(latitudes.size, 0.0)
   var flags = List.filled(latitudes.size, Flag.usable)
@@ -39,7 +60,7 @@ pub fn Projection.project_into(
   require longitudes.size == latitudes.size
   require xs.size == latitudes.size, ys.size == latitudes.size, flags.size == latitudes.size
 
-  claim @is_flagged_rightly(latitudes, longitudes, xs, ys, flags)
+  claim @has_projected(latitudes, longitudes, xs, ys, flags)
 
   if latitudes.size <= block_size {
     @project_block(latitudes, longitudes, edit xs, edit ys, edit flags)
@@ -69,7 +90,7 @@ simd fn Projection.project_block(
   require longitudes.size == latitudes.size
   require xs.size == latitudes.size, ys.size == latitudes.size, flags.size == latitudes.size
 
-  claim @is_flagged_rightly(latitudes, longitudes, xs, ys, flags)
+  claim @has_projected(latitudes, longitudes, xs, ys, flags)
 
   simd512.enable()
   @with_kind(kind => {

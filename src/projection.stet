@@ -94,6 +94,21 @@ pub Projection is Shown {
   }
 }
 
+// The kind that `with_kind` has to choose.
+spec fn Projection.kind(self) -> Kind {
+  kinds = match @surface {
+    :cylindrical(_) => (Kind.mercator, Kind.equal_area_cylinder, Kind.equirectangular)
+    :conic(_, _) => (Kind.conformal_cone, Kind.albers, Kind.equidistant_cone)
+    :polar(_, _) => (Kind.stereographic, Kind.equal_area_polar, Kind.equidistant_polar)
+  }
+
+  match @preserves {
+    :angles => kinds.0
+    :areas => kinds.1
+    :distances => kinds.2
+  }
+}
+
 // Calls `work` with this projection's kind. Each arm gets its own copy of `work`, in which the kind
 // is a constant, so a loop there has only that kind's formulas.
 inline fn Projection.with_kind(self, work: fn(Kind)) {

@@ -24,13 +24,34 @@ pub fn Stretches.get(self, i: Int) -> Stretch? {
   Stretch { north_south: @north_south[i], east_west: @east_west[i] }
 }
 
+// The stretch at a usable place, which depends only on its latitude.
+pub spec fn Projection.stretch_for(self, latitude: F64) -> Stretch {
+  @stretch_at(@kind(), latitude, @northing(@kind(), latitude))
+}
+
+// Each usable place has its own stretch, at its own index, and the others are flagged.
+pub spec fn Projection.has_measured(
+  self,
+  latitudes: [F64],
+  longitudes: [F64],
+  north_south: [F64],
+  east_west: [F64],
+  flags: [Flag],
+) -> Bool {
+  @is_flagged_rightly(latitudes, longitudes, north_south, east_west, flags)
+    and every i, flag in flags {
+      if flag == :usable {
+        stretch = @stretch_for(latitudes[i])
+        identical((north_south[i], east_west[i]), (stretch.north_south, stretch.east_west))
+      }
+    }
+}
+
 // Returns the stretch at each place.
 pub fn Projection.stretch(self, latitudes: [F64], longitudes: [F64]) -> Stretches {
   require longitudes.size == latitudes.size
 
-  claim @is_flagged_rightly(
-    latitudes, longitudes, result.north_south, result.east_west, result.flags,
-  )
+  claim @has_measured(latitudes, longitudes, result.north_south, result.east_west, result.flags)
 
   var north_south = List.filled(latitudes.size, 0.0), east_west = List.filled(latitudes.size, 0.0)
   var flags = List.filled(latitudes.size, Flag.usable)
@@ -55,7 +76,7 @@ pub fn Projection.stretch_into(
   require longitudes.size == latitudes.size, flags.size == latitudes.size
   require north_south.size == latitudes.size, east_west.size == latitudes.size
 
-  claim @is_flagged_rightly(latitudes, longitudes, north_south, east_west, flags)
+  claim @has_measured(latitudes, longitudes, north_south, east_west, flags)
 
   if latitudes.size <= block_size {
     @stretch_block(latitudes, longitudes, edit north_south, edit east_west, edit flags)
@@ -85,7 +106,7 @@ simd fn Projection.stretch_block(
   require longitudes.size == latitudes.size, flags.size == latitudes.size
   require north_south.size == latitudes.size, east_west.size == latitudes.size
 
-  claim @is_flagged_rightly(latitudes, longitudes, north_south, east_west, flags)
+  claim @has_measured(latitudes, longitudes, north_south, east_west, flags)
 
   simd512.enable()
   @with_kind(kind => {
