@@ -20,6 +20,40 @@ pub proof fn a_place_has_its_own_answers(
   )
 }
 
+// So does a position.
+pub proof fn a_position_has_its_own_answers(
+  projection: Projection,
+  xs: [F64],
+  ys: [F64],
+  zoom: Zoom,
+  i: Size,
+) {
+  require ys.size == xs.size, i < xs.size
+
+  claim identical(
+    projection.unproject(xs, ys).get(i),
+    projection.unproject([xs[i]], [ys[i]]).get(0),
+  )
+  claim projection.tiles_at(xs, ys, zoom).get(i)
+    == projection.tiles_at([xs[i]], [ys[i]], zoom).get(0)
+}
+
+// A caller who ignores the flags, and passes on a flagged place's numbers, still gets no answer.
+pub proof fn a_flagged_place_stays_flagged(
+  projection: Projection,
+  latitudes: [F64],
+  longitudes: [F64],
+  zoom: Zoom,
+  i: Size,
+) {
+  require longitudes.size == latitudes.size, i < latitudes.size
+  require projection.flag_for(latitudes[i], longitudes[i]) != :usable
+
+  spec positions = projection.project(latitudes, longitudes)
+  claim projection.unproject(positions.xs, positions.ys).flags[i] == :invalid
+  claim projection.tiles_at(positions.xs, positions.ys, zoom).get(i) is none
+}
+
 // A position has a tile at every zoom level if it's in the top tile's square, and otherwise at
 // none.
 pub proof fn the_square_is_tiled(

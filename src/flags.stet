@@ -41,6 +41,10 @@ inline fn is_place(latitude: F64, longitude: F64) -> Bool {
   (latitude.abs() <= 90.0) & is_longitude(longitude)
 }
 
+inline fn is_position(x: F64, y: F64) -> Bool {
+  (x.abs() <= F64.max_value()) & (y.abs() <= F64.max_value())
+}
+
 inline fn Projection.is_usable(self, latitude: F64, longitude: F64) -> Bool {
   (@south_limit <= latitude) & (latitude <= @north_limit) & is_longitude(longitude)
 }

@@ -96,6 +96,8 @@ pub Projection is Shown {
 
 // The kind that `with_kind` has to choose.
 spec fn Projection.kind(self) -> Kind {
+  opaque
+
   kinds = match @surface {
     :cylindrical(_) => (Kind.mercator, Kind.equal_area_cylinder, Kind.equirectangular)
     :conic(_, _) => (Kind.conformal_cone, Kind.albers, Kind.equidistant_cone)

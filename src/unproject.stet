@@ -33,13 +33,84 @@ pub spec fn Projection.is_usable_or_blank(
   }
 }
 
+// The latitude of the parallel that passes through a position, which `find_latitudes` is proved to
+// find. For a position that's off the map, it's beyond a limit, or NaN.
+spec fn Projection.latitude_for(self, kind: Kind, x: F64, y: F64) -> F64 {
+  opaque
+
+  (squared, diameter) = (length_squared(x, y), @globe_diameter())
+  twice_area = @twice_band_area(x, y)
+  match kind {
+    :mercator => trig.latitude_of_isometric(1.0 / @origin_girth * y)
+    :equal_area_cylinder => trig.asin(@origin_girth / (earth_radius * earth_radius) * y)
+    :equirectangular => (1.0 / meters_per_degree) * y
+    :conformal_cone => {
+      logarithm =
+        trig.ln_ratio(@girth_squared(x, y), @origin_girth * @origin_girth, -@taper * twice_area)
+      trig.latitude_of_isometric(-0.5 / @taper * logarithm)
+    }
+    :albers => trig.asin(0.5 / (earth_radius * earth_radius) * twice_area)
+    :equidistant_cone =>
+      twice_area / (meters_per_degree * (@origin_girth + @girth_squared(x, y).sqrt()))
+    :stereographic => @pole_latitude() - 2.0 * @taper * trig.atan_ratio(squared.sqrt(), diameter)
+    :equal_area_polar => {
+      half = trig.atan_ratio(squared.sqrt(), (diameter * diameter - squared).sqrt())
+      @pole_latitude() - 2.0 * @taper * half
+    }
+    :equidistant_polar => @pole_latitude() - @taper / meters_per_degree * squared.sqrt()
+  }
+}
+
+// This keeps the arctangent's polynomial out of the proofs that don't need it.
+spec fn Projection.east_for(self, kind: Kind, x: F64, y: F64) -> F64 {
+  opaque
+
+  @degrees_east(kind, x, y)
+}
+
+// The rule for a position's flag, which the vector code is proved to follow.
+pub spec fn Projection.flag_at(self, x: F64, y: F64) -> Flag {
+  opaque
+
+  if not (x.is_finite() and y.is_finite()) { return :invalid }
+  is_on_map = @south_limit - 1e-10 <= @latitude_for(@kind(), x, y) <= @north_limit + 1e-10
+    and @east_for(@kind(), x, y).abs() <= 180.0 + 1e-10
+  if is_on_map { :usable } else { :outside }
+}
+
+// The latitude and longitude at a usable position.
+pub spec fn Projection.place_for(self, x: F64, y: F64) -> (F64, F64) {
+  opaque
+
+  latitude = @latitude_for(@kind(), x, y).clamp(@south_limit, @north_limit)
+  east = @east_for(@kind(), x, y).clamp(-180.0, 180.0)
+  (latitude, wrap_longitude(@central_meridian + east))
+}
+
+// Each position has its own flag, and its own place if it's usable, at its own index.
+pub spec fn Projection.has_unprojected(
+  self,
+  xs: [F64],
+  ys: [F64],
+  latitudes: [F64],
+  longitudes: [F64],
+  flags: [Flag],
+) -> Bool {
+  xs.size == flags.size
+    and ys.size == flags.size
+    and @is_usable_or_blank(latitudes, longitudes, flags)
+    and every i, flag in flags {
+      flag == @flag_at(xs[i], ys[i])
+        and (flag != :usable or identical((latitudes[i], longitudes[i]), @place_for(xs[i], ys[i])))
+    }
+}
+
 // Returns the place at each position, with a longitude from -180 to 180. A position that no usable
 // place maps to is flagged as outside.
 pub fn Projection.unproject(self, xs: [F64], ys: [F64]) -> Places {
   require ys.size == xs.size
 
-  claim result.flags.size == xs.size
-  claim @is_usable_or_blank(result.latitudes, result.longitudes, result.flags)
+  claim @has_unprojected(xs, ys, result.latitudes, result.longitudes, result.flags)
 
   var latitudes = List.filled(xs.size, 0.0), longitudes = List.filled(xs.size, 0.0)
   var flags = List.filled(xs.size, Flag.usable)
@@ -64,7 +135,7 @@ pub fn Projection.unproject_into(
   require ys.size == xs.size
   require latitudes.size == xs.size, longitudes.size == xs.size, flags.size == xs.size
 
-  claim @is_usable_or_blank(latitudes, longitudes, flags)
+  claim @has_unprojected(xs, ys, latitudes, longitudes, flags)
 
   if xs.size <= block_size {
     @unproject_block(xs, ys, edit latitudes, edit longitudes, edit flags)
@@ -94,12 +165,14 @@ simd fn Projection.unproject_block(
   require ys.size == xs.size
   require latitudes.size == xs.size, longitudes.size == xs.size, flags.size == xs.size
 
-  claim @is_usable_or_blank(latitudes, longitudes, flags)
+  claim @has_unprojected(xs, ys, latitudes, longitudes, flags)
 
   simd512.enable()
   @with_kind(kind => {
     for start in 0..flags.size by run_size {
-      invariant @is_usable_or_blank(
+      invariant @has_unprojected(
+        xs[..min(start, flags.size)],
+        ys[..min(start, flags.size)],
         latitudes[..min(start, flags.size)],
         longitudes[..min(start, flags.size)],
         flags[..min(start, flags.size)],
@@ -129,8 +202,9 @@ inline fn Projection.unproject_run(
 ) {
   require ys.size == xs.size
   require latitudes.size == xs.size, longitudes.size == xs.size, flags.size == xs.size
+  proved require kind == @kind()
 
-  claim @is_usable_or_blank(latitudes, longitudes, flags)
+  claim @has_unprojected(xs, ys, latitudes, longitudes, flags)
 
   fetch_ahead(xs)
   @find_latitudes(kind, xs, ys, edit latitudes)
@@ -140,20 +214,42 @@ inline fn Projection.unproject_run(
   var inside = 0
   for i, x in xs {
     invariant inside <= i
+    invariant every j in 0..i { identical(longitudes[j], @east_for(kind, xs[j], ys[j])) }
     invariant if inside == i {
-      every j in 0..i { @is_inside(latitudes[j], longitudes[j]) }
+      every j in 0..i {
+        @is_inside(latitudes[j], longitudes[j]) and is_position(xs[j], ys[j])
+      }
     }
 
     longitudes[i] = @degrees_east(kind, x, ys[i])
-    inside += if @is_inside(latitudes[i], longitudes[i]) { 1 } else { 0 }
+    inside += if @is_inside(latitudes[i], longitudes[i]) & is_position(x, ys[i]) { 1 } else { 0 }
   }
 
   if inside == flags.size {
+    prove every i, x in xs {
+      @flag_at(x, ys[i]) == :usable
+        and identical(
+          (latitudes[i], wrap_longitude(@central_meridian + longitudes[i])),
+          @place_for(x, ys[i]),
+        )
+    } by {
+      inside_needs_no_slack(self, x, ys[i], latitudes[i], longitudes[i])
+    }
+
     for edit longitude in longitudes { longitude = wrap_longitude(@central_meridian + longitude) }
     mark_usable(edit flags)
   } else {
     @flag_positions(xs, ys, edit latitudes, edit longitudes, edit flags)
   }
+}
+
+proof fn inside_needs_no_slack(map: Projection, x: F64, y: F64, latitude: F64, east: F64) {
+  require identical(latitude, map.latitude_for(map.kind(), x, y))
+  require identical(east, map.east_for(map.kind(), x, y))
+  require is_position(x, y), map.is_inside(latitude, east)
+
+  claim map.flag_at(x, y) == :usable
+  claim identical((latitude, wrap_longitude(map.central_meridian + east)), map.place_for(x, y))
 }
 
 // Returns how many degrees east of the central meridian a position is. That's past ±180 for one
@@ -166,6 +262,8 @@ inline fn Projection.degrees_east(self, kind: Kind, x: F64, y: F64) -> F64 {
 // A formula that takes many steps is split into several loops, which keep more vectors in flight.
 inline fn Projection.find_latitudes(self, kind: Kind, xs: [F64], ys: [F64], edit latitudes: [F64]) {
   require ys.size == xs.size, latitudes.size == xs.size
+
+  claim every i, x in xs { identical(latitudes[i], @latitude_for(kind, x, ys[i])) }
 
   match kind {
     :mercator => {
@@ -247,13 +345,17 @@ simd fn Projection.flag_positions(
 ) {
   require xs.size == flags.size, ys.size == flags.size
   require latitudes.size == flags.size, longitudes.size == flags.size
+  proved require every i, x in xs {
+    identical(latitudes[i], @latitude_for(@kind(), x, ys[i]))
+      and identical(longitudes[i], @east_for(@kind(), x, ys[i]))
+  }
 
-  claim @is_usable_or_blank(latitudes, longitudes, flags)
+  claim @has_unprojected(xs, ys, latitudes, longitudes, flags)
 
   simd512.enable()
   for i in 0..flags.size {
-    is_usable = @is_on_map(latitudes[i], longitudes[i])
-    is_finite = (xs[i].abs() <= F64.max_value()) & (ys[i].abs() <= F64.max_value())
+    is_finite = is_position(xs[i], ys[i])
+    is_usable = is_finite & @is_on_map(latitudes[i], longitudes[i])
     latitude = latitudes[i].clamp(@south_limit, @north_limit)
     longitude = wrap_longitude(@central_meridian + longitudes[i].clamp(-180.0, 180.0))
     flags[i] = flag_of(is_usable, is_finite)
