@@ -10,10 +10,12 @@ pub proof fn a_place_has_its_own_answers(
 ) {
   require longitudes.size == latitudes.size, i < latitudes.size
 
-  claim identical(
-    projection.project(latitudes, longitudes).get(i),
-    projection.project([latitudes[i]], [longitudes[i]]).get(0),
-  )
+  claim if projection.project(latitudes, longitudes) returns together {
+    if projection.project([latitudes[i]], [longitudes[i]]) returns alone {
+      identical(together.get(i), alone.get(0))
+    }
+  }
+
   claim identical(
     projection.stretch(latitudes, longitudes).get(i),
     projection.stretch([latitudes[i]], [longitudes[i]]).get(0),
@@ -49,9 +51,10 @@ pub proof fn a_flagged_place_stays_flagged(
   require longitudes.size == latitudes.size, i < latitudes.size
   require projection.flag_for(latitudes[i], longitudes[i]) != :usable
 
-  spec positions = projection.project(latitudes, longitudes)
-  claim projection.unproject(positions.xs, positions.ys).flags[i] == :invalid
-  claim projection.tiles_at(positions.xs, positions.ys, zoom).get(i) is none
+  claim if projection.project(latitudes, longitudes) returns positions {
+    projection.unproject(positions.xs, positions.ys).flags[i] == :invalid
+      and projection.tiles_at(positions.xs, positions.ys, zoom).get(i) is none
+  }
 }
 
 // A position has a tile at every zoom level if it's in the top tile's square, and otherwise at

@@ -54,7 +54,7 @@ inline fn flag_of(is_usable: Bool, is_valid: Bool) -> Flag {
 }
 
 // Gives each place its flag, and the two numbers that `formula` makes of its latitude, its
-// longitude and its northing.
+// longitude and its northing. If those are positions, they're kept inside the grid's square.
 inline fn Projection.convert_places(
   self,
   kind: Kind,
@@ -63,6 +63,7 @@ inline fn Projection.convert_places(
   edit first: [F64],
   edit second: [F64],
   edit flags: [Flag],
+  is_for_positions: Bool,
   formula: pure fn(F64, F64, F64) -> (F64, F64),
 ) {
   require longitudes.size == latitudes.size
@@ -71,7 +72,12 @@ inline fn Projection.convert_places(
   claim @is_flagged_rightly(latitudes, longitudes, first, second, flags)
   claim every i, latitude in latitudes {
     if flags[i] == :usable {
-      identical((first[i], second[i]), formula(latitude, longitudes[i], @northing(kind, latitude)))
+      answer = formula(latitude, longitudes[i], @northing(kind, latitude))
+      if is_for_positions {
+        @grid.is_kept_inside(answer.0, first[i]) and @grid.is_kept_inside(answer.1, second[i])
+      } else {
+        identical((first[i], second[i]), answer)
+      }
     }
   }
 
@@ -84,6 +90,7 @@ inline fn Projection.convert_places(
       edit first[start..end],
       edit second[start..end],
       edit flags[start..end],
+      is_for_positions,
       formula,
     )
   }
@@ -97,6 +104,7 @@ inline fn Projection.convert_run(
   edit first: [F64],
   edit second: [F64],
   edit flags: [Flag],
+  is_for_positions: Bool,
   formula: pure fn(F64, F64, F64) -> (F64, F64),
 ) {
   require longitudes.size == latitudes.size
@@ -105,7 +113,12 @@ inline fn Projection.convert_run(
   claim @is_flagged_rightly(latitudes, longitudes, first, second, flags)
   claim every i, latitude in latitudes {
     if flags[i] == :usable {
-      identical((first[i], second[i]), formula(latitude, longitudes[i], @northing(kind, latitude)))
+      answer = formula(latitude, longitudes[i], @northing(kind, latitude))
+      if is_for_positions {
+        @grid.is_kept_inside(answer.0, first[i]) and @grid.is_kept_inside(answer.1, second[i])
+      } else {
+        identical((first[i], second[i]), answer)
+      }
     }
   }
 
@@ -122,21 +135,44 @@ inline fn Projection.convert_run(
 
   // Most runs have nothing to flag, and counting is faster than narrowing each test to a byte.
   fetch_ahead(longitudes)
-  var usable = 0
+  var usable = 0, beyond = 0
   for i, latitude in latitudes {
     invariant if usable == i {
       every j in 0..i { @is_usable(latitudes[j], longitudes[j]) }
     }
 
+    invariant beyond >= 0 and (is_for_positions or beyond == 0)
+    invariant if is_for_positions and beyond == 0 {
+      every j in 0..i {
+        not @is_usable(latitudes[j], longitudes[j]) or @grid.has(first[j], second[j])
+      }
+    }
+
     northing = if has_slow_northing { second[i] } else { @northing(kind, latitude) }
     (first[i], second[i]) = formula(latitude, longitudes[i], northing)
-    usable += if @is_usable(latitude, longitudes[i]) { 1 } else { 0 }
+    is_usable = @is_usable(latitude, longitudes[i])
+    is_beyond = is_for_positions & (not @grid.has(first[i], second[i]))
+    usable += if is_usable { 1 } else { 0 }
+    beyond += if is_usable & is_beyond { 1 } else { 0 }
+  }
+
+  spec xs = first
+  spec ys = second
+  prove every i, latitude in latitudes {
+    identical((xs[i], ys[i]), formula(latitude, longitudes[i], @northing(kind, latitude)))
   }
 
   if usable == flags.size {
     mark_usable(edit flags)
   } else {
     @flag_places(latitudes, longitudes, edit first, edit second, edit flags)
+  }
+
+  if beyond > 0 { @grid.keep_all_inside(edit first, edit second, flags) }
+  prove every i, flag in flags {
+    if flag == :usable and is_for_positions {
+      @grid.is_kept_inside(xs[i], first[i]) and @grid.is_kept_inside(ys[i], second[i])
+    }
   }
 }
 

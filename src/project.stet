@@ -10,7 +10,7 @@ pub fn Positions.get(self, i: Int) -> (F64, F64)? {
   if 0 <= i < @flags.size and @flags[i] == :usable { (@xs[i], @ys[i]) } else { none }
 }
 
-// Where a usable place is drawn.
+// Where the formulas put a usable place.
 pub spec fn Projection.position_for(self, latitude: F64, longitude: F64) -> (F64, F64) {
   @position(@kind(), @northing(@kind(), latitude), wrap_longitude(longitude - @central_meridian))
 }
@@ -26,7 +26,8 @@ pub spec fn Projection.has_projected(
 ) -> Bool {
   @is_flagged_rightly(latitudes, longitudes, xs, ys, flags) and every i, flag in flags {
     if flag == :usable {
-      identical((xs[i], ys[i]), @position_for(latitudes[i], longitudes[i]))
+      (x, y) = @position_for(latitudes[i], longitudes[i])
+      @grid.is_kept_inside(x, xs[i]) and @grid.is_kept_inside(y, ys[i])
     }
   }
 }
@@ -101,7 +102,8 @@ simd fn Projection.project_block(
       edit xs,
       edit ys,
       edit flags,
-      (_, longitude, northing) => {
+      is_for_positions: true,
+      formula: (_, longitude, northing) => {
         @position(kind, northing, wrap_longitude(longitude - @central_meridian))
       },
     )
@@ -110,15 +112,13 @@ simd fn Projection.project_block(
 
 // Returns the position of a place that's so many degrees east of the central meridian.
 inline fn Projection.position(self, kind: Kind, northing: F64, east: F64) -> (F64, F64) {
-  if kind.is_cylinder() {
-    return (@grid.keep_inside(@origin_degree() * east), @grid.keep_inside(northing))
-  }
+  if kind.is_cylinder() { return (@origin_degree() * east, northing) }
 
   // The parallel is an arc. A chord of it leans by half of the angle that the arc turns through.
   lean = 0.5 * @taper * east
   sine = trig.sin(lean)
   chord = 2.0 / @taper * @girth_at(northing) * sine
-  (@grid.keep_inside(chord * trig.cos(lean)), @grid.keep_inside(chord.mul_add(sine, northing)))
+  (chord * trig.cos(lean), chord.mul_add(sine, northing))
 }
 
 // A latitude's northing is the y at which its parallel crosses the central meridian.

@@ -117,7 +117,8 @@ simd fn Projection.stretch_block(
       edit north_south,
       edit east_west,
       edit flags,
-      (latitude, _, northing) => {
+      is_for_positions: false,
+      formula: (latitude, _, northing) => {
         stretch = @stretch_at(kind, latitude, northing)
         (stretch.north_south, stretch.east_west)
       },

@@ -215,6 +215,45 @@ fn Projection.with_grid(self) -> Projection {
   Projection { ..self, grid: Grid { unit: reach / 180.0 } }
 }
 
-// Pulls in a coordinate that rounding has put a few nanometers beyond the square, so that every
-// usable place has a tile.
-inline fn Grid.keep_inside(self, offset: F64) -> F64 { offset.clamp(-@half_side(), @half_side()) }
+// Rounding can put a usable place beyond the square. The most that a search found was 0.07
+// micrometers.
+const square_slack = 1e-6
+
+// `kept` is the nearest coordinate to `offset` in the square, and is within a micrometer of it.
+spec fn Grid.is_kept_inside(self, offset: F64, kept: F64) -> Bool {
+  opaque
+
+  claim if identical(kept, offset) and offset.abs() <= @half_side() { result }
+
+  identical(kept, offset.clamp(-@half_side(), @half_side()))
+    and (kept == offset or (kept - offset).abs() <= 1e-6)
+}
+
+// Takes back the rounding, so that every usable place has a tile. Anything more is a bug in a
+// formula or in the square's size, and moving it to the edge would make it look like an answer.
+fn Grid.keep_inside(self, offset: F64) -> F64 {
+  claim @is_kept_inside(offset, result)
+
+  kept = offset.clamp(-@half_side(), @half_side())
+  if not ((kept - offset).abs() <= square_slack) {
+    panic("only rounding puts a usable place beyond the zoom 0 tile")
+  }
+
+  kept
+}
+
+fn Grid.keep_all_inside(self, edit xs: [F64], edit ys: [F64], flags: [Flag]) {
+  require xs.size == flags.size, ys.size == flags.size
+
+  claim every i, flag in flags {
+    if flag == :usable {
+      @is_kept_inside(old xs[i], xs[i]) and @is_kept_inside(old ys[i], ys[i])
+    } else {
+      identical((xs[i], ys[i]), (old xs[i], old ys[i]))
+    }
+  }
+
+  for i, flag in flags {
+    if flag == :usable { (xs[i], ys[i]) = (@keep_inside(xs[i]), @keep_inside(ys[i])) }
+  }
+}

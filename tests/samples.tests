@@ -65,6 +65,36 @@ pub fn random_projections(seed: Int) -> List<Projection> {
   all
 }
 
+// Every cone that can be made from parallels at a limit, at the equator or a hair apart.
+pub fn extreme_cones() -> List<Projection> {
+  northern = [
+    0.0,
+    5e-324,
+    1e-15,
+    2e-15,
+    1e-9,
+    30.0,
+    30.000000001,
+    60.0,
+    60.00000000000001,
+    85.0,
+    mapcoords.max_latitude,
+  ]
+  parallels = northern.flat_map(parallel => [parallel, -parallel])
+  var all = List<Projection>()
+  for preserves in Preserves.all {
+    for i, first in parallels {
+      for second in parallels[i..] {
+        all.push(Projection.conic(preserves, first, second) catch :bad_standard_parallel(_) {
+          continue
+        })
+      }
+    }
+  }
+
+  all
+}
+
 // Random usable places, and then the edges, corners and axes of the usable area.
 pub fn usable_places(projection: Projection, seed: Int, count: Size) -> Points {
   (south, north) = textbook.usable_latitudes(projection)
