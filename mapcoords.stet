@@ -11,6 +11,7 @@ part src/stretch
 part src/tiles
 part src/coverage
 part src/recommend
+part proofs/tiles
 
 import math { pi }
 import parallel

@@ -71,15 +71,64 @@ pub proof fn the_square_is_tiled(
   spec square = projection.bounds(Tile { zoom: 0, column: 0, row: 0 })
   claim (projection.tiles_at(xs, ys, zoom).get(i) is not none)
     == (square.left <= xs[i] <= square.right and square.bottom <= ys[i] <= square.top)
+
+  mapcoords.the_top_tile_is_the_square(projection, xs[i], ys[i])
 }
 
-// Zooming in finds a position in one of the four quarters of the tile that it was in.
-pub proof fn tiles_nest(projection: Projection, xs: [F64], ys: [F64], zoom: Zoom, i: Size) {
-  require ys.size == xs.size, i < xs.size, zoom < max_zoom
+// A position is inside the bounds of the tile that it's given, and of no other at that zoom level.
+pub proof fn only_its_own_tile_holds_a_position(
+  projection: Projection,
+  xs: [F64],
+  ys: [F64],
+  tile: Tile,
+  i: Size,
+) {
+  require ys.size == xs.size, i < xs.size
 
-  claim if projection.tiles_at(xs, ys, zoom).get(i) is some(parent) {
-    projection.tiles_at(xs, ys, zoom + 1).get(i) is some(child)
-      and child.column / 2 == parent.column
-      and child.row / 2 == parent.row
+  claim projection.is_in_tile(xs[i], ys[i], tile)
+    == (projection.tiles_at(xs, ys, tile.zoom).get(i) == tile)
+
+  mapcoords.a_tile_holds_its_own(projection, xs[i], ys[i], tile)
+}
+
+// Keeping a usable place in the square never hides a wrong position.
+pub proof fn a_usable_place_is_barely_moved(
+  projection: Projection,
+  latitudes: [F64],
+  longitudes: [F64],
+  i: Size,
+) {
+  require longitudes.size == latitudes.size, i < latitudes.size
+  require projection.flag_for(latitudes[i], longitudes[i]) == :usable
+
+  spec exact = projection.position_for(latitudes[i], longitudes[i])
+  claim if projection.project(latitudes, longitudes) returns positions {
+    positions.get(i) is some((x, y)) and (x - exact.0).abs() <= 1e-6 and (y - exact.1).abs() <= 1e-6
+  }
+}
+
+// The spec's rule, from a place to its tile. `other` is any tile at all, at any zoom level.
+pub proof fn a_usable_place_is_in_exactly_one_tile(
+  projection: Projection,
+  latitudes: [F64],
+  longitudes: [F64],
+  other: Tile,
+  i: Size,
+) {
+  require longitudes.size == latitudes.size, i < latitudes.size
+  require projection.flag_for(latitudes[i], longitudes[i]) == :usable
+
+  claim if projection.project(latitudes, longitudes) returns positions {
+    projection.tiles_at(positions.xs, positions.ys, other.zoom).get(i) is some(own)
+      and own.zoom == other.zoom
+      and projection.is_in_tile(positions.xs[i], positions.ys[i], other) == (other == own)
+  }
+
+  prove every x: F64 {
+    every y: F64 {
+      projection.is_in_tile(x, y, other) == projection.has_number(x, y, other)
+    }
+  } by {
+    mapcoords.a_tile_holds_its_own(projection, x, y, other)
   }
 }

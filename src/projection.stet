@@ -243,9 +243,18 @@ pub fn Projection.stereographic(
   standard_parallel: F64,
   central_meridian: F64 = 0.0,
 ) -> Projection fails SetupError {
-  projection = plane(:angles, pole, standard_parallel, checked_meridian(central_meridian))
-  check_parallel(standard_parallel, projection.south_limit, projection.north_limit)
-  projection
+  meridian = checked_meridian(central_meridian)
+  (south_limit, north_limit) = pole.limits()
+  check_parallel(standard_parallel, south_limit, north_limit)
+  plane(:angles, pole, standard_parallel, meridian)
+}
+
+// The southern and northern limits of a map around this pole.
+fn Pole.limits(self) -> (F64, F64) {
+  match self {
+    :north => (-far_latitude, 90.0)
+    :south => (-90.0, far_latitude)
+  }
 }
 
 fn plane(
@@ -256,11 +265,7 @@ fn plane(
 ) -> Projection {
   proved require -180.0 <= central_meridian <= 180.0
 
-  (south_limit, north_limit, taper) = match pole {
-    :north => (-far_latitude, 90.0, 1.0)
-    :south => (-90.0, far_latitude, -1.0)
-  }
-
+  (south_limit, north_limit) = pole.limits()
   Projection {
     preserves,
     surface: :polar(pole, standard_parallel),
@@ -268,7 +273,7 @@ fn plane(
     south_limit,
     north_limit,
     origin_girth: 0.0,
-    taper,
+    taper: pole.latitude / 90.0,
     scale_at_pole: pole_scale(pole, standard_parallel),
   }.with_grid()
 }

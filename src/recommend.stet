@@ -64,6 +64,8 @@ fn Area.best_cylinder(self, preserves: Preserves, around_equator: (F64, F64)) ->
 
 fn Area.best_polar(self, preserves: Preserves) -> Recommendation? {
   pole: Pole = if @south + @north >= 0.0 { :north } else { :south }
+  (south_limit, north_limit) = pole.limits()
+  if @south < south_limit or @north > north_limit { return none }
 
   // Only a stereographic map can be scaled and still preserve what it should.
   var standard_parallel = pole.latitude

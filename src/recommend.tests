@@ -69,6 +69,7 @@ fn PlainArea.cylinder(self, preserves: Preserves) -> Recommendation? {
 
 fn PlainArea.polar(self, preserves: Preserves) -> Recommendation? {
   pole: Pole = if @south + @north >= 0.0 { :north } else { :south }
+  if (if pole == :north { -@south } else { @north }) > 60.0 { return none }
   var standard_parallel = pole.latitude
   if preserves == :angles {
     half = between_cosines((pole.latitude - @south) / 2.0, (pole.latitude - @north) / 2.0)

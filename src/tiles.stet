@@ -54,6 +54,13 @@ spec fn Grid.has_numbered(
     }
 }
 
+// The rule that's given on `Bounds`.
+pub spec fn Projection.is_in_tile(self, x: F64, y: F64, tile: Tile) -> Bool {
+  (bounds, last) = (@bounds(tile), (1 << tile.zoom) - 1)
+  (bounds.left <= x < bounds.right or (tile.column == last and x == bounds.right))
+    and (bounds.bottom < y <= bounds.top or (tile.row == last and y == bounds.bottom))
+}
+
 // Returns the tile that each position is in.
 pub fn Projection.tiles_at(self, xs: [F64], ys: [F64], zoom: Zoom) -> Tiles {
   require ys.size == xs.size
@@ -99,12 +106,13 @@ pub fn Projection.tiles_into(
 // Returns where a tile is on the map. Neighbors give exactly the same number for the edge between
 // them.
 pub fn Projection.bounds(self, tile: Tile) -> Bounds {
-  cells = F64(1 << (max_zoom - tile.zoom))
+  cells = 1 << (max_zoom - tile.zoom)
+  (column, row) = (Int(tile.column), Int(tile.row))
   Bounds {
-    left: @grid.edge(F64(tile.column) * cells),
-    right: @grid.edge((F64(tile.column) + 1.0) * cells),
-    bottom: -@grid.edge((F64(tile.row) + 1.0) * cells),
-    top: -@grid.edge(F64(tile.row) * cells),
+    left: @grid.edge(column * cells),
+    right: @grid.edge((column + 1) * cells),
+    bottom: -@grid.edge((row + 1) * cells),
+    top: -@grid.edge(row * cells),
   }
 }
 
@@ -114,28 +122,44 @@ const cell_count = 1 << max_zoom
 
 // The square is 360 units wide. On Mercator's map a unit is a degree, and an edge is then rounded
 // exactly as its longitude's x is, so that a place on a meridian such as 90 isn't put a tile too
-// far west.
-type Grid { unit: F64 }
+// far west. Every map's unit is from about 9,600 to 410,000 m.
+type Grid { unit: F64 } where 1e3 <= unit <= 1e7
 
 const units_per_cell = 360.0 / F64(cell_count)
 
 // What a projection has while it's being set up.
-const no_grid = Grid { unit: F64.infinity() }
+const no_grid = Grid { unit: 1e7 }
+
+// The proofs about rounding need the unit to be an ordinary number.
+fn Grid.new(unit: F64) -> Grid {
+  if not (1e3 <= unit <= 1e7) { panic("a map is about as large as the Earth") }
+  Grid { unit }
+}
 
 inline fn Grid.half_side(self) -> F64 { @unit * 180.0 }
 
 // Returns where a cell begins.
-inline fn Grid.edge(self, cell: F64) -> F64 { @unit * cell.mul_add(units_per_cell, -180.0) }
+inline fn Grid.edge(self, cell: Int) -> F64 { @unit * F64(cell).mul_add(units_per_cell, -180.0) }
 
-// Estimates which edge is nearest, and then compares with it, so that rounding can't make the
-// answer disagree with `bounds`.
+// The offset is in the columns or rows of cells from `first` up to `end`.
+spec fn Grid.is_in_cells(self, offset: F64, first: Int, end: Int) -> Bool {
+  require 0 <= first <= cell_count, 0 <= end <= cell_count
+
+  @edge(first) <= offset < @edge(end) or (end == cell_count and offset == @edge(end))
+}
+
+// Estimates which inner edge is nearest, and then compares with it, so that rounding can't make the
+// answer disagree with `bounds`. The square's far edge belongs to the last cell.
 inline fn Grid.cell_of(self, offset: F64) -> u32 {
-  // Adding this rounds a number to an integer, and leaves its cell in the float's low bits.
-  shifter = F64(3 << 51) + F64(cell_count / 2)
-  nearest = offset.mul_add(F64(cell_count) / (360.0 * @unit), shifter)
-  edge = @unit * nearest.mul_add(units_per_cell, -shifter * units_per_cell)
-  cell = if offset < edge { nearest - 1.0 } else { nearest }
-  min(u32.wrap(cell.bits()), cell_count - 1)  // The square's far edge belongs to the last cell.
+  claim result < cell_count
+  claim if offset.abs() <= @half_side() { @is_in_cells(offset, result, result + 1) }
+
+  proof edges_span_the_square(self)
+  estimate = offset.mul_add(F64(cell_count) / (360.0 * @unit), F64(cell_count / 2) + 0.5)
+  nearest = estimate.to_int_clamped(1, cell_count - 1)
+  prove if offset.abs() <= @half_side() and nearest > 1 { @edge(nearest - 1) <= offset }
+  prove if offset.abs() <= @half_side() and nearest < cell_count - 1 { offset < @edge(nearest + 1) }
+  u32(nearest - Int(offset < @edge(nearest)))
 }
 
 inline fn Grid.has(self, x: F64, y: F64) -> Bool {
@@ -197,7 +221,7 @@ inline fn Grid.tile_of(self, x: F64, y: F64, zoom: Zoom) -> (u32, u32) {
 // Gives a new projection the smallest square that holds its usable area.
 fn Projection.with_grid(self) -> Projection {
   if @surface is :cylindrical(_) and @preserves == :angles {
-    return Projection { ..self, grid: Grid { unit: @origin_degree() } }
+    return Projection { ..self, grid: Grid.new(@origin_degree()) }
   }
 
   // A limit is farthest out at its middle, at its end, or where its arc has turned a right angle.
@@ -212,7 +236,7 @@ fn Projection.with_grid(self) -> Projection {
     }
   })
 
-  Projection { ..self, grid: Grid { unit: reach / 180.0 } }
+  Projection { ..self, grid: Grid.new(reach / 180.0) }
 }
 
 // Rounding can put a usable place beyond the square. The most that a search found was 0.07
@@ -224,9 +248,9 @@ spec fn Grid.is_kept_inside(self, offset: F64, kept: F64) -> Bool {
   opaque
 
   claim if identical(kept, offset) and offset.abs() <= @half_side() { result }
+  claim if result { kept.abs() <= @half_side() }
 
-  identical(kept, offset.clamp(-@half_side(), @half_side()))
-    and (kept == offset or (kept - offset).abs() <= 1e-6)
+  identical(kept, offset.clamp(-@half_side(), @half_side())) and (kept - offset).abs() <= 1e-6
 }
 
 // Takes back the rounding, so that every usable place has a tile. Anything more is a bug in a
