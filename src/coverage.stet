@@ -8,9 +8,15 @@ part of mapcoords
 // Lists that have a valid place, which is the `stand_in` for each one that isn't.
 type Sites { latitudes: [F64], longitudes: [F64], stand_in: (F64, F64) }
   where longitudes.size == latitudes.size
+  claim is_place(@stand_in.0, @stand_in.1)
 
 fn Sites.of(latitudes: [F64], longitudes: [F64]) -> Sites? {
   require longitudes.size == latitudes.size
+
+  claim (result is not none) == has_valid_place(latitudes, longitudes)
+  claim if result is some(sites) {
+    identical(sites.latitudes, latitudes) and identical(sites.longitudes, longitudes)
+  }
 
   for i, latitude in latitudes {
     if is_place(latitude, longitudes[i]) {
@@ -33,19 +39,22 @@ inline fn Sites.longitude(self, i: Size) -> F64 {
   wrap_longitude(if is_place(@latitudes[i], @longitudes[i]) { @longitudes[i] } else { @stand_in.1 })
 }
 
-// Adds each block of places to a summary, on several cores if there are many.
-inline fn Sites.summarize<T: Plain>(
-  self,
-  empty: T,
-  add: pure fn(edit T, Sites),
-  join: pure fn(edit T, take T),
-) -> T {
-  blocks = block_count(@latitudes.size)
-  parallel.fold(blocks, (blocks / 16).clamp(1, 64), empty, (edit summary, block) => {
-    latitudes = @latitudes.chunk_up_to(block, block_size)
-    longitudes = @longitudes.chunk_up_to(block, block_size)
-    add(edit summary, Sites { latitudes, longitudes, stand_in: @stand_in })
-  }, join)
+// Returns how many places a core summarizes at a time. There are at most 64 such parts.
+fn Sites.part_size(self) -> Size {
+  claim result > 0
+
+  blocks = max(block_count(@latitudes.size), 1)
+  blocks.ceil_div((blocks / 16).clamp(1, 64)) * block_size
+}
+
+inline fn Sites.part(self, k: Size, size: Size) -> Sites {
+  require size > 0, k < @latitudes.size.ceil_div(size)
+
+  Sites {
+    latitudes: @latitudes.chunk_up_to(k, size),
+    longitudes: @longitudes.chunk_up_to(k, size),
+    stand_in: @stand_in,
+  }
 }
 
 // The nearest latitudes on each side of a pivot, as steps up from it. The steps wrap around, so the
@@ -76,9 +85,12 @@ fn Neighbors.latitudes(self) -> (F64, F64) {
 
 // Returns the latitudes of the places on each side of each pivot.
 fn Sites.around(self, pivots: [F64; 3]) -> [(F64, F64); 3] {
-  found = @summarize(
+  size = @part_size()
+  found = parallel.fold(
+    @latitudes.size.ceil_div(size),
+    64,
     [Neighbors.of(pivots[0]), Neighbors.of(pivots[1]), Neighbors.of(pivots[2])],
-    (edit found, block) => block.add_neighbors(edit found),
+    (edit found, k) => @part(k, size).add_neighbors(edit found),
     (edit found, take more) => for k in 0..3 { found[k].join(more[k]) },
   )
 
@@ -114,32 +126,62 @@ type Coverage {
   // The longitudes in each degree.
   strips: [Span; 361] = [Span {}; 361],
 }
+  claim is_within(90.0, @south, @north)
+
+// These `ordered_bits` of a least and a greatest number don't go beyond ±limit.
+spec fn is_within(limit: F64, least: u64, greatest: u64) -> Bool {
+  (-limit).ordered_bits() <= least and greatest <= limit.ordered_bits()
+}
+
+// The first `count` latitudes are all from `south` to `north`, which are `ordered_bits`.
+spec fn Sites.are_between(self, count: Int, south: u64, north: u64) -> Bool {
+  every i in 0..min(count, @latitudes.size) { south <= @latitude(i).ordered_bits() <= north }
+}
 
 fn Sites.coverage(self) -> Coverage {
-  @summarize(
-    Coverage {},
-    (edit coverage, block) => coverage.add(block),
-    (edit coverage, take more) => {
-      (coverage.south, coverage.north) =
-        (min(coverage.south, more.south), max(coverage.north, more.north))
-      coverage.equator.join(more.equator)
-      for i, strip in more.strips { coverage.strips[i].widen(strip.low, strip.high) }
-    },
-  )
+  claim @are_between(@latitudes.size, result.south, result.north)
+
+  size = @part_size()
+  if @latitudes.size <= size { return Coverage.of(self) }
+  parts = parallel.filled_by(@latitudes.size.ceil_div(size), k => Coverage.of(@part(k, size)))
+  var coverage = Coverage {}
+  for k, more in parts {
+    invariant @are_between(k * size, coverage.south, coverage.north)
+
+    prove @part(k, size).are_between(size, more.south, more.north)
+    coverage.join(more)
+  }
+
+  coverage
+}
+
+fn Coverage.join(edit self, other: Coverage) {
+  (@south, @north) = (min(@south, other.south), max(@north, other.north))
+  @equator.join(other.equator)
+  for i, strip in other.strips { @strips[i].widen(strip.low, strip.high) }
 }
 
 inline fn strip_of(longitude: F64) -> Int { (longitude + 180.0).to_int_clamped(0, 360) }
 
-simd fn Coverage.add(edit self, block: Sites) {
+simd fn Coverage.of(block: Sites) -> Coverage {
+  claim block.are_between(block.latitudes.size, result.south, result.north)
+
   simd512.enable()
-  var south = @south, north = @north, equator = @equator
+  var south = u64.max_value(), north = u64(0), equator = Neighbors.of(0.0)
+  var spans = [Span {}; 361]
   var longitudes = [0.0; run_size], strips = [u32(0); run_size]
   for start in 0..block.latitudes.size by run_size {
+    invariant block.are_between(start, south, north)
+    invariant is_within(90.0, south, north)
+
     count = min(run_size, block.latitudes.size - start)
     fetch_ahead(block.latitudes[start..])
     fetch_ahead(block.longitudes[start..])
     var west = u64.max_value(), east = u64(0)
     for k in 0..count {
+      invariant block.are_between(start + k, south, north)
+      invariant is_within(90.0, south, north)
+
       (latitude, longitude) = (block.latitude(start + k), block.longitude(start + k))
       (south, north) = (min(south, latitude.ordered_bits()), max(north, latitude.ordered_bits()))
       (west, east) = (min(west, longitude.ordered_bits()), max(east, longitude.ordered_bits()))
@@ -149,14 +191,14 @@ simd fn Coverage.add(edit self, block: Sites) {
 
     (low, high) = (F64.from_ordered_bits(west), F64.from_ordered_bits(east))
     if strip_of(low) == strip_of(high) {
-      @strips[strip_of(low)].widen(low, high)
+      spans[strip_of(low)].widen(low, high)
     } else {
       for k in 0..count { strips[k] = u32(strip_of(longitudes[k])) }
-      for k in 0..count { @strips[strips[k]].widen(longitudes[k], longitudes[k]) }
+      for k in 0..count { spans[strips[k]].widen(longitudes[k], longitudes[k]) }
     }
   }
 
-  (@south, @north, @equator) = (south, north, equator)
+  Coverage { south, north, equator, strips: spans }
 }
 
 // Returns the meridian that's opposite the widest gap between the places' longitudes, so that a map

@@ -9,10 +9,25 @@ part of mapcoords
 // `worst_stretch` is the largest `Stretch.worst` at any of the places.
 pub data Recommendation { projection: Projection, worst_stretch: F64 }
 
+pub spec fn has_valid_place(latitudes: [F64], longitudes: [F64]) -> Bool {
+  longitudes.size == latitudes.size and any i, latitude in latitudes {
+    -90.0 <= latitude <= 90.0 and -360.0 <= longitudes[i] <= 360.0
+  }
+}
+
+// `project` would flag none of the places as outside.
+pub spec fn Projection.can_show(self, latitudes: [F64], longitudes: [F64]) -> Bool {
+  longitudes.size == latitudes.size
+    and every i, latitude in latitudes { @flag_for(latitude, longitudes[i]) != :outside }
+}
+
 // Returns the projection that stretches the places least, among those that can show them all. It
 // leaves out places that aren't valid, and returns none if no place is.
 pub fn recommend(latitudes: [F64], longitudes: [F64]) -> Recommendation? {
   require longitudes.size == latitudes.size
+
+  claim (result is not none) == has_valid_place(latitudes, longitudes)
+  claim if result is some(best) { best.projection.can_show(latitudes, longitudes) }
 
   rank_projections(latitudes, longitudes).first()
 }
@@ -22,6 +37,9 @@ pub fn recommend(latitudes: [F64], longitudes: [F64]) -> Recommendation? {
 pub fn rank_projections(latitudes: [F64], longitudes: [F64]) -> List<Recommendation> {
   require longitudes.size == latitudes.size
 
+  claim result.is_empty() == not has_valid_place(latitudes, longitudes)
+  claim every each in result { each.projection.can_show(latitudes, longitudes) }
+
   sites = Sites.of(latitudes, longitudes) else return []
   coverage = sites.coverage()
   area = Area {
@@ -30,10 +48,11 @@ pub fn rank_projections(latitudes: [F64], longitudes: [F64]) -> List<Recommendat
     meridian: coverage.middle_meridian(),
   }
 
-  around_equator = coverage.equator.latitudes()
-  var ranking = Preserves.all.filter_map(preserves => area.best_cylinder(preserves, around_equator))
-  ranking += Preserves.all.filter_map(preserves => area.best_polar(preserves))
-  ranking += area.best_cones(sites)
+  prove coverage.south <= sites.latitude(0).ordered_bits() <= coverage.north
+  prove -90.0 <= area.south and area.north <= 90.0
+  prove every i in 0..latitudes.size { area.south <= sites.latitude(i) <= area.north }
+
+  var ranking = area.candidates(sites, coverage.equator.latitudes())
 
   // A difference that's only rounding is a tie, and leaves the simpler surface first.
   ranking.sort_by(each => (each.worst_stretch * 1e12).round())
@@ -42,11 +61,28 @@ pub fn rank_projections(latitudes: [F64], longitudes: [F64]) -> List<Recommendat
 
 type Area { south: F64, north: F64, meridian: F64 } where -180.0 <= meridian <= 180.0
 
+fn Area.fits(self, projection: Projection) -> Bool {
+  projection.south_limit <= @south and @north <= projection.north_limit
+}
+
+// Returns the best projection of each kind that can show the area, simplest surface first.
+fn Area.candidates(self, sites: Sites, around_equator: (F64, F64)) -> List<Recommendation> {
+  claim every each in result { @fits(each.projection) }
+  claim if -90.0 <= @south and @north <= 90.0 { not result.is_empty() }
+
+  var all = Preserves.all.filter_map(preserves => @best_cylinder(preserves, around_equator))
+  all += Preserves.all.filter_map(preserves => @best_polar(preserves))
+  all + @best_cones(sites)
+}
+
 // Returns none if the projection can't show every place.
 fn Area.assess(self, projection: Projection, around_dip: (F64, F64)) -> Recommendation? {
+  claim (result is not none) == @fits(projection)
+  claim if result is some(candidate) { @fits(candidate.projection) }
+
+  if not @fits(projection) { return none }
   var worst_stretch = 1.0
   for latitude in [@south, around_dip.0, around_dip.1, @north] {
-    if not projection.is_usable(latitude, 0.0) { return none }
     worst_stretch = max(worst_stretch, projection.stretch_of(latitude).worst())
   }
 
@@ -54,6 +90,11 @@ fn Area.assess(self, projection: Projection, around_dip: (F64, F64)) -> Recommen
 }
 
 fn Area.best_cylinder(self, preserves: Preserves, around_equator: (F64, F64)) -> Recommendation? {
+  claim if result is some(candidate) { @fits(candidate.projection) }
+
+  // The equirectangular map shows the whole globe, so there's always a candidate.
+  claim if preserves == :distances and -90.0 <= @south and @north <= 90.0 { result is not none }
+
   nearest = min(around_equator.0.abs(), around_equator.1.abs())
   farthest = max(@south.abs(), @north.abs())
 
@@ -63,6 +104,8 @@ fn Area.best_cylinder(self, preserves: Preserves, around_equator: (F64, F64)) ->
 }
 
 fn Area.best_polar(self, preserves: Preserves) -> Recommendation? {
+  claim if result is some(candidate) { @fits(candidate.projection) }
+
   pole: Pole = if @south + @north >= 0.0 { :north } else { :south }
   (south_limit, north_limit) = pole.limits()
   if @south < south_limit or @north > north_limit { return none }
@@ -79,6 +122,8 @@ fn Area.best_polar(self, preserves: Preserves) -> Recommendation? {
 }
 
 fn Area.best_cones(self, sites: Sites) -> List<Recommendation> {
+  claim every each in result { @fits(each.projection) }
+
   // These cones are true at both ends, and too small between them.
   [angles, areas, distances] =
     Preserves.all.filter_map(preserves => @cone_through(preserves, @south, @north)) else return []
