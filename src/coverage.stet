@@ -36,6 +36,8 @@ inline fn Sites.latitude(self, i: Size) -> F64 {
 inline fn Sites.longitude(self, i: Size) -> F64 {
   require i < @latitudes.size
 
+  claim -180.0 <= result <= 180.0
+
   wrap_longitude(if is_place(@latitudes[i], @longitudes[i]) { @longitudes[i] } else { @stand_in.1 })
 }
 
@@ -109,10 +111,17 @@ simd fn Sites.add_neighbors(self, edit found: [Neighbors; 3]) {
   found = [first, second, third]
 }
 
-// The least and the greatest of some numbers. With none, `low` is greater than `high`.
+// The least and the greatest of some longitudes. With none, `low` is greater than `high`.
 type Span { low: F64 = F64.infinity(), high: F64 = -F64.infinity() }
+  claim -180.0 <= @low and @high <= 180.0
+
+fn Span.is_empty(self) -> Bool { @low > @high }
 
 inline fn Span.widen(edit self, low: F64, high: F64) {
+  proved require -180.0 <= low and high <= 180.0
+
+  claim if low <= high or not (old self).is_empty() { not @is_empty() }
+
   @low = if low < @low { low } else { @low }
   @high = if high > @high { high } else { @high }
 }
@@ -133,13 +142,24 @@ spec fn is_within(limit: F64, least: u64, greatest: u64) -> Bool {
   (-limit).ordered_bits() <= least and greatest <= limit.ordered_bits()
 }
 
+proof fn bits_are_within_180(longitude: F64) {
+  require -180.0 <= longitude <= 180.0
+
+  claim is_within(180.0, longitude.ordered_bits(), longitude.ordered_bits())
+}
+
 // The first `count` latitudes are all from `south` to `north`, which are `ordered_bits`.
 spec fn Sites.are_between(self, count: Int, south: u64, north: u64) -> Bool {
   every i in 0..min(count, @latitudes.size) { south <= @latitude(i).ordered_bits() <= north }
 }
 
+spec fn has_longitude(strips: [Span; 361]) -> Bool {
+  any strip in strips { not strip.is_empty() }
+}
+
 fn Sites.coverage(self) -> Coverage {
   claim @are_between(@latitudes.size, result.south, result.north)
+  claim @latitudes.is_empty() or has_longitude(result.strips)
 
   size = @part_size()
   if @latitudes.size <= size { return Coverage.of(self) }
@@ -147,6 +167,7 @@ fn Sites.coverage(self) -> Coverage {
   var coverage = Coverage {}
   for k, more in parts {
     invariant @are_between(k * size, coverage.south, coverage.north)
+    invariant k == 0 or has_longitude(coverage.strips)
 
     prove @part(k, size).are_between(size, more.south, more.north)
     coverage.join(more)
@@ -156,6 +177,9 @@ fn Sites.coverage(self) -> Coverage {
 }
 
 fn Coverage.join(edit self, other: Coverage) {
+  claim @south == min(old @south, other.south) and @north == max(old @north, other.north)
+  claim every i, strip in other.strips { strip.is_empty() or not @strips[i].is_empty() }
+
   (@south, @north) = (min(@south, other.south), max(@north, other.north))
   @equator.join(other.equator)
   for i, strip in other.strips { @strips[i].widen(strip.low, strip.high) }
@@ -165,6 +189,7 @@ inline fn strip_of(longitude: F64) -> Int { (longitude + 180.0).to_int_clamped(0
 
 simd fn Coverage.of(block: Sites) -> Coverage {
   claim block.are_between(block.latitudes.size, result.south, result.north)
+  claim block.latitudes.is_empty() or has_longitude(result.strips)
 
   simd512.enable()
   var south = u64.max_value(), north = u64(0), equator = Neighbors.of(0.0)
@@ -172,6 +197,7 @@ simd fn Coverage.of(block: Sites) -> Coverage {
   var longitudes = [0.0; run_size], strips = [u32(0); run_size]
   for start in 0..block.latitudes.size by run_size {
     invariant block.are_between(start, south, north)
+    invariant start == 0 or has_longitude(spans)
     invariant is_within(90.0, south, north)
 
     count = min(run_size, block.latitudes.size - start)
@@ -180,21 +206,30 @@ simd fn Coverage.of(block: Sites) -> Coverage {
     var west = u64.max_value(), east = u64(0)
     for k in 0..count {
       invariant block.are_between(start + k, south, north)
+      invariant is_within(180.0, west, east) and (k == 0 or west <= east)
+      invariant every j in 0..k { -180.0 <= longitudes[j] <= 180.0 }
       invariant is_within(90.0, south, north)
 
       (latitude, longitude) = (block.latitude(start + k), block.longitude(start + k))
       (south, north) = (min(south, latitude.ordered_bits()), max(north, latitude.ordered_bits()))
+      proof bits_are_within_180(longitude)
       (west, east) = (min(west, longitude.ordered_bits()), max(east, longitude.ordered_bits()))
       equator.add(latitude)
       longitudes[k] = longitude
     }
 
     (low, high) = (F64.from_ordered_bits(west), F64.from_ordered_bits(east))
+    prove -180.0 <= low <= high <= 180.0
     if strip_of(low) == strip_of(high) {
       spans[strip_of(low)].widen(low, high)
+      prove not spans[strip_of(low)].is_empty()
     } else {
       for k in 0..count { strips[k] = u32(strip_of(longitudes[k])) }
-      for k in 0..count { spans[strips[k]].widen(longitudes[k], longitudes[k]) }
+      for k in 0..count {
+        invariant k == 0 or not spans[strips[0]].is_empty()
+
+        spans[strips[k]].widen(longitudes[k], longitudes[k])
+      }
     }
   }
 
@@ -204,13 +239,17 @@ simd fn Coverage.of(block: Sites) -> Coverage {
 // Returns the meridian that's opposite the widest gap between the places' longitudes, so that a map
 // centered on it is cut open as far from them as it can be. Gaps inside one degree aren't seen.
 fn Coverage.middle_meridian(self) -> F64 {
+  proved require has_longitude(@strips)
+
   claim -180.0 <= result <= 180.0
 
   // The gap across longitude 180 comes first, so it wins a tie.
-  last = @strips.last_where(strip => strip.low <= strip.high) else panic("there's a valid place")
+  last = @strips.last_where(strip => not strip.is_empty()) else never
   var previous = last.high - 360.0, widest = -1.0, middle = 0.0
   for strip in @strips {
-    if strip.low > strip.high { continue }
+    invariant -540.0 <= previous <= 180.0 and -540.0 <= middle <= 540.0
+
+    if strip.is_empty() { continue }
     if strip.low - previous > widest {
       widest = strip.low - previous
       middle = (previous + strip.low) / 2.0 + 180.0
@@ -219,6 +258,5 @@ fn Coverage.middle_meridian(self) -> F64 {
     previous = strip.high
   }
 
-  if not is_longitude(middle) { panic("a gap's middle is from -360 to 180") }
   wrap_longitude(middle)
 }

@@ -21,6 +21,11 @@ pub spec fn Projection.can_show(self, latitudes: [F64], longitudes: [F64]) -> Bo
     and every i, latitude in latitudes { @flag_for(latitude, longitudes[i]) != :outside }
 }
 
+// Its worst stretch is less than the other's, to 12 decimal places.
+pub spec fn Recommendation.beats(self, other: Recommendation) -> Bool {
+  (@worst_stretch * 1e12).round() < (other.worst_stretch * 1e12).round()
+}
+
 // Returns the projection that stretches the places least, among those that can show them all. It
 // leaves out places that aren't valid, and returns none if no place is.
 pub fn recommend(latitudes: [F64], longitudes: [F64]) -> Recommendation? {
@@ -28,6 +33,9 @@ pub fn recommend(latitudes: [F64], longitudes: [F64]) -> Recommendation? {
 
   claim (result is not none) == has_valid_place(latitudes, longitudes)
   claim if result is some(best) { best.projection.can_show(latitudes, longitudes) }
+  claim if result is some(best) {
+    every other in rank_projections(latitudes, longitudes) { not other.beats(best) }
+  }
 
   rank_projections(latitudes, longitudes).first()
 }
@@ -39,6 +47,9 @@ pub fn rank_projections(latitudes: [F64], longitudes: [F64]) -> List<Recommendat
 
   claim result.is_empty() == not has_valid_place(latitudes, longitudes)
   claim every each in result { each.projection.can_show(latitudes, longitudes) }
+  claim every j in 0..result.size {
+    every i in 0..j { not result[j].beats(result[i]) }
+  }
 
   sites = Sites.of(latitudes, longitudes) else return []
   coverage = sites.coverage()
@@ -211,7 +222,7 @@ fn Area.cone_through(self, preserves: Preserves, first: F64, second: F64) -> Pro
   cone = Projection.conic(preserves, first, second, @meridian) catch e {
     match e {
       :bad_standard_parallel(_) => return none
-      :bad_central_meridian(_) => panic("the middle meridian is a valid longitude")
+      :bad_central_meridian(_) => never
     }
   }
 
