@@ -138,3 +138,67 @@ test "both parallels move inward even if one end is the nearest place to the mid
     }
   }
 }
+
+// The poles, the limits of the usable areas and the equator, and the floats beside them.
+fn awkward_latitudes() -> List<F64> {
+  var northern: List<F64> = [0.0, 5e-324, 1e-15, 1e-7, (90.0).nextafter(0.0), 90.0]
+  for limit in [30.0, mapcoords.far_latitude, mapcoords.max_latitude] {
+    northern.extend([limit.nextafter(0.0), limit, limit.nextafter(99.0)])
+  }
+
+  northern.flat_map(latitude => [latitude, -latitude])
+}
+
+// Rivals of every kind, all over the globe, which don't depend on what was recommended.
+fn rivals_everywhere() -> List<Projection> {
+  parallels = [-85.0, -70.0, -59.0, -45.0, -20.0, 0.0, 21.0, 44.0, 60.0, 71.0, 85.0]
+  var all = List<Projection>()
+  for preserves in Preserves.all {
+    for pole in Pole.all { all.push(Projection.polar(preserves, pole)) }
+    for i, first in parallels {
+      all.push(Projection.cylindrical(preserves, first))
+      for second in parallels[i..] {
+        all.push(Projection.conic(preserves, first, second) catch :bad_standard_parallel(_) {
+          continue
+        })
+      }
+    }
+  }
+
+  all + parallels.map(
+    parallel => Projection.stereographic(if parallel > 0.0 { :north } else { :south }, parallel)
+  )
+}
+
+test "any two awkward latitudes get a map that shows them, and that no rival beats" {
+  (latitudes, others) = (awkward_latitudes(), rivals_everywhere())
+  i = each(0..latitudes.size)
+  for end in latitudes[i..] {
+    for middle in [end, (latitudes[i] + end) / 2.0] {
+      points = Points { latitudes: [end, middle, latitudes[i]], longitudes: [-360.0, 180.0, 360.0] }
+      ranking = rank_projections(points.latitudes, points.longitudes)
+      for candidate in ranking {
+        expect not candidate.projection.project(points.latitudes, points.longitudes).flags
+          .has(:outside)
+        expect worst_stretch(candidate.projection, points) is some(worst)
+          and is_same(worst, candidate.worst_stretch)
+      }
+
+      for rival in others {
+        worst = worst_stretch(rival, points) else continue
+        expect ranking[0].worst_stretch <= worst * (1.0 + 1e-11)
+      }
+    }
+  }
+}
+
+test "one place changes a long list's ranking as it would a short one's, wherever it is" {
+  // A list this long is summarized in three parts, of up to 17,408 places.
+  at = each(0, 63, 64, 17_407, 17_408, 34_815, 34_816, 50_000)
+  latitude = each(-75.0, 2.0, 33.0, 89.0)
+  var latitudes = List.filled_by(50_001, i => [20.0, 50.0][i % 2])
+  var longitudes = List.filled(50_001, 5.0)
+  (latitudes[at], longitudes[at]) = (latitude, 100.0)
+  expect rank_projections(latitudes, longitudes)
+    == rank_projections([20.0, 50.0, latitude], [5.0, 5.0, 100.0])
+}

@@ -1,18 +1,27 @@
-import mapcoords { Flag, Preserves, Projection }
+import mapcoords { Flag, Preserves, Projection, Tile }
 import random
 import ./samples
 import ./textbook
 
+fn comes_back(projection: Projection, points: samples.Points) -> Bool {
+  positions = projection.project(points.latitudes, points.longitudes)
+  places = projection.unproject(positions.xs, positions.ys)
+  every i, latitude in points.latitudes {
+    places.get(i) is some(back)
+      and textbook.distance(back, (latitude, points.longitudes[i])) <= 1e-6
+  }
+}
+
 test "there and back moves a place by at most a micrometer" (seed: u32) {
   expect mapcoords.round_trip_tolerance == 1e-6
   for projection in samples.projections() + samples.random_projections(seed) {
-    points = samples.usable_places(projection, seed, 100)
-    positions = projection.project(points.latitudes, points.longitudes)
-    places = projection.unproject(positions.xs, positions.ys)
-    for i, latitude in points.latitudes {
-      expect places.get(i) is some(back)
-        and textbook.distance(back, (latitude, points.longitudes[i])) <= 1e-6
-    }
+    expect comes_back(projection, samples.usable_places(projection, seed, 100))
+  }
+}
+
+test "the round trip holds on the most extreme cones" {
+  for seed, cone in samples.extreme_cones() {
+    expect comes_back(cone, samples.usable_places(cone, seed, 20))
   }
 }
 
@@ -44,6 +53,32 @@ test "a position just past the usable latitudes is outside" {
       (x, y) = textbook.position(projection, latitude, 10.0)
       expect projection.unproject([x], [y]).flags == [Flag.outside]
     }
+  }
+}
+
+test "the slack at the map's edge is 1e-10 degrees" {
+  map = Projection.cylindrical(:distances)
+  sign = each(-1.0, 1.0)
+  degree = sign * textbook.radius * (1.0).to_radians()
+  beside = map.unproject([(180.0 + 0.9e-10) * degree, (180.0 + 1.1e-10) * degree], [0.0; 2])
+  expect beside.get(0) == (0.0, sign * 180.0) and beside.flags[1] == :outside
+
+  above = map.unproject([0.0; 2], [(90.0 + 0.9e-10) * degree, (90.0 + 1.1e-10) * degree])
+  expect above.get(0) == (sign * 90.0, 0.0) and above.flags[1] == :outside
+}
+
+// A square that overflows, or a logarithm of one, could give a latitude that looks right.
+test "a position beyond the top tile is outside, at every distance" {
+  for projection in samples.projections() + samples.extreme_cones() {
+    var reach = 1.001 * projection.bounds(Tile { zoom: 0, column: 0, row: 0 }).right
+    var xs = List<F64>(), ys = List<F64>()
+    while reach.is_finite() {
+      xs.extend([reach, 0.0, 0.0, -reach])
+      ys.extend([0.0, reach, -reach, reach])
+      reach *= 7.0
+    }
+
+    expect projection.unproject(xs, ys).flags.all(flag => flag == :outside)
   }
 }
 
