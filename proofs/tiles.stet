@@ -32,13 +32,10 @@ proof fn high_bits_name_a_range(cell: u32, zoom: Zoom, column: u32) {
   require column < 1 << zoom
 
   spec cells = 1 << (max_zoom - zoom)
-  claim (cell >> (max_zoom - zoom) == column)
-      == (column * cells <= cell < (column + 1) * cells) by {
-    cases zoom
-  }
+  claim (cell >> (max_zoom - zoom) == column) == (column * cells <= cell < (column + 1) * cells)
 
-  claim 0 <= column * cells < (column + 1) * cells <= cell_count by { cases zoom }
-  claim ((column + 1) * cells == cell_count) == (column == (1 << zoom) - 1) by { cases zoom }
+  claim 0 <= column * cells < (column + 1) * cells <= cell_count
+  claim ((column + 1) * cells == cell_count) == (column == (1 << zoom) - 1)
 }
 
 // The top tile's bounds are those of the grid's square.

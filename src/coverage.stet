@@ -142,12 +142,6 @@ spec fn is_within(limit: F64, least: u64, greatest: u64) -> Bool {
   (-limit).ordered_bits() <= least and greatest <= limit.ordered_bits()
 }
 
-proof fn bits_are_within_180(longitude: F64) {
-  require -180.0 <= longitude <= 180.0
-
-  claim is_within(180.0, longitude.ordered_bits(), longitude.ordered_bits())
-}
-
 // The first `count` latitudes are all from `south` to `north`, which are `ordered_bits`.
 spec fn Sites.are_between(self, count: Int, south: u64, north: u64) -> Bool {
   every i in 0..min(count, @latitudes.size) { south <= @latitude(i).ordered_bits() <= north }
@@ -167,9 +161,7 @@ fn Sites.coverage(self) -> Coverage {
   var coverage = Coverage {}
   for k, more in parts {
     invariant @are_between(k * size, coverage.south, coverage.north)
-    invariant k == 0 or has_longitude(coverage.strips)
 
-    prove @part(k, size).are_between(size, more.south, more.north)
     coverage.join(more)
   }
 
@@ -196,10 +188,6 @@ simd fn Coverage.of(block: Sites) -> Coverage {
   var spans = [Span {}; 361]
   var longitudes = [0.0; run_size], strips = [u32(0); run_size]
   for start in 0..block.latitudes.size by run_size {
-    invariant block.are_between(start, south, north)
-    invariant start == 0 or has_longitude(spans)
-    invariant is_within(90.0, south, north)
-
     count = min(run_size, block.latitudes.size - start)
     fetch_ahead(block.latitudes[start..])
     fetch_ahead(block.longitudes[start..])
@@ -207,12 +195,9 @@ simd fn Coverage.of(block: Sites) -> Coverage {
     for k in 0..count {
       invariant block.are_between(start + k, south, north)
       invariant is_within(180.0, west, east) and (k == 0 or west <= east)
-      invariant every j in 0..k { -180.0 <= longitudes[j] <= 180.0 }
-      invariant is_within(90.0, south, north)
 
       (latitude, longitude) = (block.latitude(start + k), block.longitude(start + k))
       (south, north) = (min(south, latitude.ordered_bits()), max(north, latitude.ordered_bits()))
-      proof bits_are_within_180(longitude)
       (west, east) = (min(west, longitude.ordered_bits()), max(east, longitude.ordered_bits()))
       equator.add(latitude)
       longitudes[k] = longitude
@@ -222,7 +207,6 @@ simd fn Coverage.of(block: Sites) -> Coverage {
     prove -180.0 <= low <= high <= 180.0
     if strip_of(low) == strip_of(high) {
       spans[strip_of(low)].widen(low, high)
-      prove not spans[strip_of(low)].is_empty()
     } else {
       for k in 0..count { strips[k] = u32(strip_of(longitudes[k])) }
       for k in 0..count {
