@@ -11,6 +11,7 @@ proof fn edges_rise(grid: Grid, a: Int, b: Int) {
   claim if a < b { grid.edge(a) < grid.edge(b) }
 }
 
+// An offset is between two edges exactly when its cell is.
 proof fn cells_hold_their_own(grid: Grid, offset: F64, first: Int, end: Int) {
   require 0 <= first < end <= cell_count
 
@@ -28,12 +29,12 @@ proof fn cells_hold_their_own(grid: Grid, offset: F64, first: Int, end: Int) {
   edges_rise(grid, cell + 1, end)
 }
 
+// A column is a range of cells, and only the last one reaches the square's far edge.
 proof fn high_bits_name_a_range(cell: u32, zoom: Zoom, column: u32) {
   require column < 1 << zoom
 
   spec cells = 1 << (max_zoom - zoom)
   claim (cell >> (max_zoom - zoom) == column) == (column * cells <= cell < (column + 1) * cells)
-
   claim 0 <= column * cells < (column + 1) * cells <= cell_count
   claim ((column + 1) * cells == cell_count) == (column == (1 << zoom) - 1)
 }

@@ -17,22 +17,6 @@ pub fn Places.get(self, i: Int) -> (F64, F64)? {
   if 0 <= i < @flags.size and @flags[i] == :usable { (@latitudes[i], @longitudes[i]) } else { none }
 }
 
-// Each place is in the usable area if it isn't flagged, and is NaN if it is.
-pub spec fn Projection.is_usable_or_blank(
-  self,
-  latitudes: [F64],
-  longitudes: [F64],
-  flags: [Flag],
-) -> Bool {
-  latitudes.size == flags.size and longitudes.size == flags.size and every i in 0..flags.size {
-    if flags[i] == :usable {
-      @south_limit <= latitudes[i] <= @north_limit and -180.0 <= longitudes[i] <= 180.0
-    } else {
-      latitudes[i].is_nan() and longitudes[i].is_nan()
-    }
-  }
-}
-
 // The latitude of the parallel that passes through a position, which `find_latitudes` is proved to
 // find. For a position that's off the map, it's beyond a limit, or NaN.
 spec fn Projection.latitude_for(self, kind: Kind, x: F64, y: F64) -> F64 {
@@ -70,8 +54,6 @@ spec fn Projection.east_for(self, kind: Kind, x: F64, y: F64) -> F64 {
 
 // The rule for a position's flag, which the vector code is proved to follow.
 pub spec fn Projection.flag_at(self, x: F64, y: F64) -> Flag {
-  opaque
-
   if not (x.is_finite() and y.is_finite()) { return :invalid }
   is_on_map = @south_limit - 1e-10 <= @latitude_for(@kind(), x, y) <= @north_limit + 1e-10
     and @east_for(@kind(), x, y).abs() <= 180.0 + 1e-10
@@ -80,14 +62,34 @@ pub spec fn Projection.flag_at(self, x: F64, y: F64) -> Flag {
 
 // The latitude and longitude at a usable position.
 pub spec fn Projection.place_for(self, x: F64, y: F64) -> (F64, F64) {
-  opaque
-
   latitude = @latitude_for(@kind(), x, y).clamp(@south_limit, @north_limit)
   east = @east_for(@kind(), x, y).clamp(-180.0, 180.0)
   (latitude, wrap_longitude(@central_meridian + east))
 }
 
-// Each position has its own flag, and its own place if it's usable, at its own index.
+// A position has its own flag. It has its own place if it's usable, which is in the usable area,
+// and otherwise NaNs.
+pub spec fn Projection.is_answer_at(
+  self,
+  x: F64,
+  y: F64,
+  latitude: F64,
+  longitude: F64,
+  flag: Flag,
+) -> Bool {
+  opaque
+
+  flag == @flag_at(x, y)
+    and if flag == :usable {
+      identical((latitude, longitude), @place_for(x, y))
+        and @south_limit <= latitude <= @north_limit
+        and -180.0 <= longitude <= 180.0
+    } else {
+      latitude.is_nan() and longitude.is_nan()
+    }
+}
+
+// Each position has its own answer, at its own index.
 pub spec fn Projection.has_unprojected(
   self,
   xs: [F64],
@@ -96,12 +98,13 @@ pub spec fn Projection.has_unprojected(
   longitudes: [F64],
   flags: [Flag],
 ) -> Bool {
-  xs.size == flags.size
-    and ys.size == flags.size
-    and @is_usable_or_blank(latitudes, longitudes, flags)
-    and every i, flag in flags {
-      flag == @flag_at(xs[i], ys[i])
-        and (flag != :usable or identical((latitudes[i], longitudes[i]), @place_for(xs[i], ys[i])))
+  size = flags.size
+  xs.size == size
+    and ys.size == size
+    and latitudes.size == size
+    and longitudes.size == size
+    and every i in 0..size {
+      @is_answer_at(xs[i], ys[i], latitudes[i], longitudes[i], flags[i])
     }
 }
 
@@ -227,11 +230,13 @@ inline fn Projection.unproject_run(
 
   if inside == flags.size {
     prove every i, x in xs {
-      @flag_at(x, ys[i]) == :usable
-        and identical(
-          (latitudes[i], wrap_longitude(@central_meridian + longitudes[i])),
-          @place_for(x, ys[i]),
-        )
+      @is_answer_at(
+        x,
+        ys[i],
+        latitudes[i],
+        wrap_longitude(@central_meridian + longitudes[i]),
+        :usable,
+      )
     } by {
       inside_needs_no_slack(self, x, ys[i], latitudes[i], longitudes[i])
     }
@@ -243,13 +248,26 @@ inline fn Projection.unproject_run(
   }
 }
 
+// The fast path gives what `flag_positions` would.
 proof fn inside_needs_no_slack(map: Projection, x: F64, y: F64, latitude: F64, east: F64) {
   require identical(latitude, map.latitude_for(map.kind(), x, y))
   require identical(east, map.east_for(map.kind(), x, y))
   require is_position(x, y), map.is_inside(latitude, east)
 
-  claim map.flag_at(x, y) == :usable
-  claim identical((latitude, wrap_longitude(map.central_meridian + east)), map.place_for(x, y))
+  claim map.is_answer_at(x, y, latitude, wrap_longitude(map.central_meridian + east), :usable)
+
+  // These spare the prover its longer search.
+  slack_only_widens(map, latitude, east)
+  prove identical(
+    map.settle(x, y, latitude, east),
+    (latitude, wrap_longitude(map.central_meridian + east), Flag.usable),
+  )
+}
+
+proof fn slack_only_widens(map: Projection, latitude: F64, east: F64) {
+  require map.is_inside(latitude, east)
+
+  claim map.is_on_map(latitude, east)
 }
 
 // Returns how many degrees east of the central meridian a position is. That's past ±180 for one
@@ -354,12 +372,29 @@ simd fn Projection.flag_positions(
 
   simd512.enable()
   for i in 0..flags.size {
-    is_finite = is_position(xs[i], ys[i])
-    is_usable = is_finite & @is_on_map(latitudes[i], longitudes[i])
-    latitude = latitudes[i].clamp(@south_limit, @north_limit)
-    longitude = wrap_longitude(@central_meridian + longitudes[i].clamp(-180.0, 180.0))
-    flags[i] = flag_of(is_usable, is_finite)
-    latitudes[i] = if is_usable { latitude } else { F64.nan() }
-    longitudes[i] = if is_usable { longitude } else { F64.nan() }
+    (latitudes[i], longitudes[i], flags[i]) = @settle(xs[i], ys[i], latitudes[i], longitudes[i])
   }
+}
+
+// Returns a position's latitude, longitude and flag, given what the formulas made of it.
+inline fn Projection.settle(self, x: F64, y: F64, latitude: F64, east: F64) -> (F64, F64, Flag) {
+  proved require identical(latitude, @latitude_for(@kind(), x, y))
+  proved require identical(east, @east_for(@kind(), x, y))
+
+  claim @is_answer_at(x, y, result.0, result.1, result.2)
+
+  is_finite = is_position(x, y)
+  is_usable = is_finite & @is_on_map(latitude, east)
+  within_limits = latitude.clamp(@south_limit, @north_limit)
+  longitude = wrap_longitude(@central_meridian + east.clamp(-180.0, 180.0))
+
+  // These spare the prover its longer search.
+  prove is_finite == (x.is_finite() and y.is_finite())
+  prove flag_of(is_usable, is_finite) == @flag_at(x, y)
+  prove if is_usable { -180.0 <= longitude <= 180.0 }
+  (
+    if is_usable { within_limits } else { F64.nan() },
+    if is_usable { longitude } else { F64.nan() },
+    flag_of(is_usable, is_finite),
+  )
 }
