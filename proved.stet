@@ -75,6 +75,17 @@ pub proof fn the_square_is_tiled(
   mapcoords.the_top_tile_is_the_square(projection, xs[i], ys[i])
 }
 
+// Zooming in finds a position in one of the four quarters of the tile that it was in.
+pub proof fn tiles_nest(projection: Projection, xs: [F64], ys: [F64], zoom: Zoom, i: Size) {
+  require ys.size == xs.size, i < xs.size, zoom < max_zoom
+
+  claim if projection.tiles_at(xs, ys, zoom).get(i) is some(parent) {
+    projection.tiles_at(xs, ys, zoom + 1).get(i) is some(child)
+      and child.column / 2 == parent.column
+      and child.row / 2 == parent.row
+  }
+}
+
 // A position is inside the bounds of the tile that it's given, and of no other at that zoom level.
 pub proof fn only_its_own_tile_holds_a_position(
   projection: Projection,
