@@ -11,6 +11,7 @@ part src/stretch
 part src/tiles
 part src/coverage
 part src/recommend
+part proofs/cells
 part proofs/tiles
 
 import math { pi }

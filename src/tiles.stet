@@ -138,8 +138,30 @@ fn Grid.new(unit: F64) -> Grid {
 
 inline fn Grid.half_side(self) -> F64 { @unit * 180.0 }
 
+// This cell begins at 0.
+const middle_cell = cell_count / 2
+
 // Returns where a cell begins.
-inline fn Grid.edge(self, cell: Int) -> F64 { @unit * F64(cell).mul_add(units_per_cell, -180.0) }
+inline fn Grid.edge(self, cell: Int) -> F64 {
+  require 0 <= cell <= cell_count
+
+  @width_of(F64(cell - middle_cell))
+}
+
+inline fn Grid.width_of(self, cells: F64) -> F64 { @unit * (cells * units_per_cell) }
+
+// Floats this large are one apart, so adding it rounds a number to an integer, and leaves that in
+// the float's low bits. That's faster than converting it to an integer and back.
+const shift = 3 << 51
+
+inline fn shifted(cell: Int) -> F64 { F64(shift + cell) }
+
+const shifted_middle = shifted(middle_cell)
+
+// Estimates which cell begins nearest to an offset, and returns it shifted.
+inline fn Grid.nearest_shifted(self, offset: F64) -> F64 {
+  offset.mul_add(F64(cell_count) / (360.0 * @unit), shifted_middle)
+}
 
 // The offset is in the columns or rows of cells from `first` up to `end`.
 spec fn Grid.is_in_cells(self, offset: F64, first: Int, end: Int) -> Bool {
@@ -148,18 +170,18 @@ spec fn Grid.is_in_cells(self, offset: F64, first: Int, end: Int) -> Bool {
   @edge(first) <= offset < @edge(end) or (end == cell_count and offset == @edge(end))
 }
 
-// Estimates which inner edge is nearest, and then compares with it, so that rounding can't make the
-// answer disagree with `bounds`. The square's far edge belongs to the last cell.
+// Compares an offset with the nearest edge, so that rounding can't make the answer disagree with
+// `bounds`.
 inline fn Grid.cell_of(self, offset: F64) -> u32 {
   claim result < cell_count
   claim if offset.abs() <= @half_side() { @is_in_cells(offset, result, result + 1) }
 
+  proof if offset.abs() <= @half_side() { low_bits_name_a_near_edge(self, offset) }
   proof edges_span_the_square(self)
-  estimate = offset.mul_add(F64(cell_count) / (360.0 * @unit), F64(cell_count / 2) + 0.5)
-  nearest = estimate.to_int_clamped(1, cell_count - 1)
-  prove if offset.abs() <= @half_side() and nearest > 1 { @edge(nearest - 1) <= offset }
-  prove if offset.abs() <= @half_side() and nearest < cell_count - 1 { offset < @edge(nearest + 1) }
-  u32(nearest - Int(offset < @edge(nearest)))
+  nearest = @nearest_shifted(offset)
+  is_before = offset < @width_of(nearest - shifted_middle)
+  cell = u32.wrap(nearest.bits()) -% u32(Int(is_before))
+  min(cell, cell_count - 1)  // The square's far edge belongs to the last cell.
 }
 
 inline fn Grid.has(self, x: F64, y: F64) -> Bool {
