@@ -25,6 +25,8 @@ proof fn low_bits_hold_the_cell(cell: Int) {
 
   shifted_bits_rise(-1, cell)
   shifted_bits_rise(cell, cell_count + 1)
+
+  // These leave no room to skip a pattern on either side of the cell.
   prove shifted(-1).bits() == 0x4337_ffff_ffff_ffff
   prove shifted(cell_count + 1).bits() == 0x4338_0000_4000_0001
 }

@@ -45,6 +45,7 @@ internal proof fn the_top_tile_is_the_square(map: Projection, x: F64, y: F64) {
   claim map.grid.has(x, y)
     == (square.left <= x <= square.right and square.bottom <= y <= square.top)
 
+  // Both are made from the same two numbers. Saying so spares the prover its longer search.
   edges_span_the_square(map.grid)
 }
 

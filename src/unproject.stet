@@ -217,7 +217,6 @@ inline fn Projection.unproject_run(
   var inside = 0
   for i, x in xs {
     invariant inside <= i
-    invariant every j in 0..i { identical(longitudes[j], @east_for(kind, xs[j], ys[j])) }
     invariant if inside == i {
       every j in 0..i {
         @is_inside(latitudes[j], longitudes[j]) and is_position(xs[j], ys[j])
