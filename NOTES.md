@@ -11,11 +11,11 @@
 
 ## Rules that must always hold
 1. My results line up with my list: item i of every result is about point i, whatever the other
-   points are.
+   points are. An `_into` call gives the same results, whatever my lists held before.
 2. A point is flagged exactly when it isn't a real point or is outside the usable area, and a
    flagged point never gets numbers that I could mistake for an answer.
 3. A place lands where the textbook formula puts it, and the stretch that I'm told is the stretch
-   that the map really has there.
+   that the map really has there. A position is never moved by more than rounding to fit the map.
 4. Converting a usable place to the map and back moves it by no more than a micrometer.
 5. Every usable place is in exactly one tile at each zoom level, and zooming in never takes it out of
    the tile that it was in.

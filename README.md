@@ -85,21 +85,41 @@ bench/load.stet is a mapping app's whole load: a worldwide layer of 20 million p
 a million and 2,000 tracks. A round of it takes about 1 s on four cores, and 2.8 s on one.
 
 ## What's proved
-- `project` and `stretch` give each place its own flag, at its own index. It's flagged exactly when it's
-  invalid or beyond the projection's `south_limit` or `north_limit`, and its numbers are then NaN.
-- `unproject` gives one answer for each position, which is either a place in the usable area, or
-  flagged and NaN. That it flags the right positions is only tested.
-- A position in the square of the zoom 0 tile gets one tile at every zoom level, and any other gets
-  none. Each of its tiles is a quarter of the one before (proved.stet).
-- No index or integer overflow can panic. The recommender checks three assumptions of its own as it
-  runs, and would panic if one were false.
+These hold for every call that returns, at any length. The laws about several calls are in proved.stet.
+- **Each point gets its own answers.** Item i from `project`, `stretch`, `unproject` and `tiles_at` is
+  what the package's formula gives for point i alone. Each `_into` call gives exactly the same, whatever
+  its lists held before. That the formulas are the right ones is only tested.
+- **A place is flagged** exactly when it's invalid or beyond the projection's `south_limit` or
+  `north_limit`. Its numbers are then NaN, and if you pass them on, they get no place and no tile.
+- **A position is flagged** as `:invalid` exactly when it isn't finite. A finite one is `:outside` unless
+  the inverse formulas put it within 1e-10 degrees of the usable area. A flagged position's place is
+  NaN, and any other's is in the usable area.
+- **A position in the square of the zoom 0 tile is in exactly one tile at each zoom level,** however the
+  floats round. It's inside the `bounds` of the tile that it's given and of no other, and that tile is a
+  quarter of the one before. A position beyond the square has none.
+- **Every usable place is in exactly one tile too,** since `project` only returns positions in that
+  square. That the formulas put them there is checked on every call, and isn't proved.
+- **There's a recommendation** exactly when a place is valid. It can show every valid place, and so can
+  the rest of the ranking. The ranking is in order of `worst_stretch`, to 12 decimal places, and none of
+  it beats the recommendation. That those figures are right, and the least possible, is only tested.
+- No index or integer overflow can panic. A call panics only on lists of different lengths, on a zoom
+  or a tile that's out of range, or at one of the checks below.
+
+## What's checked as it runs
+Only a bug in the package could fail these, and it would then panic. That they pass is only tested.
+- On every call, `project` checks that the formulas put each usable place in the zoom 0 square, or
+  within a micrometer of it. One that's just beyond is moved to the edge, and its x and y are proved to
+  move by at most a micrometer. The most that a search found was 0.07 micrometers.
+- A new projection checks that its square is from 360 km to 3.6 million km wide, which the proofs about
+  rounding need. A recommendation makes projections, and has no other check.
 
 ## What's only tested
-- Positions are within a micrometer of the textbook formulas, and match published examples.
+- Positions are within a micrometer of the textbook formulas, and match published examples. The usable
+  latitudes are those in the table.
 - The round trip is within a micrometer. The worst that a search of 36 million places found was 0.08.
+- `unproject` accepts every usable place's position, and one that it accepts is where its place is drawn.
 - Every call gives exactly the answers of a plain version that takes one point at a time.
 - The stretch is what a ruler finds on the map.
-- Every usable place lands in the zoom 0 square, and is inside the `bounds` of its tile and of no
-  neighbor. Web Mercator's tiles are OpenStreetMap's.
-- A recommendation shows every valid place and has the stretch that it reports, and no randomly chosen
-  rival stretches the places less.
+- The zoom 0 square is no larger than the map needs. Web Mercator's tiles are OpenStreetMap's.
+- A recommendation has the stretch that it reports, and no rival stretches the places less, among
+  random ones and a grid of every kind.
