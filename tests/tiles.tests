@@ -36,6 +36,14 @@ test "a meridian between two columns belongs to the eastern one" {
   }
 }
 
+// EPSG:3857 data from other programs has this number wherever it reaches the map's edge.
+test "the corners of EPSG:3857's square are in the corner tiles" {
+  edge = 20_037_508.342789244
+  tiles =
+    Projection.web_mercator().tiles_at([-edge, edge, -edge, edge], [edge, edge, -edge, -edge], 2)
+  expect tiles.columns == [0, 3, 0, 3] and tiles.rows == [0, 0, 3, 3]
+}
+
 // The rule that's documented on Bounds.
 fn holds(projection: Projection, tile: Tile, x: F64, y: F64) -> Bool {
   (bounds, last) = (projection.bounds(tile), (1 << tile.zoom) - 1)
