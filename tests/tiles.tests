@@ -1,6 +1,7 @@
-import mapcoords { Projection, Tile, Zoom }
+import mapcoords { Bounds, Projection, Tile, Zoom }
 import math { pi }
 import ./samples
+import ./textbook
 
 fn web_tile(latitude: F64, longitude: F64, zoom: Zoom) -> (Int, Int)? {
   web = Projection.web_mercator()
@@ -42,6 +43,20 @@ test "the corners of EPSG:3857's square are in the corner tiles" {
   tiles =
     Projection.web_mercator().tiles_at([-edge, edge, -edge, edge], [edge, edge, -edge, -edge], 2)
   expect tiles.columns == [0, 3, 0, 3] and tiles.rows == [0, 0, 3, 3]
+}
+
+// Halving is exact, so every program has the same numbers for the edges of the tiles that meet at
+// (0, 0). At zoom 1, those are the map's own edges.
+test "Web Mercator's tile edges are everyone else's to the last bit, at every zoom" {
+  zoom = each(1..=mapcoords.max_zoom)
+  (web, middle) = (Projection.web_mercator(), u32(1 << (zoom - 1)))
+  side = pi * textbook.radius / F64(middle)
+  north_west = Tile { zoom, column: middle - 1, row: middle - 1 }
+  south_east = Tile { zoom, column: middle, row: middle }
+  expect web.bounds(north_west) == Bounds { left: -side, right: 0.0, bottom: 0.0, top: side }
+  expect web.bounds(south_east) == Bounds { left: 0.0, right: side, bottom: -side, top: 0.0 }
+  expect web.tiles_at([-side], [side], zoom).get(0) == north_west
+  expect web.project([0.0], [180.0 / F64(middle)]).get(0) == (side, 0.0)
 }
 
 // The rule that's documented on Bounds.
