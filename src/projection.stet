@@ -300,8 +300,9 @@ inline fn wrap_longitude(longitude: F64) -> F64 {
   longitude + if longitude > 180.0 { -360.0 } else if longitude < -180.0 { 360.0 } else { 0.0 }
 }
 
-// The length on the map of one degree of the parallel at y = 0.
-inline fn Projection.origin_degree(self) -> F64 { @origin_girth * (pi / 180.0) }
+// The length on the map of one degree of the parallel at y = 0. Dividing last rounds it so that Web
+// Mercator's edge is exactly EPSG:3857's, which other programs' positions lie on.
+inline fn Projection.origin_degree(self) -> F64 { @origin_girth * pi / 180.0 }
 
 inline fn Projection.girth_at(self, northing: F64) -> F64 {
   northing.mul_add(-@taper, @origin_girth)
