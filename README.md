@@ -33,7 +33,7 @@ fn main() {
 -14227, 6711542 is in tile 10/511/340
 place 1 is outside
 -412305, 4926697 is in tile 10/501/386
-polar stereographic, true at 54.65, centered on -1.85
+north polar stereographic, true at 54.65, centered on -1.85
 ```
 demo/main.stet is a longer example. Build it with `stet build demo/main.stet -o tmp/demo`.
 

@@ -90,7 +90,9 @@ pub Projection is Shown {
       :conic(south, north) => "{south.round_to(2)} and {north.round_to(2)}"
     }
 
-    "{usual_name(@surface, @preserves)}, true at {true_at}, centered on {@central_meridian.round_to(2)}"
+    name = usual_name(@surface, @preserves)
+    side = if @surface is :polar(pole, _) { "{pole.name} " } else { "" }
+    "{side}{name}, true at {true_at}, centered on {@central_meridian.round_to(2)}"
   }
 }
 
