@@ -141,8 +141,28 @@ table usual_name(surface: Surface, preserves: Preserves) -> Str {
   :polar(_, _)    | :distances => "polar equidistant"
 }
 
+// It has these settings, though its central meridian may be given a whole turn away.
+pub spec fn Projection.has_settings(
+  self,
+  preserves: Preserves,
+  surface: Surface,
+  central_meridian: F64,
+) -> Bool {
+  @preserves == preserves
+    and identical(@surface, surface)
+    and if central_meridian.abs() <= 180.0 {
+      @central_meridian == central_meridian
+    } else {
+      any turn in [-360.0, 360.0] { @central_meridian == central_meridian + turn }
+    }
+}
+
 // Returns the projection that most web maps use, which is EPSG:3857.
-pub fn Projection.web_mercator() -> Projection { cylinder(:angles, 0.0, 0.0) }
+pub fn Projection.web_mercator() -> Projection {
+  claim result.has_settings(:angles, :cylindrical(0.0), 0.0)
+
+  cylinder(:angles, 0.0, 0.0)
+}
 
 // Returns a Mercator, cylindrical equal-area or equirectangular projection, for `:angles`, `:areas`
 // or `:distances`. The equator is at y = 0. Only the equirectangular one reaches the poles.
@@ -151,12 +171,19 @@ pub fn Projection.cylindrical(
   standard_parallel: F64 = 0.0,
   central_meridian: F64 = 0.0,
 ) -> Projection fails SetupError {
+  claim succeeds == (standard_parallel.abs() <= max_latitude and central_meridian.abs() <= 360.0)
+  claim if succeeds {
+    result.has_settings(preserves, :cylindrical(standard_parallel), central_meridian)
+  }
+
   check_parallel(standard_parallel, -max_latitude, max_latitude)
   cylinder(preserves, standard_parallel, checked_meridian(central_meridian))
 }
 
 fn cylinder(preserves: Preserves, standard_parallel: F64, central_meridian: F64) -> Projection {
   proved require -180.0 <= central_meridian <= 180.0
+
+  claim result.has_settings(preserves, :cylindrical(standard_parallel), central_meridian)
 
   limit = if preserves == :distances { 90.0 } else { max_latitude }
   Projection {
@@ -179,6 +206,19 @@ pub fn Projection.conic(
   second_parallel: F64,
   central_meridian: F64 = 0.0,
 ) -> Projection fails SetupError {
+  spec low = min(first_parallel, second_parallel)
+  spec high = max(first_parallel, second_parallel)
+  spec is_mirrored = (low + high).abs() < 1e-15
+  claim succeeds
+    == (first_parallel.abs() <= max_latitude
+      and second_parallel.abs() <= max_latitude
+      and (is_mirrored or -far_latitude <= low or high <= far_latitude)
+      and central_meridian.abs() <= 360.0)
+  claim if succeeds {
+    surface: Surface = if is_mirrored { :cylindrical(high) } else { :conic(low, high) }
+    result.has_settings(preserves, surface, central_meridian)
+  }
+
   check_parallel(first_parallel, -max_latitude, max_latitude)
   check_parallel(second_parallel, -max_latitude, max_latitude)
   (south, north) = (min(first_parallel, second_parallel), max(first_parallel, second_parallel))
@@ -235,6 +275,11 @@ fn cone_taper(preserves: Preserves, south: F64, north: F64) -> F64 {
 // runs down from the North Pole, or up from the South Pole.
 pub fn Projection.polar(preserves: Preserves, pole: Pole, central_meridian: F64 = 0.0) -> Projection
     fails SetupError {
+  claim succeeds == (central_meridian.abs() <= 360.0)
+  claim if succeeds {
+    result.has_settings(preserves, :polar(pole, pole.latitude), central_meridian)
+  }
+
   plane(preserves, pole, pole.latitude, checked_meridian(central_meridian))
 }
 
@@ -245,6 +290,12 @@ pub fn Projection.stereographic(
   standard_parallel: F64,
   central_meridian: F64 = 0.0,
 ) -> Projection fails SetupError {
+  spec toward_pole = if pole == :north { standard_parallel } else { -standard_parallel }
+  claim succeeds == (-far_latitude <= toward_pole <= 90.0 and central_meridian.abs() <= 360.0)
+  claim if succeeds {
+    result.has_settings(:angles, :polar(pole, standard_parallel), central_meridian)
+  }
+
   meridian = checked_meridian(central_meridian)
   (south_limit, north_limit) = pole.limits()
   check_parallel(standard_parallel, south_limit, north_limit)
@@ -266,6 +317,8 @@ fn plane(
   central_meridian: F64,
 ) -> Projection {
   proved require -180.0 <= central_meridian <= 180.0
+
+  claim result.has_settings(preserves, :polar(pole, standard_parallel), central_meridian)
 
   (south_limit, north_limit) = pole.limits()
   Projection {

@@ -242,6 +242,8 @@ inline fn Grid.tile_of(self, x: F64, y: F64, zoom: Zoom) -> (u32, u32) {
 
 // Gives a new projection the smallest square that holds its usable area.
 fn Projection.with_grid(self) -> Projection {
+  claim identical(result, Projection { ..self, grid: result.grid })
+
   if @surface is :cylindrical(_) and @preserves == :angles {
     return Projection { ..self, grid: Grid.new(@origin_degree()) }
   }
