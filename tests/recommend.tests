@@ -120,6 +120,13 @@ test "a map of Fiji isn't cut at longitude 180" {
   expect best_for([-18.0, -17.0], [177.0, -179.0]).projection.central_meridian == 179.0
 }
 
+test "a worldwide layer is cut at its one gap of a degree, wherever that is" (eighths: u16) {
+  cut = F64(eighths % 2880) / 8.0 - 180.0
+  longitudes = List.filled_by(1437, i => (cut + 0.5 + F64(i) / 4.0).floor_mod(360.0))
+  center = best_for(List.filled(longitudes.size, 10.0), longitudes).projection.central_meridian
+  expect (center - cut).abs() == 180.0
+}
+
 test "only the equirectangular map shows both poles" {
   [only] = rank_projections([-90.0, 10.0, 90.0], [0.0; 3]) else panic("there should be one")
   expect only.projection.surface == :cylindrical(0.0) and only.worst_stretch == F64.infinity()
