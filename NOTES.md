@@ -6,7 +6,15 @@
   stretched badly, while with the worst case one far-off place can change the whole map.
 - **Is longitude 180 the same point as -180?** They're taken as two points, on the east and west
   edges of a map that's centered on Greenwich, so that an outline which ends there doesn't jump
-  across the map. Each has one tile, in the last column or the first.
+  across the map. Each has one tile, in the last column or the first. The same goes for any map's
+  cut, so on a map centered on 180, one place gets two tiles if it's written as both 0 and 360. The
+  alternative is to draw the whole cut on one edge, and let outlines jump.
+- **Where should a worldwide layer be centered?** With no gap of a degree between its longitudes,
+  rounding can decide: a 0.1 degree grid from -180 to 180 is centered on -103.05, and so is cut through
+  India. The stretch is the same anywhere. The alternative is to center such a layer on Greenwich.
+- **Does "every valid point" have a tile if it's outside the usable area?** It's taken to mean every
+  usable one, so a place at 89 north is flagged on Web Mercator and has no tile. The alternative is to
+  give it the nearest tile.
 - **How far is the "stated distance"?** The spec leaves it to the package, which states a micrometer.
 
 ## Rules that must always hold
@@ -26,13 +34,19 @@
   places are balanced about the equator or go beyond its usable area. A tie goes to the cylinder, then
   the polar map, then the cone.
 - A recommendation leaves out invalid places, and is centered opposite the widest gap between the
-  others' longitudes. The cut along the map's edge doesn't count as stretch.
+  others' longitudes. A gap inside one whole degree, as from 20.1 to 20.9, isn't seen. The cut along the
+  map's edge doesn't count as stretch.
 - A list with both poles, or a pole and a place over 60 degrees past the equator, gets the plain
   equirectangular map, and its worst stretch is infinite.
-- A cone whose standard parallels mirror each other is returned as the cylinder that it is.
+- A cone whose standard parallels mirror each other is returned as the cylinder that it is. So a
+  ranking has no cones if the southernmost and northernmost places mirror each other.
 - A standard parallel has to be in the usable area, and only a polar map's can be beyond ±85.0511.
 - The equator crosses the central meridian at (0, 0), except on a polar map, which has its pole there.
 - The zoom 0 tile is the smallest square around (0, 0) that holds the usable area, so some tiles are
   empty, and a position in one still gets its number.
+- Web Mercator's square is exactly EPSG:3857's, so another program's position on its edge has a tile.
+  One that's beyond a square by however little has none, even if it converts back to a place.
 - A position on the line between two tiles belongs to the one on the right, or the one below.
 - A position within 1e-10 degrees of the map's edge converts back to a place on the edge.
+- Unless a map is centered on Greenwich, both edges of its cut convert back to the same longitude, so
+  a position on one edge may be drawn on the other when it's projected again.

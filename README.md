@@ -86,6 +86,7 @@ a million and 2,000 tracks. A round of it takes about 1 s on four cores, and 2.8
 
 ## What's proved
 These hold for every call that returns, at any length. The laws about several calls are in proved.stet.
+- **A projection has the settings that you asked for,** and they're refused only if one is out of range.
 - **Each point gets its own answers.** Item i from `project`, `stretch`, `unproject` and `tiles_at` is
   what the package's formula gives for point i alone. Each `_into` call gives exactly the same, whatever
   its lists held before. That the formulas are the right ones is only tested.
@@ -118,8 +119,10 @@ Only a bug in the package could fail these, and it would then panic. That they p
   latitudes are those in the table.
 - The round trip is within a micrometer. The worst that a search of 36 million places found was 0.08.
 - `unproject` accepts every usable place's position, and one that it accepts is where its place is drawn.
+  On the cut, opposite the central meridian, the place may be drawn on the map's other edge.
 - Every call gives exactly the answers of a plain version that takes one point at a time.
 - The stretch is what a ruler finds on the map.
 - The zoom 0 square is no larger than the map needs. Web Mercator's tiles are OpenStreetMap's.
+- A recommendation's map is cut at the widest gap between the places, if that's a degree or more.
 - A recommendation has the stretch that it reports, and no rival stretches the places less, among
   random ones and a grid of every kind.
