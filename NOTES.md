@@ -1,21 +1,7 @@
 # Notes
 
 ## Open questions
-- **What does "stretches least" mean?** It's taken as the worst case: the largest factor by which a
-  short line at any of the places is made longer or shorter. An average would let a few places be
-  stretched badly, while with the worst case one far-off place can change the whole map.
-- **Is longitude 180 the same point as -180?** They're taken as two points, on the east and west
-  edges of a map that's centered on Greenwich, so that an outline which ends there doesn't jump
-  across the map. Each has one tile, in the last column or the first. The same goes for any map's
-  cut, so on a map centered on 180, one place gets two tiles if it's written as both 0 and 360. The
-  alternative is to draw the whole cut on one edge, and let outlines jump.
-- **Where should a worldwide layer be centered?** With no gap of a degree between its longitudes,
-  rounding can decide: a 0.1 degree grid from -180 to 180 is centered on -103.05, and so is cut through
-  India. The stretch is the same anywhere. The alternative is to center such a layer on Greenwich.
-- **Does "every valid point" have a tile if it's outside the usable area?** It's taken to mean every
-  usable one, so a place at 89 north is flagged on Web Mercator and has no tile. The alternative is to
-  give it the nearest tile.
-- **How far is the "stated distance"?** The spec leaves it to the package, which states a micrometer.
+None.
 
 ## Rules that must always hold
 1. My results line up with my list: item i of every result is about point i, whatever the other
@@ -24,10 +10,15 @@
    flagged point never gets numbers that I could mistake for an answer.
 3. A place lands where the textbook formula puts it, and the stretch that I'm told is the stretch
    that the map really has there. A position is never moved by more than rounding to fit the map.
-4. Converting a usable place to the map and back moves it by no more than a micrometer.
+4. Converting a usable place to the map and back moves it by no more than a micrometer, which is the
+   spec's "stated distance".
 5. Every usable place is in exactly one tile at each zoom level, and zooming in never takes it out of
    the tile that it was in.
 6. The recommended projection can show all of my places, and no other on offer stretches them less.
+   That goes by the worst stretch at any of them: the largest factor by which a short line there is
+   made longer or shorter.
+7. The zoom 0 tile is the smallest square around (0, 0) that holds the usable area, to a micrometer,
+   so the tiles that I store by number stay the right ones.
 
 ## Other rules
 - A cone has more freedom than a cylinder or a polar map, so it's nearly always recommended, unless the
@@ -42,11 +33,14 @@
   ranking has no cones if the southernmost and northernmost places mirror each other.
 - A standard parallel has to be in the usable area, and only a polar map's can be beyond ±85.0511.
 - The equator crosses the central meridian at (0, 0), except on a polar map, which has its pole there.
-- The zoom 0 tile is the smallest square around (0, 0) that holds the usable area, so some tiles are
-  empty, and a position in one still gets its number.
+- A place outside the usable area has no tile, so one at 89 north has none on Web Mercator.
+- Some tiles hold none of the usable area, and a position in one still gets its number.
 - Web Mercator's square is exactly EPSG:3857's, so another program's position on its edge has a tile.
   One that's beyond a square by however little has none, even if it converts back to a place.
 - A position on the line between two tiles belongs to the one on the right, or the one below.
 - A position within 1e-10 degrees of the map's edge converts back to a place on the edge.
+- A place on a map's cut may be drawn on either edge, according to how its longitude is written, so
+  that outlines don't jump. Each way of writing it is a point of its own, with one tile: on a map
+  centered on Greenwich, 180 is on the east edge and -180 on the west.
 - Unless a map is centered on Greenwich, both edges of its cut convert back to the same longitude, so
   a position on one edge may be drawn on the other when it's projected again.
