@@ -1,6 +1,7 @@
 // Which meridian a ranking's maps are centered on.
 import mapcoords { rank_projections, recommend }
-import ./samples { Points }
+import random
+import ./samples { Points, between }
 
 // The recommendation and the whole ranking are on exactly this meridian, and -0 won't do for 0.
 fn is_centered_on(points: Points, meridian: F64) -> Bool {
@@ -39,7 +40,7 @@ test "a world grid of 5 degrees is centered on Greenwich" {
 
 // Every whole degree from -180 to 180, but for those between -36 and -30.
 fn degrees_with_a_gap() -> List<F64> {
-  List.filled_by(361, i => F64(i - 180)).filter(degree => not (-35.0 <= degree <= -31.0))
+  List.filled_by(361, i => F64(i - 180)).filter(longitude => not (-35.0 <= longitude <= -31.0))
 }
 
 test "a map is cut at a gap of 6 degrees, which an invalid place doesn't fill" {
@@ -57,4 +58,73 @@ test "a layer with a gap of exactly 5 degrees is worldwide, and one with 5.25 is
 test "two places that are close together aren't worldwide" {
   expect_albers_on(on_three_parallels([177.0, -179.0]), 179.0)
   expect_albers_on(on_three_parallels([-0.25, -0.125]), -0.1875)
+}
+
+// These layers' longitudes are whole numbers of ticks, so that no gap between them is rounded.
+const degree = 1 << 36
+const turn = 360 * degree
+
+fn in_degrees(ticks: Int) -> F64 { F64(ticks) / F64(degree) }
+
+// It's often at or near 180 or Greenwich, where the ways of writing a longitude begin and end.
+fn any_cut(edit rng: random.Rng) -> Int {
+  reach = [0, 3 * degree, turn / 2][rng.below(3)]
+  [0, turn / 2][rng.below(2)] + rng.between(-reach, reach)
+}
+
+// Places all around the globe, but for `margin` ticks on each side of `cut`, and otherwise at most
+// `step` apart. They're in any order, written in any way, and among places that aren't valid.
+fn ring(edit rng: random.Rng, cut: Int, margin: Int, step: Int) -> Points {
+  var ticks: List<Int> = [cut + turn - margin], at = cut + margin
+  is_even = rng.chance(0.5)
+  while at < ticks[0] {
+    ticks.push(at)
+    at += if is_even { step } else { rng.between(1, step) }
+  }
+
+  if rng.chance(0.5) { rng.shuffle(edit ticks) }
+  starts: List<List<Int>> = [[-turn / 2], [0], [-turn], [0, -turn]]
+  style = starts[rng.below(starts.size)]
+  var points = Points {}
+  for tick in ticks {
+    if rng.chance(0.01) { points.add(91.0, in_degrees(cut.floor_mod(turn))) }
+    if rng.chance(0.01) { points.add(0.0, in_degrees(cut + 2 * turn)) }
+    start = style[rng.below(style.size)]
+    points.add(between(edit rng, -50.0, 70.0), in_degrees(start + (tick - start).floor_mod(turn)))
+  }
+
+  points
+}
+
+test "a layer with no gap wider than 5 degrees is centered on Greenwich" (seed: u32) {
+  var rng = random.new(seed)
+  for step in [5 * degree, 5 * degree / 2, degree, rng.between(degree / 4, 5 * degree)] {
+    cut = any_cut(edit rng)
+    expect is_centered_on(ring(edit rng, cut, step / 2, step), 0.0)
+  }
+}
+
+fn is_cut_at(points: Points, cut: Int) -> Bool {
+  opposite = in_degrees(cut.floor_mod(turn) - turn / 2)
+  is_centered_on(points, opposite) or (opposite == -180.0 and is_centered_on(points, 180.0))
+}
+
+test "a layer is cut at its one gap that's wider than 5 degrees, by however little" (seed: u32) {
+  var rng = random.new(seed)
+  for extra in [1, rng.between(1, degree), rng.between(1, 170 * degree)] {
+    cut = any_cut(edit rng)
+    expect is_cut_at(ring(edit rng, cut, 5 * degree / 2 + extra, 5 * degree), cut)
+  }
+}
+
+test "the limit is 5 degrees in a layer that is summarized in several parts too" {
+  var rng = random.new(each(0..8))
+  (cut, margin, step) = (any_cut(edit rng), 5 * degree / 2, degree / 128)
+  expect is_centered_on(ring(edit rng, cut, margin, step), 0.0)
+  expect is_cut_at(ring(edit rng, cut, margin + 1, step), cut)
+}
+
+test "of equal gaps, the one across 180 is cut, or else the westernmost" {
+  expect is_centered_on(on_three_parallels(List.filled_by(60, i => F64(6 * i + 1))), -2.0)
+  expect is_centered_on(on_three_parallels([170.0, 0.0, -170.0]), 95.0)
 }
