@@ -13,6 +13,7 @@ part src/coverage
 part src/recommend
 part proofs/cells
 part proofs/tiles
+part proofs/strips
 
 import math { pi }
 import parallel

@@ -117,6 +117,8 @@ type Span { low: F64 = F64.infinity(), high: F64 = -F64.infinity() }
 
 fn Span.is_empty(self) -> Bool { @low > @high }
 
+spec fn Span.holds(self, other: Span) -> Bool { @low <= other.low and other.high <= @high }
+
 inline fn Span.widen(edit self, low: F64, high: F64) {
   proved require -180.0 <= low and high <= 180.0
 
@@ -136,6 +138,7 @@ type Coverage {
   strips: [Span; 361] = [Span {}; 361],
 }
   claim is_within(90.0, @south, @north)
+  claim are_apart(@strips)
 
 // These `ordered_bits` of a least and a greatest number don't go beyond ±limit.
 spec fn is_within(limit: F64, least: u64, greatest: u64) -> Bool {
@@ -151,9 +154,24 @@ spec fn has_longitude(strips: [Span; 361]) -> Bool {
   any strip in strips { not strip.is_empty() }
 }
 
+// No span reaches beyond its own degree.
+spec fn are_apart(strips: [Span; 361]) -> Bool {
+  every k, strip in strips { strip_of(strip.high) <= k <= strip_of(strip.low) }
+}
+
+spec fn is_covered(longitude: F64, strips: [Span; 361]) -> Bool {
+  strips[strip_of(longitude)].low <= longitude <= strips[strip_of(longitude)].high
+}
+
+// The first `count` longitudes are all in their strips' spans.
+spec fn Sites.are_covered(self, count: Int, strips: [Span; 361]) -> Bool {
+  every i in 0..min(count, @latitudes.size) { is_covered(@longitude(i), strips) }
+}
+
 fn Sites.coverage(self) -> Coverage {
   claim @are_between(@latitudes.size, result.south, result.north)
   claim @latitudes.is_empty() or has_longitude(result.strips)
+  claim @are_covered(@latitudes.size, result.strips)
 
   size = @part_size()
   if @latitudes.size <= size { return Coverage.of(self) }
@@ -161,6 +179,7 @@ fn Sites.coverage(self) -> Coverage {
   var coverage = Coverage {}
   for k, more in parts {
     invariant @are_between(k * size, coverage.south, coverage.north)
+    invariant @are_covered(k * size, coverage.strips)
 
     coverage.join(more)
   }
@@ -171,6 +190,9 @@ fn Sites.coverage(self) -> Coverage {
 fn Coverage.join(edit self, other: Coverage) {
   claim @south == min(old @south, other.south) and @north == max(old @north, other.north)
   claim every i, strip in other.strips { strip.is_empty() or not @strips[i].is_empty() }
+  claim every i, strip in @strips {
+    strip.holds((old @strips)[i]) and strip.holds(other.strips[i])
+  }
 
   (@south, @north) = (min(@south, other.south), max(@north, other.north))
   @equator.join(other.equator)
@@ -182,12 +204,16 @@ inline fn strip_of(longitude: F64) -> Int { (longitude + 180.0).to_int_clamped(0
 simd fn Coverage.of(block: Sites) -> Coverage {
   claim block.are_between(block.latitudes.size, result.south, result.north)
   claim block.latitudes.is_empty() or has_longitude(result.strips)
+  claim block.are_covered(block.latitudes.size, result.strips)
 
   simd512.enable()
+  proof longitudes_stay_in_order()
   var south = u64.max_value(), north = u64(0), equator = Neighbors.of(0.0)
   var spans = [Span {}; 361]
   var longitudes = [0.0; run_size], strips = [u32(0); run_size]
   for start in 0..block.latitudes.size by run_size {
+    invariant are_apart(spans) and block.are_covered(start, spans)
+
     count = min(run_size, block.latitudes.size - start)
     fetch_ahead(block.latitudes[start..])
     fetch_ahead(block.longitudes[start..])
@@ -195,6 +221,10 @@ simd fn Coverage.of(block: Sites) -> Coverage {
     for k in 0..count {
       invariant block.are_between(start + k, south, north)
       invariant is_within(180.0, west, east) and (k == 0 or west <= east)
+      invariant every j in 0..k {
+        identical(longitudes[j], block.longitude(start + j))
+          and west <= longitudes[j].ordered_bits() <= east
+      }
 
       (latitude, longitude) = (block.latitude(start + k), block.longitude(start + k))
       (south, north) = (min(south, latitude.ordered_bits()), max(north, latitude.ordered_bits()))
@@ -205,12 +235,17 @@ simd fn Coverage.of(block: Sites) -> Coverage {
 
     (low, high) = (F64.from_ordered_bits(west), F64.from_ordered_bits(east))
     prove -180.0 <= low <= high <= 180.0
+    prove every i in start..start + count {
+      identical(block.longitude(i), longitudes[i - start]) and low <= block.longitude(i) <= high
+    }
+
     if strip_of(low) == strip_of(high) {
       spans[strip_of(low)].widen(low, high)
     } else {
       for k in 0..count { strips[k] = u32(strip_of(longitudes[k])) }
       for k in 0..count {
         invariant k == 0 or not spans[strips[0]].is_empty()
+        invariant are_apart(spans) and block.are_covered(start + k, spans)
 
         spans[strips[k]].widen(longitudes[k], longitudes[k])
       }
@@ -220,20 +255,40 @@ simd fn Coverage.of(block: Sites) -> Coverage {
   Coverage { south, north, equator, strips: spans }
 }
 
+// No span reaches between these meridians.
+spec fn Coverage.has_gap(self, west: F64, east: F64) -> Bool {
+  opaque
+
+  every longitude: F64 {
+    not (is_covered(longitude, @strips) and is_in_arc(longitude, west, east))
+  }
+}
+
+spec fn Coverage.has_wide_gap(self) -> Bool {
+  any west: F64 {
+    any east: F64 { is_wide_arc(west, east) and @has_gap(west, east) }
+  }
+}
+
 // Returns the meridian that's opposite the widest gap between the places' longitudes, so that a map
 // centered on it is cut open as far from them as it can be. Gaps inside one degree aren't seen.
 fn Coverage.middle_meridian(self) -> F64 {
   proved require has_longitude(@strips)
 
   claim -180.0 <= result <= 180.0
+  claim @has_wide_gap() or result == 0.0
 
   // The gap across longitude 180 comes first, so it wins a tie.
   last = @strips.last_where(strip => not strip.is_empty()) else never
+  proof the_last_span_ends_the_turn(self, last.high)
   var previous = last.high - 360.0, widest = -1.0, middle = 0.0
-  for strip in @strips {
+  for k, strip in @strips {
     invariant -540.0 <= previous <= 180.0 and -540.0 <= middle <= 540.0
+    invariant @has_wide_gap() or widest <= 5.0
+    invariant @ends_by(k, previous)
 
     if strip.is_empty() { continue }
+    proof a_gap_lies_between_spans(self, k, previous)
     if strip.low - previous > widest {
       widest = strip.low - previous
       middle = (previous + strip.low) / 2.0 + 180.0

@@ -15,6 +15,24 @@ pub spec fn has_valid_place(latitudes: [F64], longitudes: [F64]) -> Bool {
   }
 }
 
+// The valid places' longitudes have no gap that's wider than 5 degrees.
+pub spec fn is_worldwide(latitudes: [F64], longitudes: [F64]) -> Bool {
+  longitudes.size == latitudes.size and every west: F64 {
+    every east: F64 {
+      not is_wide_arc(west, east) or any i, latitude in latitudes {
+        is_place(latitude, longitudes[i]) and is_in_arc(wrap_longitude(longitudes[i]), west, east)
+      }
+    }
+  }
+}
+
+// An arc is the longitudes between two meridians. If it crosses 180, its `west` is below -180.
+spec fn is_in_arc(longitude: F64, west: F64, east: F64) -> Bool {
+  west < longitude < east or west < longitude - 360.0 < east
+}
+
+spec fn is_wide_arc(west: F64, east: F64) -> Bool { -180.0 <= east <= 180.0 and east - west > 5.0 }
+
 // `project` would flag none of the places as outside.
 pub spec fn Projection.can_show(self, latitudes: [F64], longitudes: [F64]) -> Bool {
   longitudes.size == latitudes.size
@@ -33,6 +51,10 @@ pub fn recommend(latitudes: [F64], longitudes: [F64]) -> Recommendation? {
 
   claim (result is not none) == has_valid_place(latitudes, longitudes)
   claim if result is some(best) { best.projection.can_show(latitudes, longitudes) }
+  claim if is_worldwide(latitudes, longitudes) and result is some(best) {
+    best.projection.central_meridian == 0.0
+  }
+
   claim if result is some(best) {
     every other in rank_projections(latitudes, longitudes) { not other.beats(best) }
   }
@@ -47,6 +69,10 @@ pub fn rank_projections(latitudes: [F64], longitudes: [F64]) -> List<Recommendat
 
   claim result.is_empty() == not has_valid_place(latitudes, longitudes)
   claim every each in result { each.projection.can_show(latitudes, longitudes) }
+  claim if is_worldwide(latitudes, longitudes) {
+    every each in result { each.projection.central_meridian == 0.0 }
+  }
+
   claim every j in 0..result.size {
     every i in 0..j { not result[j].beats(result[i]) }
   }
@@ -62,6 +88,7 @@ pub fn rank_projections(latitudes: [F64], longitudes: [F64]) -> List<Recommendat
   prove coverage.south <= sites.latitude(0).ordered_bits() <= coverage.north
   prove -90.0 <= area.south and area.north <= 90.0
   prove every i in 0..latitudes.size { area.south <= sites.latitude(i) <= area.north }
+  prove if is_worldwide(latitudes, longitudes) { area.meridian == 0.0 }
 
   var ranking = area.candidates(sites, coverage.equator.latitudes())
 
@@ -76,9 +103,14 @@ fn Area.fits(self, projection: Projection) -> Bool {
   projection.south_limit <= @south and @north <= projection.north_limit
 }
 
+// The projection can show the area, and is centered on it.
+spec fn Area.is_mapped_by(self, projection: Projection) -> Bool {
+  @fits(projection) and projection.central_meridian == @meridian
+}
+
 // Returns the best projection of each kind that can show the area, simplest surface first.
 fn Area.candidates(self, sites: Sites, around_equator: (F64, F64)) -> List<Recommendation> {
-  claim every each in result { @fits(each.projection) }
+  claim every each in result { @is_mapped_by(each.projection) }
   claim if -90.0 <= @south and @north <= 90.0 { not result.is_empty() }
 
   var all = Preserves.all.filter_map(preserves => @best_cylinder(preserves, around_equator))
@@ -89,7 +121,7 @@ fn Area.candidates(self, sites: Sites, around_equator: (F64, F64)) -> List<Recom
 // Returns none if the projection can't show every place.
 fn Area.assess(self, projection: Projection, around_dip: (F64, F64)) -> Recommendation? {
   claim (result is not none) == @fits(projection)
-  claim if result is some(candidate) { @fits(candidate.projection) }
+  claim if result is some(candidate) { identical(candidate.projection, projection) }
 
   if not @fits(projection) { return none }
   var worst_stretch = 1.0
@@ -101,7 +133,7 @@ fn Area.assess(self, projection: Projection, around_dip: (F64, F64)) -> Recommen
 }
 
 fn Area.best_cylinder(self, preserves: Preserves, around_equator: (F64, F64)) -> Recommendation? {
-  claim if result is some(candidate) { @fits(candidate.projection) }
+  claim if result is some(candidate) { @is_mapped_by(candidate.projection) }
 
   // The equirectangular map shows the whole globe, so there's always a candidate.
   claim if preserves == :distances and -90.0 <= @south and @north <= 90.0 { result is not none }
@@ -115,7 +147,7 @@ fn Area.best_cylinder(self, preserves: Preserves, around_equator: (F64, F64)) ->
 }
 
 fn Area.best_polar(self, preserves: Preserves) -> Recommendation? {
-  claim if result is some(candidate) { @fits(candidate.projection) }
+  claim if result is some(candidate) { @is_mapped_by(candidate.projection) }
 
   pole: Pole = if @south + @north >= 0.0 { :north } else { :south }
   (south_limit, north_limit) = pole.limits()
@@ -133,7 +165,7 @@ fn Area.best_polar(self, preserves: Preserves) -> Recommendation? {
 }
 
 fn Area.best_cones(self, sites: Sites) -> List<Recommendation> {
-  claim every each in result { @fits(each.projection) }
+  claim every each in result { @is_mapped_by(each.projection) }
 
   // These cones are true at both ends, and too small between them.
   [angles, areas, distances] =
