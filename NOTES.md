@@ -19,14 +19,16 @@ None.
    made longer or shorter.
 7. The zoom 0 tile is the smallest square around (0, 0) that holds the usable area, to a micrometer,
    so the tiles that I store by number stay the right ones.
+8. A layer with no gap wider than 5 degrees between its valid places' longitudes is centered on
+   Greenwich, whatever its order or length, and whether its longitudes run from -180 or from 0.
 
 ## Other rules
 - A cone has more freedom than a cylinder or a polar map, so it's nearly always recommended, unless the
   places are balanced about the equator or go beyond its usable area. A tie goes to the cylinder, then
   the polar map, then the cone.
-- A recommendation leaves out invalid places, and is centered opposite the widest gap between the
-  others' longitudes. A gap inside one whole degree, as from 20.1 to 20.9, isn't seen. The cut along the
-  map's edge doesn't count as stretch.
+- A recommendation leaves out invalid places. The cut along the map's edge doesn't count as stretch.
+- A gap that differs from 5 degrees only by rounding may count as wider or not. If wider gaps tie, the
+  map is cut at the one across 180, or else at the westernmost.
 - A list with both poles, or a pole and a place over 60 degrees past the equator, gets the plain
   equirectangular map, and its worst stretch is infinite.
 - A cone whose standard parallels mirror each other is returned as the cylinder that it is. So a

@@ -66,6 +66,10 @@ are NaN, its column and row are `no_tile`, and the result's `get(i)` returns non
 
 `project_into`, `unproject_into`, `stretch_into` and `tiles_into` write to lists that you already have.
 
+A recommendation, and every map in a ranking, is centered opposite the widest gap between the valid
+places' longitudes, which may be across 180. If that gap is 5 degrees or less, the layer is worldwide,
+and they're centered on Greenwich.
+
 ## Speed
 The loops are vectorized, use the package's own polynomials (src/trig.stet), and share a long list
 among the cores. These are nanoseconds for each of 10 million places, across the nine kinds of
@@ -103,6 +107,9 @@ These hold for every call that returns, at any length. The laws about several ca
 - **There's a recommendation** exactly when a place is valid. It can show every valid place, and so can
   the rest of the ranking. The ranking is in order of `worst_stretch`, to 12 decimal places, and none of
   it beats the recommendation. That those figures are right, and the least possible, is only tested.
+- **A worldwide layer is centered on Greenwich.** If no gap between the valid places' longitudes is
+  wider than 5 degrees, as floats measure it, the recommendation and the whole ranking are centered on 0.
+  Where any other layer is centered is only tested.
 - No index or integer overflow can panic. A call panics only on lists of different lengths, on a zoom
   or a tile that's out of range, or at one of the checks below.
 
@@ -123,6 +130,6 @@ Only a bug in the package could fail these, and it would then panic. That they p
 - Every call gives exactly the answers of a plain version that takes one point at a time.
 - The stretch is what a ruler finds on the map.
 - The zoom 0 square is no larger than the map needs. Web Mercator's tiles are OpenStreetMap's.
-- A recommendation's map is cut at the widest gap between the places, if that's a degree or more.
+- A recommendation's map is cut at the widest gap between the places, if that's over 5 degrees.
 - A recommendation has the stretch that it reports, and no rival stretches the places less, among
   random ones and a grid of every kind.

@@ -270,8 +270,12 @@ spec fn Coverage.has_wide_gap(self) -> Bool {
   }
 }
 
+// In degrees. It's wider than a strip, so a gap inside a strip can't matter.
+const max_worldwide_gap = 5.0
+
 // Returns the meridian that's opposite the widest gap between the places' longitudes, so that a map
-// centered on it is cut open as far from them as it can be. Gaps inside one degree aren't seen.
+// centered on it is cut open as far from them as it can be. A worldwide layer has no gap that's
+// worth cutting at, and gets Greenwich.
 fn Coverage.middle_meridian(self) -> F64 {
   proved require has_longitude(@strips)
 
@@ -284,7 +288,7 @@ fn Coverage.middle_meridian(self) -> F64 {
   var previous = last.high - 360.0, widest = -1.0, middle = 0.0
   for k, strip in @strips {
     invariant -540.0 <= previous <= 180.0 and -540.0 <= middle <= 540.0
-    invariant @has_wide_gap() or widest <= 5.0
+    invariant @has_wide_gap() or widest <= max_worldwide_gap
     invariant @ends_by(k, previous)
 
     if strip.is_empty() { continue }
@@ -297,5 +301,5 @@ fn Coverage.middle_meridian(self) -> F64 {
     previous = strip.high
   }
 
-  wrap_longitude(middle)
+  if widest <= max_worldwide_gap { 0.0 } else { wrap_longitude(middle) }
 }

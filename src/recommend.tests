@@ -28,15 +28,15 @@ fn plain_ranking(points: samples.Points) -> List<Recommendation> {
 fn plain_meridian(longitudes: [F64]) -> F64 {
   sorted = longitudes.sorted()
   var previous = sorted[sorted.size - 1] - 360.0, widest = -1.0, middle = 0.0
-  for strip in sorted.chunks_by(longitude => (longitude + 180.0).floor()) {
-    if strip[0] - previous > widest {
-      (widest, middle) = (strip[0] - previous, (previous + strip[0]) / 2.0 + 180.0)
+  for longitude in sorted {
+    if longitude - previous > widest {
+      (widest, middle) = (longitude - previous, (previous + longitude) / 2.0 + 180.0)
     }
 
-    previous = strip[strip.size - 1]
+    previous = longitude
   }
 
-  plain_wrap(middle)
+  if widest > 5.0 { plain_wrap(middle) } else { 0.0 }
 }
 
 fn PlainArea.around(self, dip: F64) -> (F64, F64) {

@@ -47,12 +47,14 @@ fn main() {
   }
 
   band = latitudes.map(latitude => 50.0 + latitude / 6.0)
-  best = mapcoords.recommend(band, longitudes) else panic("nothing was recommended")
-  stretches = best.projection.stretch(band, longitudes)
+  turned = longitudes.map(longitude => longitude + 70.0)  // Its gap of 2 degrees isn't at 180.
+  best = mapcoords.recommend(band, turned) else panic("nothing was recommended")
+  stretches = best.projection.stretch(band, turned)
   var worst = 1.0
   for i in 0..count {
     worst = max(worst, (stretches.get(i) else panic("{i} is outside")).worst())
   }
 
   if not worst.is_near(best.worst_stretch, 1e-12) { panic("the worst stretch is really {worst}") }
+  if best.projection.central_meridian != 0.0 { panic("a worldwide layer isn't on Greenwich") }
 }

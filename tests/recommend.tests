@@ -120,9 +120,11 @@ test "a map of Fiji isn't cut at longitude 180" {
   expect best_for([-18.0, -17.0], [177.0, -179.0]).projection.central_meridian == 179.0
 }
 
-test "a worldwide layer is cut at its one gap of a degree, wherever that is" (eighths: u16) {
+test "a layer around the globe is cut at its one gap of 5.25 degrees, wherever that is" (
+  eighths: u16,
+) {
   cut = F64(eighths % 2880) / 8.0 - 180.0
-  longitudes = List.filled_by(1437, i => (cut + 0.5 + F64(i) / 4.0).floor_mod(360.0))
+  longitudes = List.filled_by(1420, i => (cut + 2.625 + F64(i) / 4.0).floor_mod(360.0))
   center = best_for(List.filled(longitudes.size, 10.0), longitudes).projection.central_meridian
   expect (center - cut).abs() == 180.0
 }
