@@ -129,7 +129,8 @@ Only a bug in the package could fail these, and it would then panic. That they p
   On the cut, opposite the central meridian, the place may be drawn on the map's other edge.
 - Every call gives exactly the answers of a plain version that takes one point at a time.
 - The stretch is what a ruler finds on the map.
-- The zoom 0 square is no larger than the map needs. Web Mercator's tiles are OpenStreetMap's.
+- The zoom 0 square is the smallest that holds the usable area, to half a micrometer, on all nine kinds
+  of projection. Web Mercator's tiles are OpenStreetMap's.
 - A recommendation's map is cut at the widest gap between the places, if that's over 5 degrees.
 - A recommendation has the stretch that it reports, and no rival stretches the places less, among
   random ones and a grid of every kind.

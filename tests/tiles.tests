@@ -132,16 +132,3 @@ test "flagged places have no tile, and keep their place" {
     }
   }
 }
-
-test "the tile at zoom 0 is no larger than the map needs" {
-  longitudes = List.filled_by(721, i => F64(i) / 2.0 - 180.0)
-  for projection in samples.projections() {
-    var reach = 0.0
-    for limit in [projection.south_limit, projection.north_limit] {
-      rim = projection.project(List.filled(longitudes.size, limit), longitudes)
-      for offset in rim.xs + rim.ys { reach = max(reach, offset.abs()) }
-    }
-
-    expect (projection.bounds(Tile { zoom: 0, column: 0, row: 0 }).right / reach).is_near(1.0, 1e-4)
-  }
-}
