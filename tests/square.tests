@@ -1,6 +1,6 @@
 // The zoom 0 tile is the smallest square around (0, 0) that holds the usable area. Every tile's
 // number depends on its size.
-import mapcoords { Projection, Tile }
+import mapcoords { Preserves, Projection, Tile }
 import ./samples
 import ./textbook
 
@@ -89,4 +89,22 @@ test "the square is no larger than the map needs" (seed: u32) {
 
 test "the square is no larger than the map needs at the extreme settings" {
   for map in samples.projections() + samples.extreme_cones() { expect_no_room_to_spare(map) }
+}
+
+// Those tests would miss a slip that moved such a cone's positions with its square. So each row has
+// two parallels, and the edge for each of `Preserves.all`, as scripts/cone_squares.py prints them.
+const delicate_cones = [
+  (40.0, 40.01, [28_940_731.92293261, 18_637_518.59386150, 20_180_666.27865836]),
+  (40.0, 40.0001, [28_939_727.89480251, 18_635_857.44703899, 20_178_279.08138868]),
+  (40.0, 40.000000001, [28_939_717.75470069, 18_635_840.66454586, 20_178_254.96523988]),
+  (-30.0, 30.001, [17_353_113.43467514, 17_353_055.25461988, 17_353_078.68140380]),
+  (-30.0, 30.0000001, [17_352_991.26561642, 17_352_991.25979844, 17_352_991.26214112]),
+  (-30.0, 30.00000000001, [17_352_991.25339933, 17_352_991.25339875, 17_352_991.25339899]),
+]
+
+test "a cone that's nearly a cylinder, or has close parallels, has the exact formulas' square" {
+  (first, second, edges) = delicate_cones[each(0..delicate_cones.size)]
+  for k, preserves in Preserves.all {
+    expect_edges_at(Projection.conic(preserves, first, second), edges[k])
+  }
 }
