@@ -43,7 +43,6 @@ proof fn the_last_span_ends_the_turn(coverage: Coverage, end: F64) {
     if is_covered(longitude, coverage.strips) { longitude - 360.0 <= end - 360.0 }
   } by {
     prove -180.0 <= longitude <= end <= 180.0 by { longitudes_stay_in_order() }
-    a_pair_stays_in_order(longitude, end)
   }
 }
 
