@@ -21,6 +21,9 @@ None.
    so the tiles that I store by number stay the right ones.
 8. A layer with no gap wider than 5 degrees between its valid places' longitudes is centered on
    Greenwich, whatever its order or length, and whether its longitudes run from -180 or from 0.
+9. If a place is on screen, its tile at that zoom is among the view's tiles, however the numbers round.
+10. A fitted view has every usable place on screen, however the numbers round.
+11. A usable place converts to its pixel and back as usable, within ten micrometers, on screen or off.
 
 ## Other rules
 - A cone has more freedom than a cylinder or a polar map, so it's nearly always recommended, unless the
@@ -46,3 +49,9 @@ None.
   centered on Greenwich, 180 is on the east edge and -180 on the west.
 - Unless a map is centered on Greenwich, both edges of its cut convert back to the same longitude, so
   a position on one edge may be drawn on the other when it's projected again.
+- Whether a place is on screen goes by its position, as its tile does, and not by its pixel. Within a
+  micrometer of the screen's edge, the pixel may be on the other side.
+- A finite pixel is never invalid. One so far off that its position overflows a float is outside.
+- A new view's size is checked before its center, and a center that isn't finite is a bad center.
+- A view's zoom is a `Zoom`, as a tile's is, so one beyond 0 to 30 is a panic and not an error.
+- A view can be zoomed about a pixel that's off screen, and centered where the square has no map.
