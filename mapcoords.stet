@@ -11,6 +11,8 @@ part src/stretch
 part src/tiles
 part src/coverage
 part src/recommend
+part src/view
+part src/pixels
 part proofs/cells
 part proofs/tiles
 part proofs/strips

@@ -1,6 +1,6 @@
 // Each `_into` call has to give exactly the answers of the call that returns new lists, at any
 // length and whatever its lists held before.
-import mapcoords { Flag, Projection }
+import mapcoords { Flag, Projection, View }
 import ./samples { Points }
 
 // Two lists of numbers and one of flags, which is what each conversion fills.
@@ -62,6 +62,21 @@ fn tiles_alike(map: Projection, xs: [F64], ys: [F64]) -> Bool {
   columns == new.columns and rows == new.rows
 }
 
+fn pixels_alike(view: View, points: Points) -> Bool {
+  new = view.pixels_of(points.latitudes, points.longitudes)
+  var kept = leftovers(points.latitudes.size)
+  var on_screen = List.filled_by(points.latitudes.size, i => i % 2 == 0)
+  view.pixels_into(
+    points.latitudes,
+    points.longitudes,
+    edit kept.first,
+    edit kept.second,
+    edit kept.flags,
+    edit on_screen,
+  )
+  kept.are(new.xs, new.ys, new.flags) and on_screen == new.on_screen
+}
+
 // Places that every map can show, and then ones of every sort, so that some runs have no flags.
 fn clean_then_mixed(size: Size) -> Points {
   var points = samples.mixed_places(size, size)
@@ -96,5 +111,13 @@ test "the _into calls agree at the edges of any map too" (seed: u32) {
     (xs, ys) = samples.assorted_positions(map, seed)
     expect unprojects_alike(map, xs, ys)
     expect tiles_alike(map, xs, ys)
+  }
+}
+
+test "a view's _into calls give the answers of those that return new lists" {
+  points = clean_then_mixed(each(0, 1, 65, 1023, 1024, 1025, 2100, 16_384, 16_385))
+  for map in samples.nine_kinds() {
+    view = View.new(map, (1e6, -2e6), 2, 801, 600)
+    expect pixels_alike(view, points)
   }
 }

@@ -1,0 +1,96 @@
+// From places to a view's pixels. A block at a time goes by way of its positions, which are then
+// still in the cache.
+part of mapcoords
+
+// Item i of each list is about place i. A flagged place's x and y are NaN, and it isn't on screen.
+pub data Pixels { xs: List<F64>, ys: List<F64>, flags: List<Flag>, on_screen: List<Bool> }
+  where xs.size == flags.size and ys.size == flags.size and on_screen.size == flags.size
+
+// Returns pixel i as (x, y), on screen or off, or none if it's flagged or the list is shorter.
+pub fn Pixels.get(self, i: Int) -> (F64, F64)? {
+  if 0 <= i < @flags.size and @flags[i] == :usable { (@xs[i], @ys[i]) } else { none }
+}
+
+// Returns each place's pixel, and whether it's on screen.
+pub fn View.pixels_of(self, latitudes: [F64], longitudes: [F64]) -> Pixels {
+  require longitudes.size == latitudes.size
+
+  size = latitudes.size
+  var xs = List.filled(size, 0.0), ys = List.filled(size, 0.0)
+  var flags = List.filled(size, Flag.usable), on_screen = List.filled(size, false)
+  if size <= short_list {
+    @find_pixels(latitudes, longitudes, edit xs, edit ys, edit flags, edit on_screen)
+  } else {
+    @pixels_into(latitudes, longitudes, edit xs, edit ys, edit flags, edit on_screen)
+  }
+
+  Pixels { xs, ys, flags, on_screen }
+}
+
+// Like `pixels_of`, but overwrites lists that you already have, which is faster.
+pub fn View.pixels_into(
+  self,
+  latitudes: [F64],
+  longitudes: [F64],
+  edit xs: [F64],
+  edit ys: [F64],
+  edit flags: [Flag],
+  edit on_screen: [Bool],
+) {
+  require longitudes.size == latitudes.size, xs.size == latitudes.size, ys.size == latitudes.size
+  require flags.size == latitudes.size, on_screen.size == latitudes.size
+
+  if latitudes.size <= block_size {
+    @find_pixels(latitudes, longitudes, edit xs, edit ys, edit flags, edit on_screen)
+    return
+  }
+
+  size = share_size(latitudes.size)
+  parallel.each_index(latitudes.size.ceil_div(size), share => {
+    @find_pixels(
+      latitudes.chunk_up_to(share, size),
+      longitudes.chunk_up_to(share, size),
+      edit xs.chunk_up_to(share, size),
+      edit ys.chunk_up_to(share, size),
+      edit flags.chunk_up_to(share, size),
+      edit on_screen.chunk_up_to(share, size),
+    )
+  })
+}
+
+fn View.find_pixels(
+  self,
+  latitudes: [F64],
+  longitudes: [F64],
+  edit xs: [F64],
+  edit ys: [F64],
+  edit flags: [Flag],
+  edit on_screen: [Bool],
+) {
+  require longitudes.size == latitudes.size, xs.size == latitudes.size, ys.size == latitudes.size
+  require flags.size == latitudes.size, on_screen.size == latitudes.size
+
+  for start in 0..flags.size by block_size {
+    end = min(start + block_size, flags.size)
+    @projection.project_block(
+      latitudes[start..end],
+      longitudes[start..end],
+      edit xs[start..end],
+      edit ys[start..end],
+      edit flags[start..end],
+    )
+    @move_to_screen(edit xs[start..end], edit ys[start..end], edit on_screen[start..end])
+  }
+}
+
+// Replaces each position with its pixel.
+simd fn View.move_to_screen(self, edit xs: [F64], edit ys: [F64], edit on_screen: [Bool]) {
+  require xs.size == on_screen.size, ys.size == on_screen.size
+
+  simd512.enable()
+  (across, down) = (@across(), @down())
+  for i in 0..on_screen.size {
+    on_screen[i] = across.shows(xs[i]) & down.shows(-ys[i])
+    (xs[i], ys[i]) = (across.pixel_of(xs[i]), down.pixel_of(-ys[i]))
+  }
+}

@@ -1,0 +1,86 @@
+// The part of a map that a screen shows. Pixels run right and down from its top left corner.
+part of mapcoords
+
+// These two are in pixels.
+pub const tile_size = 256
+pub const max_screen_size = 16_384
+
+pub type ScreenSize = Int where 1 <= it <= max_screen_size
+
+pub type View {
+  pub readonly projection: Projection,
+  // The position, as (x, y), that's at half the width and height.
+  pub readonly center: (F64, F64),
+  pub readonly zoom: Zoom,
+  pub readonly width: ScreenSize,
+  pub readonly height: ScreenSize,
+}
+
+pub type ViewError = bad_size(width: Int, height: Int) | bad_center(x: F64, y: F64)
+
+pub ViewError is Shown {
+  fn text(self) -> Text {
+    match self {
+      :bad_size(width, height) =>
+        "the size {width} by {height} isn't from 1 to {max_screen_size} pixels each way"
+      :bad_center(x, y) => "the center ({x}, {y}) isn't in the zoom 0 square"
+    }
+  }
+}
+
+// Returns the view around a position, which has to be in the zoom 0 square.
+pub fn View.new(
+  projection: Projection,
+  center: (F64, F64),
+  zoom: Zoom,
+  width: Int,
+  height: Int,
+) -> View fails ViewError {
+  if not is_screen_size(width, height) { fail :bad_size(width, height) }
+  if not projection.grid.has(center.0, center.1) { fail :bad_center(center.0, center.1) }
+  View { projection, center, zoom, width, height }
+}
+
+fn is_screen_size(width: Int, height: Int) -> Bool {
+  1 <= width <= max_screen_size and 1 <= height <= max_screen_size
+}
+
+// One of a screen's two directions. As in the grid, an offset along it is a position's x, or
+// its -y.
+type Axis { grid: Grid, center: F64, zoom: Zoom, length: ScreenSize }
+
+inline fn View.across(self) -> Axis {
+  Axis { grid: @projection.grid, center: @center.0, zoom: @zoom, length: @width }
+}
+
+inline fn View.down(self) -> Axis {
+  Axis { grid: @projection.grid, center: -@center.1, zoom: @zoom, length: @height }
+}
+
+// A pixel's width in meters. It's exact, since the divisor is a power of two.
+inline fn Grid.pixel_size(self, zoom: Zoom) -> F64 { 2.0 * @half_side() / F64(tile_size << zoom) }
+
+inline fn Axis.middle(self) -> F64 { 0.5 * F64(@length) }
+
+// This and `offset_at` measure from the center. A large screen's corner can be far beyond the map,
+// where an offset has too few digits for the round trip.
+inline fn Axis.pixel_of(self, offset: F64) -> F64 {
+  // Multiplying by the reciprocal would put a place on the screen's edge just beside it.
+  (offset - @center) / @grid.pixel_size(@zoom) + @middle()
+}
+
+inline fn Axis.offset_at(self, pixel: F64) -> F64 {
+  (pixel - @middle()) * @grid.pixel_size(@zoom) + @center
+}
+
+// The offset of the screen's left or top edge.
+inline fn Axis.start(self) -> F64 { @offset_at(0.0) }
+
+// The offset of its right or bottom edge.
+inline fn Axis.end(self) -> F64 { @offset_at(F64(@length)) }
+
+// Whether an offset in the square is on screen, which a NaN isn't. This can't go by the pixel,
+// since offsets in two different tiles can round to the same one.
+inline fn Axis.shows(self, offset: F64) -> Bool {
+  (@start() <= offset) & ((offset < @end()) | (@end() == @grid.half_side()))
+}

@@ -1,0 +1,60 @@
+import mapcoords { Flag, Projection, View }
+import random
+import ./samples
+import ./screens { centered, europe, london, madrid, new_york, spot }
+
+test "places keep their order, a flagged one has no pixel, and one that's off screen keeps its" {
+  points = screens.points_of([london, (89.0, 0.0), madrid, (91.0, 0.0), new_york])
+  pixels = europe().pixels_of(points.latitudes, points.longitudes)
+  expect pixels.flags == [Flag.usable, :outside, :usable, :invalid, :usable]
+  expect pixels.on_screen == [true, false, true, false, false]
+  for i in [1, 3] {
+    expect pixels.xs[i].is_nan() and pixels.ys[i].is_nan() and pixels.get(i) is none
+  }
+
+  expect spot(europe(), london) == ((440.69, 117.57), true)
+  expect spot(europe(), madrid) == ((359.31, 482.43), true)
+  expect spot(europe(), new_york) == ((-1240.32, 473.94), false)
+}
+
+test "the screen has its left edge, and not its right" {
+  pixels = centered(2, 512, 512).pixels_of([0.0, 0.0], [-90.0, 90.0])
+  expect pixels.xs == [0.0, 512.0] and pixels.ys == [256.0, 256.0]
+  expect pixels.on_screen == [true, false]
+}
+
+test "the screen has its top edge, and not its bottom" {
+  web = Projection.web_mercator()
+  y = screens.half_side(web) / 2.0
+  expect spot(View.new(web, (0.0, -y), 2, 512, 512), (0.0, 0.0)) == ((256.0, 0.0), true)
+  expect spot(View.new(web, (0.0, y), 2, 512, 512), (0.0, 0.0)) == ((256.0, 512.0), false)
+}
+
+test "the screen has its right and bottom edges where they're the square's" {
+  pixels = centered(2, 1024, 600).pixels_of([0.0, 0.0], [-180.0, 180.0])
+  expect pixels.xs == [0.0, 1024.0] and pixels.ys == [300.0, 300.0]
+  expect pixels.on_screen == [true, true]
+
+  arctic = View.new(Projection.polar(:distances, :north), (0.0, 0.0), 1, 100, 512)
+  expect spot(arctic, (-60.0, 0.0)) == ((50.0, 512.0), true)
+}
+
+test "pixels, and what's on screen, are the plain version's to a micrometer" (seed: u32) {
+  var rng = random.new(seed)
+  for map in samples.projections() + samples.random_projections(seed) {
+    view = screens.random_view(map, edit rng)
+    points = screens.places_around(view, seed)
+    positions = map.project(points.latitudes, points.longitudes)
+    pixels = view.pixels_of(points.latitudes, points.longitudes)
+    expect pixels.flags == positions.flags
+    for i, is_on_screen in pixels.on_screen {
+      if positions.get(i) is some((x, y)) {
+        expect pixels.get(i) is some(pixel) and screens.is_pixel_of(view, pixel, x, y)
+        clearance = screens.clearance(view, x, y)
+        expect is_on_screen == (clearance > 0.0) or clearance.abs() <= screens.micrometer(view)
+      } else {
+        expect pixels.xs[i].is_nan() and pixels.ys[i].is_nan() and not is_on_screen
+      }
+    }
+  }
+}
