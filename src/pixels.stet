@@ -1,5 +1,5 @@
-// From places to a view's pixels. A block at a time goes by way of its positions, which are then
-// still in the cache.
+// From places to a view's pixels, and back. A block at a time goes by way of its positions, which
+// are then still in the cache.
 part of mapcoords
 
 // Item i of each list is about place i. A flagged place's x and y are NaN, and it isn't on screen.
@@ -93,4 +93,91 @@ simd fn View.move_to_screen(self, edit xs: [F64], edit ys: [F64], edit on_screen
     on_screen[i] = across.shows(xs[i]) & down.shows(-ys[i])
     (xs[i], ys[i]) = (across.pixel_of(xs[i]), down.pixel_of(-ys[i]))
   }
+}
+
+// Returns the place at each pixel, on screen or off, as `unproject` does for its position.
+pub fn View.places_at(self, xs: [F64], ys: [F64]) -> Places {
+  require ys.size == xs.size
+
+  var latitudes = List.filled(xs.size, 0.0), longitudes = List.filled(xs.size, 0.0)
+  var flags = List.filled(xs.size, Flag.usable)
+  if xs.size <= short_list {
+    @find_places(xs, ys, edit latitudes, edit longitudes, edit flags)
+  } else {
+    @places_into(xs, ys, edit latitudes, edit longitudes, edit flags)
+  }
+
+  Places { latitudes, longitudes, flags }
+}
+
+// Like `places_at`, but overwrites lists that you already have, which is faster.
+pub fn View.places_into(
+  self,
+  xs: [F64],
+  ys: [F64],
+  edit latitudes: [F64],
+  edit longitudes: [F64],
+  edit flags: [Flag],
+) {
+  require ys.size == xs.size
+  require latitudes.size == xs.size, longitudes.size == xs.size, flags.size == xs.size
+
+  if xs.size <= block_size {
+    @find_places(xs, ys, edit latitudes, edit longitudes, edit flags)
+    return
+  }
+
+  size = share_size(xs.size)
+  parallel.each_index(xs.size.ceil_div(size), share => {
+    @find_places(
+      xs.chunk_up_to(share, size),
+      ys.chunk_up_to(share, size),
+      edit latitudes.chunk_up_to(share, size),
+      edit longitudes.chunk_up_to(share, size),
+      edit flags.chunk_up_to(share, size),
+    )
+  })
+}
+
+fn View.find_places(
+  self,
+  xs: [F64],
+  ys: [F64],
+  edit latitudes: [F64],
+  edit longitudes: [F64],
+  edit flags: [Flag],
+) {
+  require ys.size == xs.size
+  require latitudes.size == xs.size, longitudes.size == xs.size, flags.size == xs.size
+
+  var map_xs = [0.0; block_size], map_ys = [0.0; block_size]
+  for start in 0..flags.size by block_size {
+    end = min(start + block_size, flags.size)
+    count = end - start
+    @move_to_map(xs[start..end], ys[start..end], edit map_xs[..count], edit map_ys[..count])
+    @projection.unproject_block(
+      map_xs[..count],
+      map_ys[..count],
+      edit latitudes[start..end],
+      edit longitudes[start..end],
+      edit flags[start..end],
+    )
+  }
+}
+
+simd fn View.move_to_map(self, xs: [F64], ys: [F64], edit map_xs: [F64], edit map_ys: [F64]) {
+  require ys.size == xs.size, map_xs.size == xs.size, map_ys.size == xs.size
+
+  simd512.enable()
+  for i, x in xs { (map_xs[i], map_ys[i]) = @position_at(x, ys[i]) }
+}
+
+inline fn View.position_at(self, x: F64, y: F64) -> (F64, F64) {
+  (@across().finite_offset_at(x), y_of(@down().finite_offset_at(y)))
+}
+
+// A finite pixel is a real point however far off it is, so overflow mustn't make it invalid.
+inline fn Axis.finite_offset_at(self, pixel: F64) -> F64 {
+  offset = @offset_at(pixel).clamp(-F64.max_value(), F64.max_value())
+  if pixel.is_finite() { offset } else { pixel }
 }

@@ -57,6 +57,9 @@ inline fn View.down(self) -> Axis {
   Axis { grid: @projection.grid, center: -@center.1, zoom: @zoom, length: @height }
 }
 
+// Turns an offset down the screen back into a y. Negating it would put the equator at -0.
+inline fn y_of(offset: F64) -> F64 { 0.0 - offset }
+
 // A pixel's width in meters. It's exact, since the divisor is a power of two.
 inline fn Grid.pixel_size(self, zoom: Zoom) -> F64 { 2.0 * @half_side() / F64(tile_size << zoom) }
 

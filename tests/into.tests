@@ -77,6 +77,13 @@ fn pixels_alike(view: View, points: Points) -> Bool {
   kept.are(new.xs, new.ys, new.flags) and on_screen == new.on_screen
 }
 
+fn places_alike(view: View, xs: [F64], ys: [F64]) -> Bool {
+  new = view.places_at(xs, ys)
+  var kept = leftovers(xs.size)
+  view.places_into(xs, ys, edit kept.first, edit kept.second, edit kept.flags)
+  kept.are(new.latitudes, new.longitudes, new.flags)
+}
+
 // Places that every map can show, and then ones of every sort, so that some runs have no flags.
 fn clean_then_mixed(size: Size) -> Points {
   var points = samples.mixed_places(size, size)
@@ -119,5 +126,10 @@ test "a view's _into calls give the answers of those that return new lists" {
   for map in samples.nine_kinds() {
     view = View.new(map, (1e6, -2e6), 2, 801, 600)
     expect pixels_alike(view, points)
+
+    // Some are moved off the map.
+    var pixels = view.pixels_of(points.latitudes, points.longitudes)
+    for i in pixels.xs.size.ceil_div(2)..pixels.xs.size by 5 { pixels.xs[i] *= 30.0 }
+    expect places_alike(view, pixels.xs, pixels.ys)
   }
 }

@@ -2,6 +2,7 @@ import mapcoords { Flag, Projection, View }
 import random
 import ./samples
 import ./screens { centered, europe, london, madrid, new_york, spot }
+import ./textbook
 
 test "places keep their order, a flagged one has no pixel, and one that's off screen keeps its" {
   points = screens.points_of([london, (89.0, 0.0), madrid, (91.0, 0.0), new_york])
@@ -57,4 +58,59 @@ test "pixels, and what's on screen, are the plain version's to a micrometer" (se
       }
     }
   }
+}
+
+test "pixels convert back to places, flagged as their positions would be" {
+  expect europe().places_at([0.0], [0.0]).get(0) is some(corner)
+    and screens.rounded(corner, 6) == (54.610887, -19.493925)
+
+  places = centered(0, 800, 600).places_at([464.0, 100.0, F64.nan()], [300.0; 3])
+  expect places.flags == [Flag.usable, :outside, :invalid]
+  expect places.get(0) is some(place)
+    and samples.are_identical(screens.rounded(place, 12), (0.0, 90.0))
+}
+
+test "a huge pixel is outside, and one that isn't finite is invalid" {
+  for map in samples.nine_kinds() {
+    view = View.new(map, (0.0, 0.0), 0, 800, 600)
+    for odd in [1e12, -1e160, 1e305, -F64.max_value(), F64.infinity(), -F64.infinity(), F64.nan()] {
+      places = view.places_at([odd, 400.0, odd], [300.0, odd, odd])
+      expect places.flags.all(flag => flag == if odd.is_finite() { :outside } else { :invalid })
+      expect (places.latitudes + places.longitudes).all(degrees => degrees.is_nan())
+    }
+  }
+}
+
+fn comes_back(view: View, points: samples.Points) -> Bool {
+  pixels = view.pixels_of(points.latitudes, points.longitudes)
+  places = view.places_at(pixels.xs, pixels.ys)
+  every i, latitude in points.latitudes {
+    if pixels.flags[i] == :usable {
+      places.get(i) is some(back)
+        and textbook.distance(back, (latitude, points.longitudes[i])) <= 1e-5
+    } else {
+      places.flags[i] == :invalid
+    }
+  }
+}
+
+test "to a pixel and back moves a place by at most ten micrometers" (seed: u32) {
+  var rng = random.new(seed)
+  for map in samples.projections() + samples.random_projections(seed) {
+    view = screens.random_view(map, edit rng)
+    expect comes_back(view, screens.places_around(view, seed))
+  }
+}
+
+// There a pixel's last digit is worth the most, and could push a place on the map's edge off it.
+test "the round trip holds at zoom 0 on the largest screen, at the extreme settings" {
+  for seed, map in samples.projections() + samples.extreme_cones() {
+    edge = screens.half_side(map)
+    view = View.new(map, (-0.9 * edge, 0.7 * edge), 0, 16_384, 16_384)
+    expect comes_back(view, samples.usable_places(map, seed, 20))
+  }
+}
+
+test "a long list's places come back in order" {
+  expect comes_back(europe(), samples.mixed_places(3, each(2100, 20_001)))
 }
