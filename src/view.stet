@@ -87,3 +87,41 @@ inline fn Axis.end(self) -> F64 { @offset_at(F64(@length)) }
 inline fn Axis.shows(self, offset: F64) -> Bool {
   (@start() <= offset) & ((offset < @end()) | (@end() == @grid.half_side()))
 }
+
+// A tile, and the pixel of its top left corner.
+pub data ScreenTile { tile: Tile, x: F64, y: F64 }
+
+// Returns the tiles that have any part on screen, by rows from the top, and from left to right.
+pub fn View.tiles(self) -> List<ScreenTile> {
+  (across, down) = (@across(), @down())
+  var tiles = List<ScreenTile>()
+  for row in down.first_tile()..down.last_tile() + 1 {
+    for column in across.first_tile()..across.last_tile() + 1 {
+      tiles.push(@locate(Tile { zoom: @zoom, column: u32(column), row: u32(row) }))
+    }
+  }
+
+  tiles
+}
+
+fn View.locate(self, tile: Tile) -> ScreenTile {
+  bounds = @projection.bounds(tile)
+  ScreenTile { tile, x: @across().pixel_of(bounds.left), y: @down().pixel_of(-bounds.top) }
+}
+
+// The first column or row that's on screen.
+fn Axis.first_tile(self) -> Int { @first_cell() >> (max_zoom - @zoom) }
+
+fn Axis.last_tile(self) -> Int { @last_cell() >> (max_zoom - @zoom) }
+
+fn Axis.first_cell(self) -> Int {
+  if @start() <= -@grid.half_side() { 0 } else { @grid.cell_of(@start()) }
+}
+
+fn Axis.last_cell(self) -> Int {
+  if @end() >= @grid.half_side() { return cell_count - 1 }
+
+  // A cell that begins just where the screen ends has no part on it.
+  cell = Int(@grid.cell_of(@end()))
+  if @grid.edge(cell) == @end() { cell - 1 } else { cell }
+}

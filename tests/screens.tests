@@ -96,3 +96,8 @@ pub fn places_around(view: View, seed: Int) -> Points {
 
   points
 }
+
+// Each is like "5/14/10 at (-68.4, -46.48)".
+pub fn tile_names(view: View) -> List<Text> {
+  view.tiles().map(each => "{each.tile} at {rounded((each.x, each.y))}")
+}
