@@ -13,6 +13,7 @@ part src/coverage
 part src/recommend
 part src/view
 part src/pixels
+part src/fit
 part proofs/cells
 part proofs/tiles
 part proofs/strips
@@ -41,6 +42,14 @@ fn share_size(size: Size) -> Size { (size / (64 * block_size)).clamp(1, 512) * b
 const short_list = 16 * 1024
 
 fn block_count(size: Size) -> Size { size.ceil_div(block_size) }
+
+// Returns how many places a core summarizes at a time. There are at most 64 such parts.
+fn part_size(size: Size) -> Size {
+  claim result > 0
+
+  blocks = max(block_count(size), 1)
+  blocks.ceil_div((blocks / 16).clamp(1, 64)) * block_size
+}
 
 // A block is converted in runs. Each starts to load a later run's input, so that the arithmetic and
 // the wait for memory overlap.

@@ -41,14 +41,6 @@ inline fn Sites.longitude(self, i: Size) -> F64 {
   wrap_longitude(if is_place(@latitudes[i], @longitudes[i]) { @longitudes[i] } else { @stand_in.1 })
 }
 
-// Returns how many places a core summarizes at a time. There are at most 64 such parts.
-fn Sites.part_size(self) -> Size {
-  claim result > 0
-
-  blocks = max(block_count(@latitudes.size), 1)
-  blocks.ceil_div((blocks / 16).clamp(1, 64)) * block_size
-}
-
 inline fn Sites.part(self, k: Size, size: Size) -> Sites {
   require size > 0, k < @latitudes.size.ceil_div(size)
 
@@ -87,7 +79,7 @@ fn Neighbors.latitudes(self) -> (F64, F64) {
 
 // Returns the latitudes of the places on each side of each pivot.
 fn Sites.around(self, pivots: [F64; 3]) -> [(F64, F64); 3] {
-  size = @part_size()
+  size = part_size(@latitudes.size)
   found = parallel.fold(
     @latitudes.size.ceil_div(size),
     64,
@@ -173,7 +165,7 @@ fn Sites.coverage(self) -> Coverage {
   claim @latitudes.is_empty() or has_longitude(result.strips)
   claim @are_covered(@latitudes.size, result.strips)
 
-  size = @part_size()
+  size = part_size(@latitudes.size)
   if @latitudes.size <= size { return Coverage.of(self) }
   parts = parallel.filled_by(@latitudes.size.ceil_div(size), k => Coverage.of(@part(k, size)))
   var coverage = Coverage {}

@@ -16,7 +16,12 @@ pub type View {
   pub readonly height: ScreenSize,
 }
 
-pub type ViewError = bad_size(width: Int, height: Int) | bad_center(x: F64, y: F64)
+pub type ViewError =
+  | bad_size(width: Int, height: Int)
+  | bad_center(x: F64, y: F64)
+  | bad_margin(Int)
+  | no_usable_place
+  | does_not_fit
 
 pub ViewError is Shown {
   fn text(self) -> Text {
@@ -24,6 +29,9 @@ pub ViewError is Shown {
       :bad_size(width, height) =>
         "the size {width} by {height} isn't from 1 to {max_screen_size} pixels each way"
       :bad_center(x, y) => "the center ({x}, {y}) isn't in the zoom 0 square"
+      :bad_margin(margin) => "the margin {margin} is negative, or at least half the width or height"
+      :no_usable_place => "there's no usable place to fit"
+      :does_not_fit => "the places don't fit even at zoom 0"
     }
   }
 }
