@@ -22,6 +22,7 @@ pub type ViewError =
   | bad_margin(Int)
   | no_usable_place
   | does_not_fit
+  | not_finite(x: F64, y: F64)  // This is a drag, or the pixel that a zoom is about.
 
 pub ViewError is Shown {
   fn text(self) -> Text {
@@ -32,6 +33,7 @@ pub ViewError is Shown {
       :bad_margin(margin) => "the margin {margin} is negative, or at least half the width or height"
       :no_usable_place => "there's no usable place to fit"
       :does_not_fit => "the places don't fit even at zoom 0"
+      :not_finite(x, y) => "({x}, {y}) aren't both finite numbers of pixels"
     }
   }
 }
@@ -51,6 +53,31 @@ pub fn View.new(
 
 fn is_screen_size(width: Int, height: Int) -> Bool {
   1 <= width <= max_screen_size and 1 <= height <= max_screen_size
+}
+
+// Returns the view in which every place has moved so many pixels. The center stops at the edge of
+// the zoom 0 square.
+pub fn View.dragged(self, right: F64, down: F64) -> View fails ViewError {
+  if not (right.is_finite() and down.is_finite()) { fail :not_finite(right, down) }
+  size = @projection.grid.pixel_size(@zoom)
+  @moved(-right * size, down * size, @zoom)
+}
+
+// Returns the view at another zoom that has the same position under the pixel (x, y). The center
+// stops at the edge of the zoom 0 square.
+pub fn View.zoomed(self, zoom: Zoom, x: F64, y: F64) -> View fails ViewError {
+  if not (x.is_finite() and y.is_finite()) { fail :not_finite(x, y) }
+
+  // Going by way of a far pixel's position would lose the center's digits, or overflow.
+  shrinkage = @projection.grid.pixel_size(@zoom) - @projection.grid.pixel_size(zoom)
+  @moved((x - @across().middle()) * shrinkage, (@down().middle() - y) * shrinkage, zoom)
+}
+
+// Moves the center so many meters, or to the nearest position in the square.
+fn View.moved(self, right: F64, up: F64, zoom: Zoom) -> View {
+  edge = @projection.grid.half_side()
+  center = ((@center.0 + right).clamp(-edge, edge), (@center.1 + up).clamp(-edge, edge))
+  View { ..self, center, zoom }
 }
 
 // One of a screen's two directions. As in the grid, an offset along it is a position's x, or
