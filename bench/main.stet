@@ -1,5 +1,5 @@
 // Times each conversion for each kind of projection. The argument is how many places to convert.
-import mapcoords { Flag, Preserves, Projection }
+import mapcoords { Flag, Preserves, Projection, View }
 import random
 
 // Returns the best of several runs, in nanoseconds for each place.
@@ -26,11 +26,12 @@ fn main() -> u8 {
   var xs = List.filled(count, 0.0), ys = List.filled(count, 0.0)
   var first = List.filled(count, 0.0), second = List.filled(count, 0.0)
   var columns = List.filled(count, u32(0)), rows = List.filled(count, u32(0))
-  var flags = List.filled(count, Flag.usable)
+  var flags = List.filled(count, Flag.usable), on_screen = List.filled(count, false)
 
   Console.print("ns for each of {count} places")
   Console.print(
     "                          project  unproject    stretch      tiles  new lists    flagged"
+      + "     pixels     places        fit"
   )
   for preserves in Preserves.all {
     for (surface, map) in [
@@ -51,6 +52,17 @@ fn main() -> u8 {
       line += time(count, () => map.tiles_into(xs, ys, 14, edit columns, edit rows))
       line += time(count, () => { flags = map.project(latitudes, longitudes).flags })
       line += time(count, () => map.project_into(rough, longitudes, edit xs, edit ys, edit flags))
+
+      view = View.new(map, (0.0, 0.0), 3, 1280, 720)
+      line += time(
+        count,
+        () => view.pixels_into(latitudes, longitudes, edit xs, edit ys, edit flags, edit on_screen),
+      )
+      line += time(count, () => view.places_into(xs, ys, edit first, edit second, edit flags))
+      line += time(count, () => {
+        _ = View.fit(map, latitudes, longitudes, 1280, 720) catch e { panic("{e}") }
+      })
+
       Console.print(line)
     }
   }

@@ -1,6 +1,6 @@
 // Runs a long list through every call, on real threads, which the tests in tests/ don't get. Each
 // answer is compared with the one for that place alone.
-import mapcoords { Flag, Preserves, Projection }
+import mapcoords { Flag, Preserves, Projection, View }
 import random
 
 const count = 5_000_003
@@ -20,9 +20,8 @@ fn check(projection: Projection, latitudes: [F64], longitudes: [F64]) {
       continue
     }
 
-    (back_latitude, back_longitude) = places.get(i) else panic("{i} didn't come back")
-    east = (back_longitude - longitudes[i]) * latitude.to_radians().cos()
-    moved = (back_latitude - latitude).hypot(east).to_radians() * mapcoords.earth_radius
+    back = places.get(i) else panic("{i} didn't come back")
+    moved = distance((latitude, longitudes[i]), back)
     if not (moved <= mapcoords.round_trip_tolerance) { panic("{i} moved by {moved} m") }
     if tiles.get(i) is none { panic("{i} has no tile") }
 
@@ -34,6 +33,45 @@ fn check(projection: Projection, latitudes: [F64], longitudes: [F64]) {
       if not is_same { panic("{i} has another answer when it's alone") }
     }
   }
+
+  check_views(projection, latitudes, longitudes, positions.flags)
+}
+
+fn check_views(projection: Projection, latitudes: [F64], longitudes: [F64], flags: [Flag]) {
+  fitted = View.fit(projection, latitudes, longitudes, 1280, 720)
+  backward = View.fit(projection, latitudes.reversed(), longitudes.reversed(), 1280, 720)
+  if (backward.center, backward.zoom) != (fitted.center, fitted.zoom) {
+    panic("the list's order changed the fit")
+  }
+
+  if fitted.pixels_of(latitudes, longitudes).on_screen != flags.map(flag => flag == :usable) {
+    panic("the fit doesn't show just the usable places")
+  }
+
+  view = fitted.zoomed(fitted.zoom + 1, 500.0, 300.0)
+  pixels = view.pixels_of(latitudes, longitudes)
+  places = view.places_at(pixels.xs, pixels.ys)
+  if pixels.flags != flags { panic("the pixels have other flags than the positions") }
+  for i, flag in flags {
+    if flag == :usable {
+      back = places.get(i) else panic("{i} didn't come back from its pixel")
+      moved = distance((latitudes[i], longitudes[i]), back)
+      if not (moved <= 1e-5) { panic("{i} moved by {moved} m, by way of its pixel") }
+    }
+
+    if i % 101 == 0 {
+      alone = view.pixels_of([latitudes[i]], [longitudes[i]])
+      if alone.get(0) != pixels.get(i) or alone.on_screen[0] != pixels.on_screen[i] {
+        panic("{i} has another pixel when it's alone")
+      }
+    }
+  }
+}
+
+// The meters between two places that are close together.
+fn distance(a: (F64, F64), b: (F64, F64)) -> F64 {
+  east = (b.1 - a.1) * a.0.to_radians().cos()
+  (b.0 - a.0).hypot(east).to_radians() * mapcoords.earth_radius
 }
 
 fn main() {
