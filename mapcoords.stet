@@ -17,6 +17,7 @@ part src/fit
 part proofs/cells
 part proofs/tiles
 part proofs/strips
+part proofs/views
 
 import math { pi }
 import parallel

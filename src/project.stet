@@ -15,6 +15,14 @@ pub spec fn Projection.position_for(self, latitude: F64, longitude: F64) -> (F64
   @position(@kind(), @northing(@kind(), latitude), wrap_longitude(longitude - @central_meridian))
 }
 
+// Where `project` puts it, which is the nearest position to that in the square.
+pub spec fn Projection.drawn_at(self, latitude: F64, longitude: F64) -> (F64, F64) {
+  opaque
+
+  ((x, y), edge) = (@position_for(latitude, longitude), @grid.half_side())
+  (x.clamp(-edge, edge), y.clamp(-edge, edge))
+}
+
 // Each usable place has its own position, at its own index, and the others are flagged.
 pub spec fn Projection.has_projected(
   self,

@@ -38,6 +38,29 @@ pub ViewError is Shown {
   }
 }
 
+// Where the screen's edges are on the map, or the lines that are `margin` pixels inside them.
+pub spec fn View.edges(self, margin: Size) -> Bounds {
+  Bounds {
+    left: @across().offset_at(F64(margin)),
+    right: @across().offset_at(F64(@width - margin)),
+    bottom: -@down().offset_at(F64(@height - margin)),
+    top: -@down().offset_at(F64(margin)),
+  }
+}
+
+// The rule for whether a position is on screen, which the vector code is proved to follow.
+pub spec fn View.is_on_screen(self, x: F64, y: F64) -> Bool {
+  (screen, edge) = (@edges(0), @projection.grid.half_side())
+  screen.left <= x
+    and (x < screen.right or (x == screen.right and x == edge))
+    and y <= screen.top
+    and (y > screen.bottom or (y == screen.bottom and y == -edge))
+}
+
+pub spec fn View.pixel_for(self, x: F64, y: F64) -> (F64, F64) {
+  (@across().pixel_of(x), @down().pixel_of(-y))
+}
+
 // Returns the view around a position, which has to be in the zoom 0 square.
 pub fn View.new(
   projection: Projection,
