@@ -1,5 +1,5 @@
 // Laws about several calls. This file is only here for its proofs, and callers can't import it.
-import ./mapcoords { Projection, Tile, Zoom, max_zoom }
+import ./mapcoords { Projection, Tile, View, Zoom, max_zoom }
 
 // A place gets the same answers wherever it is in a list, and whatever else is there.
 pub proof fn a_place_has_its_own_answers(
@@ -141,5 +141,33 @@ pub proof fn a_usable_place_is_in_exactly_one_tile(
     }
   } by {
     mapcoords.a_tile_holds_its_own(projection, x, y, other)
+  }
+}
+
+// However far off a pixel is, only a NaN or an infinity makes it invalid.
+pub proof fn a_finite_pixel_is_valid(view: View, xs: [F64], ys: [F64], i: Size) {
+  require ys.size == xs.size, i < xs.size
+
+  claim (view.places_at(xs, ys).flags[i] != :invalid) == (xs[i].is_finite() and ys[i].is_finite())
+}
+
+// However the floats round, `pixels_of` agrees with the fit.
+pub proof fn a_fit_has_every_usable_place_on_screen(
+  projection: Projection,
+  latitudes: [F64],
+  longitudes: [F64],
+  width: Int,
+  height: Int,
+  margin: Int,
+  deepest_zoom: Zoom,
+  i: Size,
+) {
+  require longitudes.size == latitudes.size, i < latitudes.size
+  require projection.flag_for(latitudes[i], longitudes[i]) == :usable
+
+  claim if View.fit(
+    projection, latitudes, longitudes, width, height, margin, deepest_zoom,
+  ) returns view {
+    if view.pixels_of(latitudes, longitudes) returns pixels { pixels.on_screen[i] }
   }
 }

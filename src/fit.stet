@@ -1,6 +1,17 @@
 // Choosing the view that shows a list of places.
 part of mapcoords
 
+pub spec fn Projection.has_usable_place(self, latitudes: [F64], longitudes: [F64]) -> Bool {
+  longitudes.size == latitudes.size
+    and any i, latitude in latitudes { @flag_for(latitude, longitudes[i]) == :usable }
+}
+
+// The position is on screen, and at least `margin` pixels from all four edges.
+pub spec fn View.is_within_margin(self, position: (F64, F64), margin: Size) -> Bool {
+  ((x, y), inner) = (position, @edges(margin))
+  @is_on_screen(x, y) and inner.left <= x <= inner.right and inner.bottom <= y <= inner.top
+}
+
 // Returns the view that's centered on the usable places, at the deepest zoom that has them all on
 // screen and at least `margin` pixels from its edges.
 pub fn View.fit(
@@ -14,15 +25,42 @@ pub fn View.fit(
 ) -> View fails ViewError {
   require longitudes.size == latitudes.size
 
+  claim if not (1 <= width <= 16_384 and 1 <= height <= 16_384) {
+    fails :bad_size(_, _)
+  } else if margin < 0 or 2 * margin >= width or 2 * margin >= height {
+    fails :bad_margin(_)
+  } else if not projection.has_usable_place(latitudes, longitudes) {
+    fails :no_usable_place
+  } else {
+    succeeds or fails :does_not_fit
+  }
+
+  claim if succeeds {
+    result.has_screen(projection, width, height) and result.zoom <= deepest_zoom
+  }
+
+  claim if succeeds {
+    every i, latitude in latitudes {
+      if projection.flag_for(latitude, longitudes[i]) == :usable {
+        result.is_within_margin(projection.drawn_at(latitude, longitudes[i]), margin)
+      }
+    }
+  }
+
   if not is_screen_size(width, height) { fail :bad_size(width, height) }
   if not (0 <= margin < min(width, height).ceil_div(2)) { fail :bad_margin(margin) }
-  box = projection.extent(latitudes, longitudes).bounds() else fail :no_usable_place
+  box = projection.box_around(latitudes, longitudes) else fail :no_usable_place
 
   center = ((box.left + box.right) / 2.0, (box.bottom + box.top) / 2.0)
+  if not projection.grid.has(center.0, center.1) {
+    panic("a box in the square has its middle there")
+  }
+
   for zoom in reverse 0..deepest_zoom + 1 {
     view = View { projection, center, zoom, width, height }
     if view.has_room_for(box.left, box.top, margin)
         and view.has_room_for(box.right, box.bottom, margin) {
+      proof corners_leave_room_for_the_rest(view, box, margin)
       return view
     }
   }
@@ -30,7 +68,6 @@ pub fn View.fit(
   fail :does_not_fit
 }
 
-// The position is on screen, and at least `margin` pixels from all four edges.
 fn View.has_room_for(self, x: F64, y: F64, margin: Size) -> Bool {
   @across().has_room_for(x, margin) and @down().has_room_for(-y, margin)
 }
@@ -38,6 +75,37 @@ fn View.has_room_for(self, x: F64, y: F64, margin: Size) -> Bool {
 // This asks `shows`, as `pixels_of` will, so that rounding can't make the two disagree.
 fn Axis.has_room_for(self, offset: F64, margin: Size) -> Bool {
   @shows(offset) and @offset_at(F64(margin)) <= offset <= @offset_at(F64(@length - margin))
+}
+
+spec fn Bounds.surrounds(self, position: (F64, F64)) -> Bool {
+  @left <= position.0 <= @right and @bottom <= position.1 <= @top
+}
+
+// Returns the smallest box around the usable places' positions, or none if there are none.
+fn Projection.box_around(self, latitudes: [F64], longitudes: [F64]) -> Bounds? {
+  require longitudes.size == latitudes.size
+
+  claim (result is none) == not @has_usable_place(latitudes, longitudes)
+  claim if result is some(box) {
+    @grid.has(box.left, box.top) and @grid.has(box.right, box.bottom)
+  }
+
+  claim if result is some(box) {
+    every i, latitude in latitudes {
+      if @flag_for(latitude, longitudes[i]) == :usable {
+        box.surrounds(@drawn_at(latitude, longitudes[i]))
+      }
+    }
+  }
+
+  extent = @extent(latitudes, longitudes)
+  if extent.left > extent.right { return none }
+  Bounds {
+    left: F64.from_ordered_bits(extent.left),
+    right: F64.from_ordered_bits(extent.right),
+    bottom: F64.from_ordered_bits(extent.bottom),
+    top: F64.from_ordered_bits(extent.top),
+  }
 }
 
 // The `ordered_bits` of the outermost of some positions. An integer's minimum is faster than a
@@ -63,20 +131,34 @@ inline fn Extent.join(edit self, other: Extent) {
   (@bottom, @top) = (min(@bottom, other.bottom), max(@top, other.top))
 }
 
-// Returns none if there are no positions.
-fn Extent.bounds(self) -> Bounds? {
-  if @left > @right { return none }
-  Bounds {
-    left: F64.from_ordered_bits(@left),
-    right: F64.from_ordered_bits(@right),
-    bottom: F64.from_ordered_bits(@bottom),
-    top: F64.from_ordered_bits(@top),
-  }
+spec fn Extent.holds(self, other: Extent) -> Bool {
+  @left <= other.left and other.right <= @right and @bottom <= other.bottom and other.top <= @top
+}
+
+// It's in the square, and holds the usable ones of the first `count` places. It's empty if no place
+// is usable.
+spec fn Projection.is_extent_of(
+  self,
+  latitudes: [F64],
+  longitudes: [F64],
+  count: Int,
+  extent: Extent,
+) -> Bool {
+  longitudes.size == latitudes.size
+    and is_within(@grid.half_side(), extent.left, extent.right)
+    and is_within(@grid.half_side(), extent.bottom, extent.top)
+    and (Extent {}.holds(extent) or @has_usable_place(latitudes, longitudes))
+    and every i in 0..min(count, latitudes.size) {
+      (x, y) = @drawn_at(latitudes[i], longitudes[i])
+      @flag_for(latitudes[i], longitudes[i]) != :usable or extent.holds(Extent.at(x, y))
+    }
 }
 
 // Returns the extent of the usable places' positions.
 fn Projection.extent(self, latitudes: [F64], longitudes: [F64]) -> Extent {
   require longitudes.size == latitudes.size
+
+  claim @is_extent_of(latitudes, longitudes, latitudes.size, result)
 
   size = part_size(latitudes.size)
   if latitudes.size <= size { return @extent_of_part(latitudes, longitudes) }
@@ -85,7 +167,12 @@ fn Projection.extent(self, latitudes: [F64], longitudes: [F64]) -> Extent {
   })
 
   var extent = Extent {}
-  for more in parts { extent.join(more) }
+  for k, more in parts {
+    invariant @is_extent_of(latitudes, longitudes, k * size, extent)
+
+    extent.join(more)
+  }
+
   extent
 }
 
@@ -93,9 +180,13 @@ fn Projection.extent(self, latitudes: [F64], longitudes: [F64]) -> Extent {
 fn Projection.extent_of_part(self, latitudes: [F64], longitudes: [F64]) -> Extent {
   require longitudes.size == latitudes.size
 
+  claim @is_extent_of(latitudes, longitudes, latitudes.size, result)
+
   var xs = [0.0; block_size], ys = [0.0; block_size], flags = [Flag.usable; block_size]
   var extent = Extent {}
   for start in 0..latitudes.size by block_size {
+    invariant @is_extent_of(latitudes, longitudes, start, extent)
+
     end = min(start + block_size, latitudes.size)
     count = end - start
     @project_block(
@@ -105,6 +196,14 @@ fn Projection.extent_of_part(self, latitudes: [F64], longitudes: [F64]) -> Exten
       edit ys[..count],
       edit flags[..count],
     )
+    proof a_block_has_its_extent(
+      self,
+      latitudes[start..end],
+      longitudes[start..end],
+      xs[..count],
+      ys[..count],
+      flags[..count],
+    )
     extent.join(Extent.of(xs[..count], ys[..count], flags[..count]))
   }
 
@@ -113,6 +212,15 @@ fn Projection.extent_of_part(self, latitudes: [F64], longitudes: [F64]) -> Exten
 
 simd fn Extent.of(xs: [F64], ys: [F64], flags: [Flag]) -> Extent {
   require xs.size == flags.size, ys.size == flags.size
+
+  claim every i, flag in flags {
+    if flag == :usable { result.holds(Extent.at(xs[i], ys[i])) }
+  }
+
+  claim every other: Extent {
+    other.holds(result)
+      or any i, flag in flags { flag == :usable and not other.holds(Extent.at(xs[i], ys[i])) }
+  }
 
   simd512.enable()
   var extent = Extent {}

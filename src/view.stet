@@ -15,6 +15,7 @@ pub type View {
   pub readonly width: ScreenSize,
   pub readonly height: ScreenSize,
 }
+  claim @projection.grid.has(@center.0, @center.1)
 
 pub type ViewError =
   | bad_size(width: Int, height: Int)
@@ -61,6 +62,10 @@ pub spec fn View.pixel_for(self, x: F64, y: F64) -> (F64, F64) {
   (@across().pixel_of(x), @down().pixel_of(-y))
 }
 
+pub spec fn View.has_screen(self, projection: Projection, width: Int, height: Int) -> Bool {
+  identical(@projection, projection) and @width == width and @height == height
+}
+
 // Returns the view around a position, which has to be in the zoom 0 square.
 pub fn View.new(
   projection: Projection,
@@ -69,6 +74,18 @@ pub fn View.new(
   width: Int,
   height: Int,
 ) -> View fails ViewError {
+  spec is_sized = 1 <= width <= 16_384 and 1 <= height <= 16_384
+  claim if not is_sized {
+    fails :bad_size(_, _)
+  } else if not projection.grid.has(center.0, center.1) {
+    fails :bad_center(_, _)
+  } else {
+    succeeds
+      and result.has_screen(projection, width, height)
+      and identical(result.center, center)
+      and result.zoom == zoom
+  }
+
   if not is_screen_size(width, height) { fail :bad_size(width, height) }
   if not projection.grid.has(center.0, center.1) { fail :bad_center(center.0, center.1) }
   View { projection, center, zoom, width, height }
@@ -81,6 +98,11 @@ fn is_screen_size(width: Int, height: Int) -> Bool {
 // Returns the view in which every place has moved so many pixels. The center stops at the edge of
 // the zoom 0 square.
 pub fn View.dragged(self, right: F64, down: F64) -> View fails ViewError {
+  claim succeeds == (right.is_finite() and down.is_finite())
+  claim if succeeds {
+    result.has_screen(@projection, @width, @height) and result.zoom == @zoom
+  }
+
   if not (right.is_finite() and down.is_finite()) { fail :not_finite(right, down) }
   size = @projection.grid.pixel_size(@zoom)
   @moved(-right * size, down * size, @zoom)
@@ -89,15 +111,25 @@ pub fn View.dragged(self, right: F64, down: F64) -> View fails ViewError {
 // Returns the view at another zoom that has the same position under the pixel (x, y). The center
 // stops at the edge of the zoom 0 square.
 pub fn View.zoomed(self, zoom: Zoom, x: F64, y: F64) -> View fails ViewError {
+  claim succeeds == (x.is_finite() and y.is_finite())
+  claim if succeeds {
+    result.has_screen(@projection, @width, @height) and result.zoom == zoom
+  }
+
   if not (x.is_finite() and y.is_finite()) { fail :not_finite(x, y) }
 
   // Going by way of a far pixel's position would lose the center's digits, or overflow.
   shrinkage = @projection.grid.pixel_size(@zoom) - @projection.grid.pixel_size(zoom)
-  @moved((x - @across().middle()) * shrinkage, (@down().middle() - y) * shrinkage, zoom)
+  proof centering_cannot_overflow(x, @across().middle())
+  proof centering_cannot_overflow(y, @down().middle())
+  (right, down) = (x - @across().middle(), y - @down().middle())
+  @moved(right * shrinkage, -down * shrinkage, zoom)
 }
 
 // Moves the center so many meters, or to the nearest position in the square.
 fn View.moved(self, right: F64, up: F64, zoom: Zoom) -> View {
+  proved require not right.is_nan(), not up.is_nan()
+
   edge = @projection.grid.half_side()
   center = ((@center.0 + right).clamp(-edge, edge), (@center.1 + up).clamp(-edge, edge))
   View { ..self, center, zoom }
@@ -119,7 +151,11 @@ inline fn View.down(self) -> Axis {
 inline fn y_of(offset: F64) -> F64 { 0.0 - offset }
 
 // A pixel's width in meters. It's exact, since the divisor is a power of two.
-inline fn Grid.pixel_size(self, zoom: Zoom) -> F64 { 2.0 * @half_side() / F64(tile_size << zoom) }
+inline fn Grid.pixel_size(self, zoom: Zoom) -> F64 {
+  claim 1e-6 <= result <= 1e8
+
+  2.0 * @half_side() / F64(tile_size << zoom)
+}
 
 inline fn Axis.middle(self) -> F64 { 0.5 * F64(@length) }
 
