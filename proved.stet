@@ -171,3 +171,33 @@ pub proof fn a_fit_has_every_usable_place_on_screen(
     if view.pixels_of(latitudes, longitudes) returns pixels { pixels.on_screen[i] }
   }
 }
+
+// An app that fetches a view's tiles has the one under each place that it draws.
+pub proof fn a_place_on_screen_has_its_tile_listed(
+  view: View,
+  latitudes: [F64],
+  longitudes: [F64],
+  i: Size,
+) {
+  require longitudes.size == latitudes.size, i < latitudes.size
+
+  claim if view.pixels_of(latitudes, longitudes) returns pixels {
+    if pixels.on_screen[i] {
+      if view.projection.project(latitudes, longitudes) returns positions {
+        view.projection.tiles_at(positions.xs, positions.ys, view.zoom).get(i) is some(own)
+          and any each in view.tiles() { each.tile == own }
+      }
+    }
+  }
+
+  (x, y) = view.projection.drawn_at(latitudes[i], longitudes[i])
+  prove every tile: Tile {
+    if view.is_on_screen(x, y)
+        and tile.zoom == view.zoom
+        and view.projection.has_number(x, y, tile) {
+      view.overlaps(tile)
+    }
+  } by {
+    mapcoords.a_shown_position_makes_an_overlap(view, x, y, tile)
+  }
+}

@@ -98,3 +98,100 @@ proof fn a_block_has_its_extent(
   prove square.holds(Extent.of(xs, ys, flags))
   prove map.has_usable_place(latitudes, longitudes) or Extent {}.holds(Extent.of(xs, ys, flags))
 }
+
+spec fn View.has_in_range(self, tile: Tile) -> Bool {
+  tile.zoom == @zoom
+    and @across().first_tile() <= tile.column <= @across().last_tile()
+    and @down().first_tile() <= tile.row <= @down().last_tile()
+}
+
+// These are the tiles in range that come before this column and row, in order.
+spec fn View.has_listed(self, tiles: [ScreenTile], column: Int, row: Int) -> Bool {
+  are_by_rows(tiles)
+    and every each in tiles {
+      @has_in_range(each.tile) and each.tile.is_before(column, row)
+    }
+    and every tile: Tile {
+      if @has_in_range(tile) and tile.is_before(column, row) {
+        any each in tiles { each.tile == tile }
+      }
+    }
+}
+
+// Even at the deepest zoom, half a pixel isn't lost in rounding.
+proof fn the_center_is_between_the_edges(axis: Axis) {
+  require axis.center.abs() <= axis.grid.half_side()
+
+  claim axis.start() < axis.center < axis.end()
+
+  prove 1e5 <= axis.grid.half_side() <= 1e10
+  prove axis.grid.pixel_size(axis.zoom) >= 1e-12 * axis.grid.half_side()
+  prove -8193.0 <= 0.0 - axis.middle() <= -0.4
+  prove 0.4 <= F64(axis.length) - axis.middle() <= 16_384.0
+}
+
+// The screen has one of the cells from `first` up to `end` exactly when it reaches between their
+// edges.
+proof fn the_cells_are_what_overlap(axis: Axis, first: Int, end: Int) {
+  require axis.center.abs() <= axis.grid.half_side(), 0 <= first < end <= cell_count
+
+  claim (axis.first_cell() < end) == (axis.start() < axis.grid.edge(end))
+  claim (first <= axis.last_cell()) == (axis.grid.edge(first) < axis.end())
+
+  grid = axis.grid
+  the_center_is_between_the_edges(axis)
+  edges_span_the_square(grid)
+  edges_rise(grid, 0, end)
+  edges_rise(grid, first, cell_count)
+  cells_hold_their_own(grid, axis.start(), 0, end)
+  cells_hold_their_own(grid, axis.end(), first, cell_count)
+  edges_rise(grid, first, grid.cell_of(axis.end()))
+}
+
+proof fn high_bits_keep_the_order(cell: Int, zoom: Zoom, column: u32) {
+  require -1 <= cell < cell_count, column < 1 << zoom
+
+  spec cells = 1 << (max_zoom - zoom)
+  claim (cell >> (max_zoom - zoom) <= column) == (cell < (column + 1) * cells)
+  claim (column <= cell >> (max_zoom - zoom)) == (column * cells <= cell)
+  claim 0 <= column * cells < (column + 1) * cells <= cell_count
+}
+
+proof fn the_columns_are_what_overlap(axis: Axis, column: u32) {
+  require axis.center.abs() <= axis.grid.half_side(), column < 1 << axis.zoom
+
+  spec cells = 1 << (max_zoom - axis.zoom)
+  claim (axis.first_tile() <= column) == (axis.start() < axis.grid.edge((column + 1) * cells))
+  claim (column <= axis.last_tile()) == (axis.grid.edge(column * cells) < axis.end())
+
+  high_bits_keep_the_order(axis.first_cell(), axis.zoom, column)
+  high_bits_keep_the_order(axis.last_cell(), axis.zoom, column)
+  the_cells_are_what_overlap(axis, column * cells, (column + 1) * cells)
+}
+
+proof fn the_range_is_what_overlaps(view: View, tile: Tile) {
+  claim view.overlaps(tile) == view.has_in_range(tile)
+
+  if tile.zoom == view.zoom {
+    the_columns_are_what_overlap(view.across(), tile.column)
+    the_columns_are_what_overlap(view.down(), tile.row)
+  }
+}
+
+internal proof fn a_shown_position_makes_an_overlap(view: View, x: F64, y: F64, tile: Tile) {
+  claim if view.is_on_screen(x, y)
+      and tile.zoom == view.zoom
+      and view.projection.has_number(x, y, tile) {
+    view.overlaps(tile)
+  }
+
+  (grid, cells) = (view.projection.grid, 1 << (max_zoom - tile.zoom))
+  a_tile_holds_its_own(view.projection, x, y, tile)
+  the_center_is_between_the_edges(view.across())
+  the_center_is_between_the_edges(view.down())
+  edges_span_the_square(grid)
+  high_bits_name_a_range(0, tile.zoom, tile.column)
+  high_bits_name_a_range(0, tile.zoom, tile.row)
+  edges_rise(grid, tile.column * cells, cell_count)
+  edges_rise(grid, tile.row * cells, cell_count)
+}

@@ -185,14 +185,54 @@ inline fn Axis.shows(self, offset: F64) -> Bool {
 // A tile, and the pixel of its top left corner.
 pub data ScreenTile { tile: Tile, x: F64, y: F64 }
 
+pub spec fn View.overlaps(self, tile: Tile) -> Bool {
+  opaque
+
+  (screen, bounds) = (@edges(0), @projection.bounds(tile))
+  tile.zoom == @zoom
+    and bounds.left < screen.right
+    and screen.left < bounds.right
+    and bounds.bottom < screen.top
+    and screen.bottom < bounds.top
+}
+
+pub spec fn are_by_rows(tiles: [ScreenTile]) -> Bool {
+  every j in 0..tiles.size {
+    every i in 0..j {
+      tiles[i].tile.is_before(tiles[j].tile.column, tiles[j].tile.row)
+    }
+  }
+}
+
+spec fn Tile.is_before(self, column: Int, row: Int) -> Bool {
+  @row < row or (@row == row and @column < column)
+}
+
 // Returns the tiles that have any part on screen, by rows from the top, and from left to right.
 pub fn View.tiles(self) -> List<ScreenTile> {
+  claim every each in result { @overlaps(each.tile) }
+  claim every tile: Tile {
+    if @overlaps(tile) {
+      any each in result { each.tile == tile }
+    }
+  }
+
+  claim are_by_rows(result)
+
   (across, down) = (@across(), @down())
   var tiles = List<ScreenTile>()
   for row in down.first_tile()..down.last_tile() + 1 {
+    invariant @has_listed(tiles, 0, row)
+
     for column in across.first_tile()..across.last_tile() + 1 {
+      invariant @has_listed(tiles, column, row)
+
       tiles.push(@locate(Tile { zoom: @zoom, column: u32(column), row: u32(row) }))
     }
+  }
+
+  prove every tile: Tile { @overlaps(tile) == @has_in_range(tile) } by {
+    the_range_is_what_overlaps(self, tile)
   }
 
   tiles
