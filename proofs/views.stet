@@ -71,7 +71,6 @@ proof fn centering_cannot_overflow(pixel: F64, middle: F64) {
 
   claim (pixel - middle).is_finite()
 
-  prove pixel - 8192.0 <= pixel - middle <= pixel
   prove -F64.max_value() - 8192.0 <= pixel - 8192.0
 }
 
@@ -123,11 +122,6 @@ proof fn the_center_is_between_the_edges(axis: Axis) {
   require axis.center.abs() <= axis.grid.half_side()
 
   claim axis.start() < axis.center < axis.end()
-
-  prove 1e5 <= axis.grid.half_side() <= 1e10
-  prove axis.grid.pixel_size(axis.zoom) >= 1e-12 * axis.grid.half_side()
-  prove -8193.0 <= 0.0 - axis.middle() <= -0.4
-  prove 0.4 <= F64(axis.length) - axis.middle() <= 16_384.0
 }
 
 // The screen has one of the cells from `first` up to `end` exactly when it reaches between their
@@ -148,15 +142,6 @@ proof fn the_cells_are_what_overlap(axis: Axis, first: Int, end: Int) {
   edges_rise(grid, first, grid.cell_of(axis.end()))
 }
 
-proof fn high_bits_keep_the_order(cell: Int, zoom: Zoom, column: u32) {
-  require -1 <= cell < cell_count, column < 1 << zoom
-
-  spec cells = 1 << (max_zoom - zoom)
-  claim (cell >> (max_zoom - zoom) <= column) == (cell < (column + 1) * cells)
-  claim (column <= cell >> (max_zoom - zoom)) == (column * cells <= cell)
-  claim 0 <= column * cells < (column + 1) * cells <= cell_count
-}
-
 proof fn the_columns_are_what_overlap(axis: Axis, column: u32) {
   require axis.center.abs() <= axis.grid.half_side(), column < 1 << axis.zoom
 
@@ -164,8 +149,6 @@ proof fn the_columns_are_what_overlap(axis: Axis, column: u32) {
   claim (axis.first_tile() <= column) == (axis.start() < axis.grid.edge((column + 1) * cells))
   claim (column <= axis.last_tile()) == (axis.grid.edge(column * cells) < axis.end())
 
-  high_bits_keep_the_order(axis.first_cell(), axis.zoom, column)
-  high_bits_keep_the_order(axis.last_cell(), axis.zoom, column)
   the_cells_are_what_overlap(axis, column * cells, (column + 1) * cells)
 }
 

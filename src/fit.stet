@@ -185,8 +185,6 @@ fn Projection.extent_of_part(self, latitudes: [F64], longitudes: [F64]) -> Exten
   var xs = [0.0; block_size], ys = [0.0; block_size], flags = [Flag.usable; block_size]
   var extent = Extent {}
   for start in 0..latitudes.size by block_size {
-    invariant @is_extent_of(latitudes, longitudes, start, extent)
-
     end = min(start + block_size, latitudes.size)
     count = end - start
     @project_block(

@@ -120,10 +120,6 @@ fn View.find_pixels(
   claim @has_found_pixels(latitudes, longitudes, xs, ys, flags, on_screen)
 
   for start in 0..flags.size by block_size {
-    invariant every i in 0..min(start, flags.size) {
-      @is_answer_for(latitudes[i], longitudes[i], (xs[i], ys[i]), flags[i], on_screen[i])
-    }
-
     end = min(start + block_size, flags.size)
     @projection.project_block(
       latitudes[start..end],

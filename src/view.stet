@@ -120,6 +120,8 @@ pub fn View.zoomed(self, zoom: Zoom, x: F64, y: F64) -> View fails ViewError {
 
   // Going by way of a far pixel's position would lose the center's digits, or overflow.
   shrinkage = @projection.grid.pixel_size(@zoom) - @projection.grid.pixel_size(zoom)
+
+  // At the same zoom the shrinkage is 0, and an infinite distance would make the center NaN.
   proof centering_cannot_overflow(x, @across().middle())
   proof centering_cannot_overflow(y, @down().middle())
   (right, down) = (x - @across().middle(), y - @down().middle())
