@@ -1,6 +1,7 @@
 # mapcoords
 Converts long lists of latitudes and longitudes to flat map positions and back, measures the stretch
 at each place, numbers its map tiles, and recommends the projection that stretches the places least.
+Its views put the places and tiles on a screen.
 The Earth is a sphere of radius 6,378,137 m. Angles are in degrees, and positions are in meters, with
 x to the right and y up. **There and back moves a place by at most a micrometer.**
 
@@ -70,6 +71,66 @@ A recommendation, and every map in a ranking, is centered opposite the widest ga
 places' longitudes, which may be across 180. If that gap is 5 degrees or less, the layer is worldwide,
 and they're centered on Greenwich.
 
+## Views
+A view is a `projection`, a `center` position in the zoom 0 square, a `zoom` from 0 to 30, and a
+`width` and `height` of 1 to 16,384 pixels. A tile is 256 pixels wide. Pixels run right and down from
+(0, 0) at the top left corner, and aren't rounded.
+
+```stet
+import local/mapcoords { Projection, View }
+
+fn main() {
+  latitudes = [51.5074, 89.0, 40.4168]
+  longitudes = [-0.1278, 0.0, -3.7038]
+
+  view = View.fit(Projection.web_mercator(), latitudes, longitudes, 320, 240, margin: 20)
+  pixels = view.pixels_of(latitudes, longitudes)
+  for i, is_on_screen in pixels.on_screen {
+    if is_on_screen {
+      Console.print("place {i} is at {pixels.xs[i].round()}, {pixels.ys[i].round()}")
+    }
+  }
+
+  for each in view.tiles() {
+    Console.print("tile {each.tile} is at {each.x.round()}, {each.y.round()}")
+  }
+}
+```
+```text
+place 0 is at 180, 29
+place 2 is at 140, 211
+tile 4/7/5 is at -74, -53
+tile 4/8/5 is at 182, -53
+tile 4/7/6 is at -74, 203
+tile 4/8/6 is at 182, 203
+```
+
+| Call | What it returns |
+|-|-|
+| `View.new(map, (x, y), zoom, width, height)` | The view around that position |
+| `View.fit(map, latitudes, longitudes, width, height, margin = 0, deepest_zoom = 18)` | The view centered midway between the usable places' outermost positions, at the deepest zoom that has them all on screen and at least `margin` pixels from its edges |
+| `view.pixels_of(latitudes, longitudes)` | `xs`, `ys`, `flags` and `on_screen`. A usable place keeps its pixel when it's off screen. A flagged one gets NaN, and is never on screen |
+| `view.places_at(xs, ys)` | What `unproject` gives for those pixels' positions, on screen or off |
+| `view.tiles()` | Each `tile` with any part on screen, and the `x` and `y` of its top left corner, by rows from the top. The map doesn't repeat beyond its square |
+| `view.dragged(right, down)` | The view in which every place has moved so many pixels |
+| `view.zoomed(zoom, x, y)` | The view at that zoom with the same position under that pixel |
+
+`pixels_into` and `places_into` write to lists that you already have. A drag or a zoom that would take
+the center beyond the zoom 0 square stops at the square's nearest position.
+
+A call fails with the first `ViewError` that applies. For `new` that's `:bad_size` or `:bad_center`.
+For `fit` it's `:bad_size`, `:bad_margin` (negative, or at least half the width or height),
+`:no_usable_place` or `:does_not_fit` even at zoom 0. For a drag or a zoom it's `:not_finite`.
+
+The screen includes its left and top edges, and its right or bottom edge only where that's the square's
+too. A place within a micrometer of an edge or a margin may count as on either side of it, so the pixel
+of one that's on screen can be a hair beyond the edge.
+
+**Places on both sides of the map's cut get a wide view.** On Web Mercator, longitudes 179 and -179
+are at opposite ends of the map, so their fit shows the whole world's width. Another central meridian
+avoids that, as in `Projection.cylindrical(:angles, central_meridian: 180.0)`. That map has its own
+tile numbers.
+
 ## Speed
 The loops are vectorized, use the package's own polynomials (src/trig.stet), and share a long list
 among the cores. These are nanoseconds for each of 10 million places, across the nine kinds of
@@ -84,6 +145,9 @@ demo.
 That machine is shared, and the same code can take twice as long when it's busy. A recommendation
 for a short list takes about 5 microseconds. A call allocates only its results, apart from at most
 400 KB in a recommendation.
+
+`pixels_into` and `places_into` take 1.2 to 1.8 times as long as `project_into` and `unproject_into`. A
+fit takes about as long as `project_into`, and keeps only 1,024 positions at a time on each core.
 
 bench/load.stet is a mapping app's whole load: a worldwide layer of 20 million places, ten regions of
 a million and 2,000 tracks. A round of it takes about 1 s on four cores, and 2.8 s on one.
@@ -110,6 +174,17 @@ These hold for every call that returns, at any length. The laws about several ca
 - **A worldwide layer is centered on Greenwich.** If no gap between the valid places' longitudes is
   wider than 5 degrees, as floats measure it, the recommendation and the whole ranking are centered on 0.
   Where any other layer is centered is only tested.
+- **A view gives each point its own answers too.** A place has the flag that `project` gives it. A
+  flagged one has NaNs and is off screen. A usable one is on screen exactly when its position is within
+  the screen's edges, by the rule above. A pixel gets what `unproject` gives for its position, and is
+  `:invalid` exactly when it isn't finite. The formulas between pixels and positions, which also say
+  where the edges and margins are, are only tested.
+- **If a place is on screen, its tile is among the view's tiles,** however the floats round. Those are
+  exactly the tiles of its zoom that overlap the screen, each once, by rows and from left to right.
+- **A fitted view has every usable place on screen,** and within the margin, however the floats round.
+  Where it's centered, that no deeper zoom would do, and when places don't fit, are only tested.
+- **A view is refused** for each of the other reasons exactly when that's the first to apply. A new one
+  has the settings that you asked for, and no drag or zoom takes its center out of the square.
 - No index or integer overflow can panic. A call panics only on lists of different lengths, on a zoom
   or a tile that's out of range, or at one of the checks below.
 
@@ -120,6 +195,8 @@ Only a bug in the package could fail these, and it would then panic. That they p
   move by at most a micrometer. The most that a search found was 0.07 micrometers.
 - A new projection checks that its square is from 360 km to 3.6 million km wide, which the proofs about
   rounding need. A recommendation makes projections, and has no other check.
+- `pixels_of` and a fit make the same check as `project`. A fit also checks that its center is in the
+  square.
 
 ## What's only tested
 - Positions are within a micrometer of the textbook formulas, and match published examples. The usable
@@ -134,3 +211,6 @@ Only a bug in the package could fail these, and it would then panic. That they p
 - A recommendation's map is cut at the widest gap between the places, if that's over 5 degrees.
 - A recommendation has the stretch that it reports, and no rival stretches the places less, among
   random ones and a grid of every kind.
+- A place's or a tile's pixel is right to a micrometer on the map, and so are a drag and a zoom.
+- A usable place converts to its pixel and back as usable, within ten micrometers. The worst that a
+  search of 312 million round trips found was 6.2.

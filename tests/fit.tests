@@ -18,6 +18,14 @@ test "a fit shows the usable places, and leaves out the flagged ones" {
   expect tile_names(view) == tile_names(screens.europe())
 }
 
+test "the README's example" {
+  view = fit(cities[..3], 320, 240, 20)
+  expect [london, madrid].map(place => rounded(spot(view, place).0, 0))
+    == [(180.0, 29.0), (140.0, 211.0)]
+  expect view.tiles().map(each => "{each.tile} {rounded((each.x, each.y), 0)}")
+    == ["4/7/5 (-74, -53)", "4/8/5 (182, -53)", "4/7/6 (-74, 203)", "4/8/6 (182, 203)"]
+}
+
 test "a place may be exactly the margin from an edge, and no nearer" {
   expect fit(cities, 800, 600, 117).zoom == 5 and fit(cities, 800, 600, 118).zoom == 4
   expect fit([(0.0, -90.0), (0.0, 90.0)], 514, 512, 1).zoom == 2
