@@ -1,7 +1,9 @@
 # Notes
 
 ## Open questions
-None.
+- With a margin of 0, sharpening a fit could push a place off screen, which rule 10 forbids. Is it right
+  that the rule wins? Such a fit takes the other side of a tie if that shows every place. Otherwise it
+  takes the deepest zoom whose sharp view does, and if there's none, the places don't fit.
 
 ## Rules that must always hold
 1. My results line up with my list: item i of every result is about point i, whatever the other
@@ -24,6 +26,9 @@ None.
 9. If a place is on screen, its tile at that zoom is among the view's tiles, however the numbers round.
 10. A fitted view has every usable place on screen, however the numbers round.
 11. A usable place converts to its pixel and back as usable, within ten micrometers, on screen or off.
+12. Every tile of a sharpened or fitted view has its corner on exactly a whole pixel.
+13. Sharpening moves places and tiles together, by at most half a pixel each way, to a micrometer.
+14. Sharpening a sharpened or fitted view changes nothing.
 
 ## Other rules
 - A cone has more freedom than a cylinder or a polar map, so it's nearly always recommended, unless the
@@ -55,3 +60,6 @@ None.
 - A new view's size is checked before its center, and a center that isn't finite is a bad center.
 - A view's zoom is a `Zoom`, as a tile's is, so one beyond 0 to 30 is a panic and not an error.
 - A view can be zoomed about a pixel that's off screen, and centered where the square has no map.
+- A view that has exactly a sharpened view's settings is just as sharp, however it was made. So I can
+  save one and make it again with `View.new`.
+- A sharpened or fitted view never lists a tile that only touches its screen.
