@@ -12,6 +12,7 @@ part src/tiles
 part src/coverage
 part src/recommend
 part src/view
+part src/sharp
 part src/pixels
 part src/fit
 part proofs/cells

@@ -241,8 +241,20 @@ pub fn View.tiles(self) -> List<ScreenTile> {
 }
 
 fn View.locate(self, tile: Tile) -> ScreenTile {
-  bounds = @projection.bounds(tile)
-  ScreenTile { tile, x: @across().pixel_of(bounds.left), y: @down().pixel_of(-bounds.top) }
+  require tile.zoom == @zoom
+
+  ScreenTile { tile, x: @across().corner_of(tile.column), y: @down().corner_of(tile.row) }
+}
+
+// The pixel where a column or row begins.
+fn Axis.corner_of(self, number: Int) -> F64 {
+  require 0 <= number < 1 << @zoom
+
+  if @is_sharp() {
+    return F64(number * tile_size - @half_square() - @sharp_start())
+  }
+
+  @pixel_of(@grid.edge(number << (max_zoom - @zoom)))
 }
 
 // The first column or row that's on screen.

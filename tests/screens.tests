@@ -97,6 +97,28 @@ pub fn places_around(view: View, seed: Int) -> Points {
   points
 }
 
+// Whether every tile's corner is exactly a whole number, which -0 isn't here.
+pub fn is_sharp(view: View) -> Bool {
+  view.tiles().all(each => [each.x, each.y].all(at => at.bits() == F64(at.to_int_clamped()).bits()))
+}
+
+// The nearest sharp center, by a search. Near a tie, either side's is accepted.
+pub fn is_sharpened_from(view: View, center: (F64, F64)) -> Bool {
+  is_nearest_sharp(view, view.center.0, center.0, view.width)
+    and is_nearest_sharp(view, view.center.1, center.1, view.height)
+}
+
+fn is_nearest_sharp(view: View, found: F64, from: F64, length: Int) -> Bool {
+  size = meters_per_pixel(view)
+  choices = [-2.0, -1.0, 0.0, 1.0, 2.0]
+    .map(step => ((from / size).round() + step + F64(length % 2) / 2.0) * size)
+    .filter(choice => choice.abs() <= half_side(view.projection))
+  choices.any(choice => {
+    (choice - found).abs() <= 1e-7
+      and choices.all(other => (choice - from).abs() <= (other - from).abs() + 1e-6)
+  })
+}
+
 // Each is like "5/14/10 at (-68.4, -46.48)".
 pub fn tile_names(view: View) -> List<Text> {
   view.tiles().map(each => "{each.tile} at {rounded((each.x, each.y))}")

@@ -1,0 +1,35 @@
+// Moving a view so that its tiles' corners are on whole pixels.
+part of mapcoords
+
+// Returns the view with the nearest center in the zoom 0 square that puts its tiles' corners on
+// whole pixels. A tie moves the tiles right, or down.
+pub fn View.sharpened(self) -> View { @centered_on(@across().sharpened(), @down().sharpened()) }
+
+fn View.centered_on(self, across: Axis, down: Axis) -> View {
+  proved require @projection.grid.has(across.center, down.center)
+
+  View { ..self, center: (across.center, y_of(down.center)) }
+}
+
+fn Axis.sharpened(self) -> Axis {
+  Axis { ..self, center: @width_of(F64(@sharp_start()) + @middle()) }
+}
+
+// This goes by the settings alone, so a view that's made again from them is still sharp.
+fn Axis.is_sharp(self) -> Bool { @sharpened().center == @center }
+
+// How many pixels the nearest sharp screen's left or top edge is from the middle of the square.
+fn Axis.sharp_start(self) -> Int {
+  // An odd screen's center is half a pixel past a whole one, and has to be in the square too.
+  odd = @length % 2
+  whole = (@center / @grid.pixel_size(@zoom) - 0.5 * F64(odd + 1)).ceil()
+  whole.to_int_clamped(-@half_square(), @half_square() - odd) - @length / 2
+}
+
+// Half the zoom 0 square's side, in pixels.
+fn Axis.half_square(self) -> Int { (tile_size / 2) << @zoom }
+
+// Converts pixels to meters. Only the last product rounds, just as it does for a tile's edge.
+fn Axis.width_of(self, pixels: F64) -> F64 {
+  @grid.width_of(pixels * F64(cell_count) / F64(tile_size << @zoom))
+}

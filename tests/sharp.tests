@@ -1,0 +1,90 @@
+// Sharpening a view.
+import mapcoords { Projection, View }
+import random
+import ./samples
+import ./screens { centered, europe, is_sharp, london, rounded, spot, tile_names }
+
+test "a drag keeps its fractions until it's sharpened" {
+  dragged = europe().sharpened().dragged(100.3, -50.8)
+  expect tile_names(dragged)[0] == "5/13/10 at (-223.7, -96.8)"
+  expect spot(dragged, london) == ((541.39, 67.25), true)
+
+  view = dragged.sharpened()
+  expect is_sharp(view) and tile_names(view)[0] == "5/13/10 at (-224, -97)"
+  expect spot(view, london) == ((541.09, 67.05), true)
+}
+
+test "a zoom keeps its fractions until it's sharpened" {
+  zoomed = europe().sharpened().zoomed(3, 401.0, 101.0)
+  expect tile_names(zoomed)[0] == "3/2/2 at (-100.25, -63.75)"
+
+  view = zoomed.sharpened()
+  expect is_sharp(view) and tile_names(view)[0] == "3/2/2 at (-100, -64)"
+  expect spot(view, london) == ((411.27, 105.01), true)
+}
+
+test "a tie moves the tiles right and down" {
+  odd = centered(2, 513, 513)
+  expect odd.tiles().size == 16 and tile_names(odd)[0] == "2/0/0 at (-255.5, -255.5)"
+
+  view = odd.sharpened()
+  expect is_sharp(view) and rounded(view.center) == (-19_567.88, 19_567.88)
+  names = tile_names(view)
+  expect names.size == 9
+  expect names[0] == "2/0/0 at (-255, -255)" and names[8] == "2/2/2 at (257, 257)"
+
+  even = centered(0, 800, 600).dragged(0.5, -0.5)
+  expect tile_names(even.sharpened()) == ["0/0/0 at (273, 172)"]
+}
+
+test "sharpening keeps the center in the square" {
+  stopped = centered(0, 801, 601).dragged(1000.0, 0.0)
+  expect tile_names(stopped) == ["0/0/0 at (400.5, 172.5)"]
+
+  view = stopped.sharpened()
+  expect is_sharp(view) and tile_names(view) == ["0/0/0 at (400, 173)"]
+  expect rounded(view.center) == (-19_959_236.83, 78_271.52)
+  expect tile_names(stopped.dragged(-1000.0, 1000.0).sharpened()) == ["0/0/0 at (145, 300)"]
+}
+
+test "a view that's already sharp keeps its center" {
+  expect samples.are_identical(centered(2, 512, 512).sharpened().center, (0.0, 0.0))
+}
+
+fn random_views(seed: Int) -> List<View> {
+  var rng = random.new(seed)
+  maps = samples.projections() + samples.random_projections(seed)
+  maps.map(map => screens.random_view(map, edit rng))
+}
+
+test "sharpening finds the nearest sharp center, and then leaves it there" (seed: u32) {
+  for before in random_views(seed) {
+    view = before.sharpened()
+    expect (view.zoom, view.width, view.height) == (before.zoom, before.width, before.height)
+    expect is_sharp(view) and screens.is_sharpened_from(view, before.center)
+    expect samples.are_identical(view.sharpened().center, view.center)
+    expect View.new(view.projection, view.center, view.zoom, view.width, view.height).tiles()
+      == view.tiles()
+  }
+}
+
+test "places and tiles move together, by at most half a pixel" (seed: u32) {
+  for before in random_views(seed) {
+    (view, slack) = (before.sharpened(), screens.micrometer(before))
+    (right, down) = screens.from_middle(view, before.center.0, before.center.1)
+    expect max(right.abs(), down.abs()) <= 0.5 + slack
+
+    points = screens.places_around(before, seed)
+    earlier = before.pixels_of(points.latitudes, points.longitudes)
+    later = view.pixels_of(points.latitudes, points.longitudes)
+    for i in 0..points.latitudes.size {
+      (x, y) = earlier.get(i) else continue
+      expect (later.xs[i] - x - right).abs() <= slack and (later.ys[i] - y - down).abs() <= slack
+    }
+
+    for each in view.tiles() {
+      bounds = view.projection.bounds(each.tile)
+      expect screens.is_pixel_of(view, (each.x, each.y), bounds.left, bounds.top)
+    }
+  }
+}
