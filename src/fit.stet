@@ -74,7 +74,7 @@ fn View.has_room_for(self, x: F64, y: F64, margin: Size) -> Bool {
 
 // This asks `shows`, as `pixels_of` will, so that rounding can't make the two disagree.
 fn Axis.has_room_for(self, offset: F64, margin: Size) -> Bool {
-  @shows(offset) and @offset_at(F64(margin)) <= offset <= @offset_at(F64(@length - margin))
+  @shows(offset) and @line_at(margin) <= offset <= @line_at(@length - margin)
 }
 
 spec fn Bounds.surrounds(self, position: (F64, F64)) -> Bool {

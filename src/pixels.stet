@@ -159,8 +159,9 @@ simd fn View.move_to_screen(self, edit xs: [F64], edit ys: [F64], edit on_screen
 
   simd512.enable()
   (across, down) = (@across(), @down())
+  (x_window, y_window) = (across.window(), down.window())
   for i in 0..on_screen.size {
-    on_screen[i] = across.shows(xs[i]) & down.shows(-ys[i])
+    on_screen[i] = x_window.has(xs[i]) & y_window.has(-ys[i])
     (xs[i], ys[i]) = (across.pixel_of(xs[i]), down.pixel_of(-ys[i]))
   }
 }

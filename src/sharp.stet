@@ -11,15 +11,18 @@ fn View.centered_on(self, across: Axis, down: Axis) -> View {
   View { ..self, center: (across.center, y_of(down.center)) }
 }
 
-fn Axis.sharpened(self) -> Axis {
+inline fn Axis.sharpened(self) -> Axis {
   Axis { ..self, center: @width_of(F64(@sharp_start()) + @middle()) }
 }
 
-// This goes by the settings alone, so a view that's made again from them is still sharp.
-fn Axis.is_sharp(self) -> Bool { @sharpened().center == @center }
+// Returns `sharp_start` if the screen is already there. This goes by the settings alone, so a view
+// that's made again from them is still sharp.
+inline fn Axis.start_if_sharp(self) -> Int? {
+  if @sharpened().center == @center { @sharp_start() } else { none }
+}
 
 // How many pixels the nearest sharp screen's left or top edge is from the middle of the square.
-fn Axis.sharp_start(self) -> Int {
+inline fn Axis.sharp_start(self) -> Int {
   // An odd screen's center is half a pixel past a whole one, and has to be in the square too.
   odd = @length % 2
   whole = (@center / @grid.pixel_size(@zoom) - 0.5 * F64(odd + 1)).ceil()
@@ -27,9 +30,9 @@ fn Axis.sharp_start(self) -> Int {
 }
 
 // Half the zoom 0 square's side, in pixels.
-fn Axis.half_square(self) -> Int { (tile_size / 2) << @zoom }
+inline fn Axis.half_square(self) -> Int { (tile_size / 2) << @zoom }
 
 // Converts pixels to meters. Only the last product rounds, just as it does for a tile's edge.
-fn Axis.width_of(self, pixels: F64) -> F64 {
-  @grid.width_of(pixels * F64(cell_count) / F64(tile_size << @zoom))
+inline fn Axis.width_of(self, pixels: F64) -> F64 {
+  @grid.width_of(pixels / F64(tile_size) * F64(cell_count >> @zoom))
 }

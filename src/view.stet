@@ -42,10 +42,10 @@ pub ViewError is Shown {
 // Where the screen's edges are on the map, or the lines that are `margin` pixels inside them.
 pub spec fn View.edges(self, margin: Size) -> Bounds {
   Bounds {
-    left: @across().offset_at(F64(margin)),
-    right: @across().offset_at(F64(@width - margin)),
-    bottom: -@down().offset_at(F64(@height - margin)),
-    top: -@down().offset_at(F64(margin)),
+    left: @across().line_at(margin),
+    right: @across().line_at(@width - margin),
+    bottom: -@down().line_at(@height - margin),
+    top: -@down().line_at(margin),
   }
 }
 
@@ -172,16 +172,32 @@ inline fn Axis.offset_at(self, pixel: F64) -> F64 {
   (pixel - @middle()) * @grid.pixel_size(@zoom) + @center
 }
 
+// The offset of a whole pixel. A sharp screen often ends just where a tile does, and the two have
+// to round alike, or the next tile would be listed for a sliver.
+inline fn Axis.line_at(self, pixel: Int) -> F64 {
+  start = @start_if_sharp() else return @offset_at(F64(pixel))
+  @width_of(F64(start) + F64(pixel))
+}
+
 // The offset of the screen's left or top edge.
-inline fn Axis.start(self) -> F64 { @offset_at(0.0) }
+inline fn Axis.start(self) -> F64 { @line_at(0) }
 
 // The offset of its right or bottom edge.
-inline fn Axis.end(self) -> F64 { @offset_at(F64(@length)) }
+inline fn Axis.end(self) -> F64 { @line_at(@length) }
 
 // Whether an offset in the square is on screen, which a NaN isn't. This can't go by the pixel,
 // since offsets in two different tiles can round to the same one.
-inline fn Axis.shows(self, offset: F64) -> Bool {
-  (@start() <= offset) & ((offset < @end()) | (@end() == @grid.half_side()))
+inline fn Axis.shows(self, offset: F64) -> Bool { @window().has(offset) }
+
+// The offsets that are on screen. A loop has to work them out beforehand, to be vectorized.
+type Window { start: F64, end: F64, has_end: Bool }
+
+inline fn Axis.window(self) -> Window {
+  Window { start: @start(), end: @end(), has_end: @end() == @grid.half_side() }
+}
+
+inline fn Window.has(self, offset: F64) -> Bool {
+  (@start <= offset) & ((offset < @end) | @has_end)
 }
 
 // A tile, and the pixel of its top left corner.
@@ -222,6 +238,7 @@ pub fn View.tiles(self) -> List<ScreenTile> {
   claim are_by_rows(result)
 
   (across, down) = (@across(), @down())
+  (left, top) = (across.start_if_sharp(), down.start_if_sharp())
   var tiles = List<ScreenTile>()
   for row in down.first_tile()..down.last_tile() + 1 {
     invariant @has_listed(tiles, 0, row)
@@ -229,7 +246,12 @@ pub fn View.tiles(self) -> List<ScreenTile> {
     for column in across.first_tile()..across.last_tile() + 1 {
       invariant @has_listed(tiles, column, row)
 
-      tiles.push(@locate(Tile { zoom: @zoom, column: u32(column), row: u32(row) }))
+      tile = Tile { zoom: @zoom, column: u32(column), row: u32(row) }
+      tiles.push(ScreenTile {
+        tile,
+        x: across.corner_of(column, left),
+        y: down.corner_of(row, top),
+      })
     }
   }
 
@@ -240,21 +262,12 @@ pub fn View.tiles(self) -> List<ScreenTile> {
   tiles
 }
 
-fn View.locate(self, tile: Tile) -> ScreenTile {
-  require tile.zoom == @zoom
-
-  ScreenTile { tile, x: @across().corner_of(tile.column), y: @down().corner_of(tile.row) }
-}
-
 // The pixel where a column or row begins.
-fn Axis.corner_of(self, number: Int) -> F64 {
-  require 0 <= number < 1 << @zoom
+inline fn Axis.corner_of(self, number: Int, start_if_sharp: Int?) -> F64 {
+  proved require 0 <= number < 1 << @zoom, start_if_sharp == @start_if_sharp()
 
-  if @is_sharp() {
-    return F64(number * tile_size - @half_square() - @sharp_start())
-  }
-
-  @pixel_of(@grid.edge(number << (max_zoom - @zoom)))
+  start = start_if_sharp else return @pixel_of(@grid.edge(number << (max_zoom - @zoom)))
+  F64(number * tile_size - @half_square() - start)
 }
 
 // The first column or row that's on screen.

@@ -88,3 +88,11 @@ test "places and tiles move together, by at most half a pixel" (seed: u32) {
     }
   }
 }
+
+test "a sharp view lists no tile that only touches its screen" (seed: u32) {
+  for view in random_views(seed).map(before => before.sharpened()) {
+    for each in view.tiles() {
+      expect -256.0 < each.x < F64(view.width) and -256.0 < each.y < F64(view.height)
+    }
+  }
+}
