@@ -12,8 +12,22 @@ pub spec fn View.is_within_margin(self, position: (F64, F64), margin: Size) -> B
   @is_on_screen(x, y) and inner.left <= x <= inner.right and inner.bottom <= y <= inner.top
 }
 
+pub spec fn View.has_within_margin(
+  self,
+  latitudes: [F64],
+  longitudes: [F64],
+  margin: Size,
+) -> Bool {
+  longitudes.size == latitudes.size and every i, latitude in latitudes {
+    if @projection.flag_for(latitude, longitudes[i]) == :usable {
+      @is_within_margin(@projection.drawn_at(latitude, longitudes[i]), margin)
+    }
+  }
+}
+
 // Returns the view that's centered on the usable places, at the deepest zoom that has them all on
-// screen and at least `margin` pixels from its edges.
+// screen and at least `margin` pixels from its edges. It's then sharpened, which can move a place
+// half a pixel into the margin, but never off screen.
 pub fn View.fit(
   projection: Projection,
   latitudes: [F64],
@@ -42,8 +56,17 @@ pub fn View.fit(
   claim if succeeds {
     every i, latitude in latitudes {
       if projection.flag_for(latitude, longitudes[i]) == :usable {
-        result.is_within_margin(projection.drawn_at(latitude, longitudes[i]), margin)
+        (x, y) = projection.drawn_at(latitude, longitudes[i])
+        result.is_on_screen(x, y)
       }
+    }
+  }
+
+  // The margin is measured before the view is sharpened.
+  claim if succeeds {
+    any before: View {
+      result.is_barely_moved_from(before)
+        and before.has_within_margin(latitudes, longitudes, margin)
     }
   }
 
@@ -60,12 +83,29 @@ pub fn View.fit(
     view = View { projection, center, zoom, width, height }
     if view.has_room_for(box.left, box.top, margin)
         and view.has_room_for(box.right, box.bottom, margin) {
+      across = view.across().sharpened_to_show(box.left, box.right) else continue
+      down = view.down().sharpened_to_show(-box.top, -box.bottom) else continue
       proof corners_leave_room_for_the_rest(view, box, margin)
-      return view
+      return view.centered_on(across, down)
     }
   }
 
   fail :does_not_fit
+}
+
+// In meters. It's more than rounding, and well within the micrometer in which a tie may go either
+// way.
+const tie_nudge = 1e-7
+
+// Sharpens the axis, unless that would push one of the offsets off screen. A tie goes the other way
+// if it has to, or a screen of one pixel couldn't show (0, 0) at any zoom.
+fn Axis.sharpened_to_show(self, low: F64, high: F64) -> Axis? {
+  for nudge in [0.0, tie_nudge, -tie_nudge] {
+    sharp = Axis { ..self, center: @center + nudge }.sharpened()
+    if sharp.shows(low) and sharp.shows(high) { return sharp }
+  }
+
+  none
 }
 
 fn View.has_room_for(self, x: F64, y: F64, margin: Size) -> Bool {

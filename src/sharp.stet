@@ -1,6 +1,17 @@
 // Moving a view so that its tiles' corners are on whole pixels.
 part of mapcoords
 
+// Only the center differs, by at most half a pixel each way, to a micrometer. The slack is more
+// only on a square that's over 200,000 km wide, which is wider than any map's.
+pub spec fn View.is_barely_moved_from(self, before: View) -> Bool {
+  grid = @projection.grid
+  limit = 0.5 * grid.pixel_size(@zoom) + max(1e-6, 1e-14 * grid.half_side())
+  before.has_screen(@projection, @width, @height)
+    and before.zoom == @zoom
+    and (@center.0 - before.center.0).abs() <= limit
+    and (@center.1 - before.center.1).abs() <= limit
+}
+
 // Returns the view with the nearest center in the zoom 0 square that puts its tiles' corners on
 // whole pixels. A tie moves the tiles right, or down.
 pub fn View.sharpened(self) -> View { @centered_on(@across().sharpened(), @down().sharpened()) }

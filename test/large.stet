@@ -48,6 +48,10 @@ fn check_views(projection: Projection, latitudes: [F64], longitudes: [F64], flag
     panic("the fit doesn't show just the usable places")
   }
 
+  if fitted.tiles().any(each => (each.x, each.y) != (each.x.round(), each.y.round())) {
+    panic("the fit isn't sharp")
+  }
+
   view = fitted.zoomed(fitted.zoom + 1, 500.0, 300.0)
   pixels = view.pixels_of(latitudes, longitudes)
   places = view.places_at(pixels.xs, pixels.ys)

@@ -1,7 +1,7 @@
 import mapcoords { Projection, View, Zoom }
 import random
 import ./samples { Points }
-import ./screens { london, madrid, new_york, rounded, spot, tile_names }
+import ./screens { is_sharp, london, madrid, new_york, rounded, spot, tile_names }
 
 const cities = [london, (89.0, 0.0), madrid, (91.0, 0.0)]
 
@@ -12,17 +12,22 @@ fn fit(places: [(F64, F64)], width: Int, height: Int, margin: Int = 0) -> View {
 
 test "a fit shows the usable places, and leaves out the flagged ones" {
   view = fit(cities, 800, 600, 20)
-  expect view.zoom == 5 and rounded(view.center) == (-213_265.88, 5_819_119.57)
-  expect spot(view, london) == ((440.69, 117.57), true)
-  expect spot(view, madrid) == ((359.31, 482.43), true)
-  expect tile_names(view) == tile_names(screens.europe())
+  expect view.zoom == 5 and rounded(view.center) == (-215_246.67, 5_821_444.07)
+  expect spot(view, london) == ((441.09, 118.05), true)
+  expect spot(view, madrid) == ((359.72, 482.9), true)
+
+  names = tile_names(view)
+  expect is_sharp(view) and names.size == 12 and names[11] == "5/17/12 at (700, 466)"
+  expect names[0] == "5/14/10 at (-68, -46)" and names[1] == "5/15/10 at (188, -46)"
+  expect view.center == fit([london, madrid], 800, 600, 20).center
+  expect view.center == screens.europe().sharpened().center
 }
 
 test "the README's example" {
   view = fit(cities[..3], 320, 240, 20)
   expect [london, madrid].map(place => rounded(spot(view, place).0, 0))
-    == [(180.0, 29.0), (140.0, 211.0)]
-  expect view.tiles().map(each => "{each.tile} {rounded((each.x, each.y), 0)}")
+    == [(181.0, 29.0), (140.0, 211.0)]
+  expect view.tiles().map(each => "{each.tile} {(each.x, each.y)}")
     == ["4/7/5 (-74, -53)", "4/8/5 (182, -53)", "4/7/6 (-74, 203)", "4/8/6 (182, 203)"]
 }
 
@@ -53,10 +58,54 @@ test "a fit checks the size, then the margin, and then the places" {
 test "one place gets the deepest zoom that's allowed" {
   web = Projection.web_mercator()
   usual = View.fit(web, [london.0], [london.1], 800, 600)
-  expect usual.zoom == 18 and spot(usual, london) == ((400.0, 300.0), true)
-  for zoom in [0, 30] {
+  expect usual.zoom == 18 and spot(usual, london) == ((400.35, 300.07), true)
+  for (zoom, pixel) in [(0, (399.91, 300.13)), (30, (400.03, 300.04))] {
     view = View.fit(web, [london.0], [london.1], 800, 600, deepest_zoom: zoom)
-    expect view.zoom == zoom and spot(view, london) == ((400.0, 300.0), true)
+    expect view.zoom == zoom and spot(view, london) == (pixel, true)
+  }
+}
+
+test "a fit is sharp on an odd screen, even at the deepest zoom" {
+  usual = fit([london], 375, 667)
+  expect usual.zoom == 18 and spot(usual, london) == ((187.35, 333.07), true)
+  expect usual.tiles().size == 6 and tile_names(usual)[0] == "18/130978/87168 at (-53, -69)"
+
+  deepest = View.fit(usual.projection, [london.0], [london.1], 375, 667, deepest_zoom: 30)
+  expect rounded(spot(deepest, london).0, 1) == (187.0, 333.0) and deepest.tiles().size == 12
+  expect tile_names(deepest)[0] == "30/536489732/357046559 at (-236, -225)"
+  expect is_sharp(usual) and is_sharp(deepest)
+}
+
+// The place on the equator that's so many pixels east of Greenwich.
+fn east_by(pixels: F64, zoom: Zoom) -> (F64, F64) { (0.0, pixels * 360.0 / F64(256 << zoom)) }
+
+test "a fit gives up a zoom level only if sharpening would push a place off screen" {
+  expect fit([east_by(0.1, 5), east_by(799.9, 5)], 800, 600).zoom == 5
+  expect fit([east_by(0.3, 5), east_by(800.1, 5)], 800, 600).zoom == 4
+  expect fit([east_by(-0.1, 5), east_by(799.7, 5)], 800, 600).zoom == 4
+  expect fit([east_by(0.3, 5), east_by(800.1, 5)], 802, 600, 1).zoom == 5
+  expect fit([east_by(0.3, 0), east_by(100.1, 0)], 100, 600) fails :does_not_fit
+
+  // These are 364.85 pixels apart at zoom 5, and London is 0.05 below a whole one.
+  expect fit([london, madrid], 800, 365).zoom == 5
+  expect fit([(51.51, london.1), madrid], 800, 365).zoom == 4
+}
+
+test "a fit's tie goes left or up only to keep a place on screen" {
+  origin = (0.0, 0.0)
+  expect spot(fit([origin], 3, 3), origin) == ((2.0, 2.0), true)
+  expect fit([origin], 1, 1).zoom == 18 and spot(fit([origin], 1, 1), origin) == ((0.0, 0.0), true)
+
+  view = fit([(0.0, -90.0), (0.0, 90.0)], 513, 513)
+  expect view.zoom == 2 and spot(view, (0.0, 90.0)) == ((512.0, 257.0), true)
+}
+
+test "one pixel is enough for one place, at any zoom" (seed: u32, zoom: Zoom) {
+  for map in samples.random_projections(seed) + [Projection.web_mercator()] {
+    points = samples.usable_places(map, seed, 5)
+    for i, latitude in points.latitudes {
+      expect View.fit(map, [latitude], [points.longitudes[i]], 1, 1, 0, zoom).zoom == zoom
+    }
   }
 }
 
@@ -69,6 +118,7 @@ test "a fit uses the screen's right edge only where that's the square's" {
   expect view.zoom == 2 and view.tiles().size == 16
   expect spot(view, west) == ((0.0, 300.0), true) and spot(view, east) == ((1024.0, 300.0), true)
   expect fit([west, east], 1024, 600, 1).zoom == 1
+  expect spot(fit([west, east], 1025, 600), east) == ((1025.0, 300.0), true)
   expect fit([west, east], 256, 600).zoom == 0
   expect fit([west, east], 255, 600) fails :does_not_fit
 }
@@ -77,13 +127,25 @@ test "on a cone, a fit goes by positions and not by latitudes" {
   places = [(47.6, -122.3), (25.8, -80.2), new_york, (49.0, -96.0)]
   (albers, points) = (Projection.conic(:areas, 29.5, 45.5, -96.0), screens.points_of(places))
   view = View.fit(albers, points.latitudes, points.longitudes, 1280, 720, 16)
-  expect view.zoom == 5 and rounded(view.center) == (-68_922.99, 4_100_931.13)
+  expect view.zoom == 5 and rounded(view.center) == (-68_349.13, 4_100_948.04)
   expect places.map(place => spot(view, place).0)
-    == [(196.77, 58.44), (1028.72, 661.56), (1083.23, 253.01), (656.13, 86.27)]
+    == [(196.64, 58.44), (1028.59, 661.57), (1083.09, 253.02), (656.0, 86.27)]
 
   names = tile_names(view)
-  expect names.size == 24 and names[0] == "5/13/10 at (-111.87, -216)"
+  expect names.size == 24 and names[0] == "5/13/10 at (-112, -216)"
   expect names[23].starts_with("5/18/13 ")
+}
+
+test "the margin is measured before the view is sharpened" {
+  places = [(47.6, -122.3), (25.8, -80.2), new_york, (49.0, -96.0)]
+  (albers, points) = (Projection.conic(:areas, 29.5, 45.5, -96.0), screens.points_of(places))
+  view = View.fit(albers, points.latitudes, points.longitudes, 919, 720, 16)
+  expect view.zoom == 5 and rounded(view.center) == (-70_485.04, 4_100_948.04)
+  expect spot(view, places[0]).0 == (16.64, 58.44) and spot(view, new_york).0 == (903.09, 253.02)
+
+  names = tile_names(view)
+  expect is_sharp(view) and names.size == 16
+  expect names[0] == "5/14/10 at (-36, -216)" and names[15] == "5/17/13 at (732, 552)"
 }
 
 test "places on both sides of the cut get a wide view, unless the map is cut elsewhere" {
@@ -114,17 +176,20 @@ fn expect_plain_fit(map: Projection, points: Points, edit rng: random.Rng) {
   var too_deep = 0
   {
     view = View.fit(map, points.latitudes, points.longitudes, width, height, margin, deepest)
-    expect (view.center, view.width, view.height) == ((x, y), width, height)
-      and view.zoom <= deepest
-    expect least_clearance(view, usable) >= F64(margin) - screens.micrometer(view)
+    expect (view.width, view.height) == (width, height) and view.zoom <= deepest
+    expect is_sharp(view) and screens.is_sharpened_from(view, (x, y))
+    expect samples.are_identical(view.sharpened().center, view.center)
+    before = View.new(map, (x, y), view.zoom, width, height)
+    expect least_clearance(before, usable) >= F64(margin) - screens.micrometer(view)
     expect view.pixels_of(points.latitudes, points.longitudes).on_screen
       == positions.flags.map(flag => flag == :usable)
     too_deep = view.zoom + 1
   } catch :does_not_fit {}
 
-  if too_deep <= deepest {
-    closer = View.new(map, (x, y), too_deep, width, height)
-    expect least_clearance(closer, usable) <= F64(margin) + screens.micrometer(closer)
+  for zoom in too_deep..deepest + 1 {
+    closer = View.new(map, (x, y), zoom, width, height)
+    if least_clearance(closer, usable) <= F64(margin) + screens.micrometer(closer) { break }
+    expect margin == 0 and least_clearance(closer.sharpened(), usable) <= screens.micrometer(closer)
   }
 }
 

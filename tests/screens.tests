@@ -12,7 +12,7 @@ pub fn points_of(places: [(F64, F64)]) -> Points {
   Points { latitudes: places.map(place => place.0), longitudes: places.map(place => place.1) }
 }
 
-// The view that fits London and Madrid.
+// The view that fits London and Madrid, before it's sharpened.
 pub fn europe() -> View {
   View.new(Projection.web_mercator(), (-213_265.88, 5_819_119.57), 5, 800, 600)
 }
