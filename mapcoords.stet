@@ -19,6 +19,7 @@ part proofs/cells
 part proofs/tiles
 part proofs/strips
 part proofs/views
+part proofs/sharp
 
 import math { pi }
 import parallel

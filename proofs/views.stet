@@ -39,6 +39,13 @@ proof fn projecting_draws_each_place(
   }
 }
 
+proof fn nans_are_nowhere(view: View, x: F64, y: F64) {
+  require x.is_nan(), y.is_nan()
+
+  claim view.pixel_for(x, y).0.is_nan() and view.pixel_for(x, y).1.is_nan()
+  claim not view.across().shows(x)
+}
+
 proof fn a_position_gives_its_answer(
   view: View,
   latitude: F64,
@@ -52,7 +59,7 @@ proof fn a_position_gives_its_answer(
   spec is_shown = view.across().shows(x) and view.down().shows(-y)
   claim view.is_answer_for(latitude, longitude, view.pixel_for(x, y), flag, is_shown)
 
-  if flag == :usable { axes_follow_the_rule(view, x, y) }
+  if flag == :usable { axes_follow_the_rule(view, x, y) } else { nans_are_nowhere(view, x, y) }
 }
 
 proof fn corners_leave_room_for_the_rest(view: View, box: Bounds, margin: Size) {
@@ -122,6 +129,13 @@ proof fn the_center_is_between_the_edges(axis: Axis) {
   require axis.center.abs() <= axis.grid.half_side()
 
   claim axis.start() < axis.center < axis.end()
+
+  if axis.start_if_sharp() is some(start) {
+    widths_rise(axis, 2 * start, 2 * start + axis.length)
+    widths_rise(axis, 2 * start + axis.length, 2 * (start + axis.length))
+  } else {
+    prove axis.offset_at(0.0) < axis.center < axis.offset_at(F64(axis.length))
+  }
 }
 
 // The screen has one of the cells from `first` up to `end` exactly when it reaches between their

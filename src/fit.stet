@@ -85,23 +85,43 @@ pub fn View.fit(
         and view.has_room_for(box.right, box.bottom, margin) {
       across = view.across().sharpened_to_show(box.left, box.right) else continue
       down = view.down().sharpened_to_show(-box.top, -box.bottom) else continue
+      sharp = view.centered_on(across, down)
       proof corners_leave_room_for_the_rest(view, box, margin)
-      return view.centered_on(across, down)
+      proof near_axes_barely_move(view, across, down)
+      proof sharp_axes_show_the_box(view, across, down, box)
+      prove sharp.is_barely_moved_from(view)
+        and view.has_within_margin(latitudes, longitudes, margin)
+      return sharp
     }
   }
 
   fail :does_not_fit
 }
 
-// In meters. It's more than rounding, and well within the micrometer in which a tie may go either
-// way.
-const tie_nudge = 1e-7
+// This is a share of half the square's side. It's more than rounding, and well within the
+// micrometer in which a tie may go either way.
+const tie_nudge = 2e-15
+
+inline fn Axis.nudged(self, share: F64) -> Axis {
+  Axis { ..self, center: @center + share * @grid.half_side() }
+}
 
 // Sharpens the axis, unless that would push one of the offsets off screen. A tie goes the other way
 // if it has to, or a screen of one pixel couldn't show (0, 0) at any zoom.
 fn Axis.sharpened_to_show(self, low: F64, high: F64) -> Axis? {
+  proved require @center.abs() <= @grid.half_side()
+
+  claim if result is some(sharp) {
+    identical(sharp, Axis { ..self, center: sharp.center })
+      and sharp.center.abs() <= @grid.half_side()
+      and @is_near(sharp.center)
+      and sharp.shows(low)
+      and sharp.shows(high)
+  }
+
   for nudge in [0.0, tie_nudge, -tie_nudge] {
-    sharp = Axis { ..self, center: @center + nudge }.sharpened()
+    proof a_nudged_axis_barely_moves(self, nudge)
+    sharp = @nudged(nudge).sharpened()
     if sharp.shows(low) and sharp.shows(high) { return sharp }
   }
 

@@ -1,20 +1,26 @@
 // Moving a view so that its tiles' corners are on whole pixels.
 part of mapcoords
 
-// Only the center differs, by at most half a pixel each way, to a micrometer. The slack is more
-// only on a square that's over 200,000 km wide, which is wider than any map's.
+// Only the center differs, by at most half a pixel each way.
 pub spec fn View.is_barely_moved_from(self, before: View) -> Bool {
-  grid = @projection.grid
-  limit = 0.5 * grid.pixel_size(@zoom) + max(1e-6, 1e-14 * grid.half_side())
-  before.has_screen(@projection, @width, @height)
-    and before.zoom == @zoom
-    and (@center.0 - before.center.0).abs() <= limit
-    and (@center.1 - before.center.1).abs() <= limit
+  @has_screen(before.projection, before.width, before.height)
+    and @zoom == before.zoom
+    and before.across().is_near(@center.0)
+    and before.down().is_near(-@center.1)
+}
+
+// The slack is at most a micrometer on a square up to 200,000 km wide, and no map's is wider.
+spec fn Axis.is_near(self, center: F64) -> Bool {
+  (center - @center).abs() <= 0.5 * @grid.pixel_size(@zoom) + 1e-14 * @grid.half_side()
 }
 
 // Returns the view with the nearest center in the zoom 0 square that puts its tiles' corners on
 // whole pixels. A tie moves the tiles right, or down.
-pub fn View.sharpened(self) -> View { @centered_on(@across().sharpened(), @down().sharpened()) }
+pub fn View.sharpened(self) -> View {
+  proof the_sharp_center_is_in_the_square(@across())
+  proof the_sharp_center_is_in_the_square(@down())
+  @centered_on(@across().sharpened(), @down().sharpened())
+}
 
 fn View.centered_on(self, across: Axis, down: Axis) -> View {
   proved require @projection.grid.has(across.center, down.center)
@@ -23,7 +29,7 @@ fn View.centered_on(self, across: Axis, down: Axis) -> View {
 }
 
 inline fn Axis.sharpened(self) -> Axis {
-  Axis { ..self, center: @width_of(F64(@sharp_start()) + @middle()) }
+  Axis { ..self, center: @width_of(2 * @sharp_start() + @length) }
 }
 
 // Returns `sharp_start` if the screen is already there. This goes by the settings alone, so a view
@@ -43,7 +49,7 @@ inline fn Axis.sharp_start(self) -> Int {
 // Half the zoom 0 square's side, in pixels.
 inline fn Axis.half_square(self) -> Int { (tile_size / 2) << @zoom }
 
-// Converts pixels to meters. Only the last product rounds, just as it does for a tile's edge.
-inline fn Axis.width_of(self, pixels: F64) -> F64 {
-  @grid.width_of(pixels / F64(tile_size) * F64(cell_count >> @zoom))
+// Converts half pixels to meters. Only the last product rounds, just as it does for a tile's edge.
+inline fn Axis.width_of(self, halves: Int) -> F64 {
+  @grid.unit * (F64(halves) / F64(tile_size << @zoom) * 180.0)
 }

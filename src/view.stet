@@ -176,7 +176,7 @@ inline fn Axis.offset_at(self, pixel: F64) -> F64 {
 // to round alike, or the next tile would be listed for a sliver.
 inline fn Axis.line_at(self, pixel: Int) -> F64 {
   start = @start_if_sharp() else return @offset_at(F64(pixel))
-  @width_of(F64(start) + F64(pixel))
+  @width_of(2 * (start + pixel))
 }
 
 // The offset of the screen's left or top edge.

@@ -1,0 +1,221 @@
+// Why a sharp center is in the square, and is near the old one, however the floats round.
+part of mapcoords
+
+// A fit's nudge can take a center this far beyond the square.
+const about_one = 1.0 + 2.7e-15
+
+// The zoom 0 square's side, in pixels.
+spec fn Axis.side(self) -> Int {
+  claim 256 <= result <= 1 << 38 and result == 2 * @half_square()
+
+  tile_size << @zoom
+}
+
+proof fn a_fraction_stays_in_the_square(unit: F64, halves: Int, side: Int) {
+  require 1e3 <= unit <= 1e7, 256 <= side <= 1 << 38, -side <= halves <= side
+
+  spec units = F64(halves) / F64(side) * 180.0
+  claim (unit * units).abs() <= unit * 180.0
+
+  prove F64(-side) <= F64(halves) <= F64(side)
+  prove F64(-side) == -F64(side)
+  prove (F64(halves) / F64(side)).abs() <= 1.0
+  prove -180.0 <= units <= 180.0
+  prove unit * -180.0 <= unit * units <= unit * 180.0
+  prove unit * -180.0 == -(unit * 180.0)
+}
+
+proof fn the_sharp_center_is_in_the_square(axis: Axis) {
+  claim axis.sharpened().center.abs() <= axis.grid.half_side()
+
+  a_fraction_stays_in_the_square(axis.grid.unit, 2 * axis.sharp_start() + axis.length, axis.side())
+}
+
+proof fn widths_rise(axis: Axis, a: Int, b: Int) {
+  require -(1 << 39) <= a < b <= 1 << 39
+
+  claim axis.width_of(a) < axis.width_of(b)
+
+  prove 1e3 <= axis.grid.unit <= 1e7
+  prove 256.0 <= F64(tile_size << axis.zoom) <= 3e11
+}
+
+proof fn rounding_up_moves_by_at_most_one(x: F64, low: Int, high: Int) {
+  require -(1 << 38) <= low <= high <= 1 << 38, x.abs() <= 1e12
+
+  spec whole = x.ceil().to_int_clamped(low, high)
+  claim whole == low or F64(whole - 1) <= x
+  claim whole == high or x <= F64(whole)
+
+  prove whole == low or F64(whole) <= x.ceil()
+  prove x.ceil() - 1.0 <= x
+  prove whole == low or F64(whole) - 1.0 <= x.ceil() - 1.0
+}
+
+// The rounding in `sharp_start`, for a center that's so many pixels from the square's middle.
+proof fn a_sharp_center_is_near(pixels: F64, odd: Int, half: Int) {
+  require 128 <= half <= 1 << 37, 0 <= odd <= 1
+
+  spec side = F64(2 * half)
+
+  require pixels.abs() <= 0.5 * side + 2e-15 * side
+
+  spec whole = (pixels - 0.5 * F64(odd + 1)).ceil().to_int_clamped(-half, half - odd)
+  claim (pixels - 0.5 * F64(2 * whole + odd)).abs() <= 0.5 + 2.8e-15 * side
+
+  rounding_up_moves_by_at_most_one(pixels - 0.5 * F64(odd + 1), -half, half - odd)
+  prove pixels - 0.5 * F64(2 * whole + odd) <= 0.5 + 2.8e-15 * side by { cases whole == half - odd }
+  prove 0.5 * F64(2 * whole + odd) - pixels <= 0.5 + 2.8e-15 * side by { cases whole == -half }
+}
+
+proof fn the_square_has_its_pixels(unit: F64, side: F64, center: F64) {
+  require 1e3 <= unit <= 1e7, 256.0 <= side <= 3e11, center.abs() <= about_one * (unit * 180.0)
+
+  claim (center / (2.0 * (unit * 180.0) / side)).abs() <= 0.5 * side + 2e-15 * side
+}
+
+proof fn near_in_pixels_is_near_in_meters(unit: F64, side: F64, halves: F64, center: F64) {
+  require 1e3 <= unit <= 1e7, 256.0 <= side <= 3e11
+  require halves.abs() <= 6e11, center.abs() <= about_one * (unit * 180.0)
+
+  spec size = 2.0 * (unit * 180.0) / side
+
+  require (center / size - 0.5 * halves).abs() <= 0.5 + 2.8e-15 * side
+
+  claim (unit * (halves / side * 180.0) - center).abs() <= 0.5 * size + 7e-15 * (unit * 180.0)
+
+  prove (center / size).abs() <= 0.51 * side
+  prove halves.abs() <= 1.1 * side
+}
+
+proof fn sharpening_barely_moves(axis: Axis) {
+  require axis.center.abs() <= about_one * axis.grid.half_side()
+
+  claim (axis.sharpened().center - axis.center).abs()
+    <= 0.5 * axis.grid.pixel_size(axis.zoom) + 7e-15 * axis.grid.half_side()
+
+  (unit, side, odd) = (axis.grid.unit, F64(axis.side()), axis.length % 2)
+  (halves, whole) = (2 * axis.sharp_start() + axis.length, axis.sharp_start() + axis.length / 2)
+  the_square_has_its_pixels(unit, side, axis.center)
+  a_sharp_center_is_near(axis.center / axis.grid.pixel_size(axis.zoom), odd, axis.half_square())
+  prove halves == 2 * whole + odd
+  near_in_pixels_is_near_in_meters(unit, side, F64(halves), axis.center)
+}
+
+proof fn a_nudge_is_small(half_side: F64, center: F64, nudge: F64) {
+  require 1e5 <= half_side <= 2e9, center.abs() <= half_side, nudge.abs() <= tie_nudge
+
+  spec nudged = center + nudge * half_side
+  claim nudged.abs() <= about_one * half_side and (nudged - center).abs() <= 2.2e-15 * half_side
+}
+
+proof fn slacks_add_up(half_side: F64, size: F64, first: F64, second: F64, third: F64) {
+  require 1e5 <= half_side <= 2e9, 1e-6 <= size <= 0.01 * half_side
+  require first.abs() <= half_side, second.abs() <= about_one * half_side, third.abs() <= half_side
+  require (second - first).abs() <= 2.2e-15 * half_side
+  require (third - second).abs() <= 0.5 * size + 7e-15 * half_side
+
+  claim (third - first).abs() <= 0.5 * size + 1e-14 * half_side
+
+  prove (third - second).abs() <= 0.006 * half_side
+  prove (third - first).abs() <= 0.007 * half_side
+  prove third - first <= 0.5 * size + 1e-14 * half_side by { cases third - first >= 0.0 }
+  prove third - first >= -(0.5 * size + 1e-14 * half_side) by { cases third - first >= 0.0 }
+}
+
+proof fn a_nudged_axis_barely_moves(axis: Axis, nudge: F64) {
+  require axis.center.abs() <= axis.grid.half_side(), nudge.abs() <= tie_nudge
+
+  spec sharp = axis.nudged(nudge).sharpened()
+  claim sharp.center.abs() <= axis.grid.half_side() and axis.is_near(sharp.center)
+
+  (half_side, size) = (axis.grid.half_side(), axis.grid.pixel_size(axis.zoom))
+  prove 1e3 <= axis.grid.unit <= 1e7
+  prove 256.0 <= F64(axis.side()) <= 3e11
+  prove size <= 0.01 * half_side
+  a_nudge_is_small(half_side, axis.center, nudge)
+  sharpening_barely_moves(axis.nudged(nudge))
+  the_sharp_center_is_in_the_square(axis.nudged(nudge))
+  slacks_add_up(half_side, size, axis.center, axis.nudged(nudge).center, sharp.center)
+}
+
+proof fn equal_terms_add_alike(x: F64, a: F64, b: F64) {
+  require x.abs() <= 1e20, a.abs() <= 1e20, a == b
+
+  claim x + a == x + b by { cases a == 0.0 }
+}
+
+// A view's y goes by way of `y_of`, which can change the sign of a 0.
+proof fn equal_centers_sharpen_alike(axis: Axis, center: F64) {
+  require center == axis.center
+
+  spec other = Axis { ..axis, center }
+  claim other.sharp_start() == axis.sharp_start()
+  claim identical(other.sharpened(), axis.sharpened())
+
+  (size, less) = (axis.grid.pixel_size(axis.zoom), 0.5 * F64(axis.length % 2 + 1))
+  if center == 0.0 {
+    prove center / size == 0.0 and axis.center / size == 0.0
+    prove 0.5 <= less <= 1.0
+    prove center / size - less == -less and axis.center / size - less == -less
+    prove identical(center / size - less, axis.center / size - less)
+  } else {
+    prove identical(center, axis.center)
+  }
+}
+
+proof fn equal_centers_show_alike(axis: Axis, center: F64) {
+  require center == axis.center, center.abs() <= axis.grid.half_side()
+
+  spec other = Axis { ..axis, center }
+  claim other.start() == axis.start() and other.end() == axis.end()
+
+  equal_centers_sharpen_alike(axis, center)
+  prove other.start_if_sharp() == axis.start_if_sharp()
+  size = axis.grid.pixel_size(axis.zoom)
+  equal_terms_add_alike((0.0 - axis.middle()) * size, center, axis.center)
+  equal_terms_add_alike((F64(axis.length) - axis.middle()) * size, center, axis.center)
+  prove other.offset_at(0.0) == axis.offset_at(0.0)
+  prove other.offset_at(F64(axis.length)) == axis.offset_at(F64(axis.length))
+  if axis.start_if_sharp() is some(start) {
+    prove identical(other.width_of(2 * start), axis.width_of(2 * start))
+    prove identical(
+      other.width_of(2 * (start + axis.length)),
+      axis.width_of(2 * (start + axis.length)),
+    )
+    prove axis.width_of(2 * start).abs() <= 1e20
+    prove axis.width_of(2 * (start + axis.length)).abs() <= 1e20
+  }
+}
+
+proof fn near_axes_barely_move(view: View, across: Axis, down: Axis) {
+  require view.projection.grid.has(across.center, down.center)
+  require view.across().is_near(across.center), view.down().is_near(down.center)
+
+  claim view.centered_on(across, down).is_barely_moved_from(view)
+
+  prove -y_of(down.center) == down.center
+  prove -y_of(down.center) - view.down().center == down.center - view.down().center
+}
+
+proof fn sharp_axes_show_the_box(view: View, across: Axis, down: Axis, box: Bounds) {
+  require view.projection.grid.has(across.center, down.center)
+  require view.projection.grid.has(box.left, box.top),
+    view.projection.grid.has(box.right, box.bottom)
+  require identical(across, Axis { ..view.across(), center: across.center })
+  require identical(down, Axis { ..view.down(), center: down.center })
+  require across.shows(box.left),
+    across.shows(box.right),
+    down.shows(-box.top),
+    down.shows(-box.bottom)
+
+  claim every position: (F64, F64) {
+    if box.surrounds(position) {
+      view.centered_on(across, down).is_on_screen(position.0, position.1)
+    }
+  }
+
+  prove -y_of(down.center) == down.center
+
+  equal_centers_show_alike(down, -y_of(down.center))
+}
