@@ -201,3 +201,29 @@ pub proof fn a_place_on_screen_has_its_tile_listed(
     mapcoords.a_shown_position_makes_an_overlap(view, x, y, tile)
   }
 }
+
+// A sharpened view's tiles are on whole pixels, and sharpening it again changes nothing.
+pub proof fn a_sharpened_view_is_sharp(before: View) {
+  spec view = before.sharpened()
+  claim mapcoords.are_on_whole_pixels(view.tiles())
+  claim identical(view.sharpened(), view)
+}
+
+// The same goes for a fitted view.
+pub proof fn a_fitted_view_is_sharp(
+  projection: Projection,
+  latitudes: [F64],
+  longitudes: [F64],
+  width: Int,
+  height: Int,
+  margin: Int,
+  deepest_zoom: Zoom,
+) {
+  require longitudes.size == latitudes.size
+
+  claim if View.fit(
+    projection, latitudes, longitudes, width, height, margin, deepest_zoom,
+  ) returns view {
+    mapcoords.are_on_whole_pixels(view.tiles()) and identical(view.sharpened(), view)
+  }
+}

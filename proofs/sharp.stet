@@ -1,4 +1,4 @@
-// Why a sharp center is in the square, and is near the old one, however the floats round.
+// Why a sharp center is in the square, is near the old one and stays put, however the floats round.
 part of mapcoords
 
 // A fit's nudge can take a center this far beyond the square.
@@ -102,6 +102,52 @@ proof fn sharpening_barely_moves(axis: Axis) {
   near_in_pixels_is_near_in_meters(unit, side, F64(halves), axis.center)
 }
 
+proof fn widths_convert_back(axis: Axis, halves: Int) {
+  require halves.abs() <= 1 << 39
+
+  claim (axis.width_of(halves) / axis.grid.pixel_size(axis.zoom) - 0.5 * F64(halves)).abs() <= 0.01
+
+  prove 1e3 <= axis.grid.unit <= 1e7
+  prove 256.0 <= F64(tile_size << axis.zoom) <= 3e11
+}
+
+// The rounding in `sharp_start` again, for a center that's already about sharp.
+proof fn a_sharp_center_rounds_to_itself(pixels: F64, whole: Int, odd: Int, half: Int) {
+  require 128 <= half <= 1 << 37, 0 <= odd <= 1, -half <= whole <= half - odd
+  require (pixels - 0.5 * F64(2 * whole + odd)).abs() <= 0.01
+
+  claim (pixels - 0.5 * F64(odd + 1)).ceil().to_int_clamped(-half, half - odd) == whole
+
+  prove F64(whole) - 0.6 < pixels - 0.5 * F64(odd + 1) < F64(whole) - 0.4
+}
+
+proof fn sharpening_stays_put(axis: Axis) {
+  claim axis.sharpened().sharp_start() == axis.sharp_start()
+
+  (halves, odd) = (2 * axis.sharp_start() + axis.length, axis.length % 2)
+  whole = axis.sharp_start() + axis.length / 2
+  pixels = axis.width_of(halves) / axis.grid.pixel_size(axis.zoom)
+  widths_convert_back(axis, halves)
+  prove halves == 2 * whole + odd
+  a_sharp_center_rounds_to_itself(pixels, whole, odd, axis.half_square())
+}
+
+proof fn sharpening_finds_a_sharp_center(axis: Axis) {
+  require axis.center.abs() <= axis.grid.half_side()
+
+  claim axis.can_sharpen_to(axis.sharpened())
+
+  (half_side, half_pixel) = (axis.grid.half_side(), 0.5 * axis.grid.pixel_size(axis.zoom))
+  prove 1e3 <= axis.grid.unit <= 1e7
+  prove 1e5 <= half_side <= 2e9
+  prove half_side <= about_one * half_side
+  prove 7e-15 * half_side <= 1e-14 * half_side
+  prove half_pixel + 7e-15 * half_side <= half_pixel + 1e-14 * half_side
+  sharpening_barely_moves(axis)
+  the_sharp_center_is_in_the_square(axis)
+  sharpening_stays_put(axis)
+}
+
 proof fn a_nudge_is_small(half_side: F64, center: F64, nudge: F64) {
   require 1e5 <= half_side <= 2e9, center.abs() <= half_side, nudge.abs() <= tie_nudge
 
@@ -123,11 +169,11 @@ proof fn slacks_add_up(half_side: F64, size: F64, first: F64, second: F64, third
   prove third - first >= -(0.5 * size + 1e-14 * half_side) by { cases third - first >= 0.0 }
 }
 
-proof fn a_nudged_axis_barely_moves(axis: Axis, nudge: F64) {
+proof fn a_nudge_finds_a_sharp_center(axis: Axis, nudge: F64) {
   require axis.center.abs() <= axis.grid.half_side(), nudge.abs() <= tie_nudge
 
   spec sharp = axis.nudged(nudge).sharpened()
-  claim sharp.center.abs() <= axis.grid.half_side() and axis.is_near(sharp.center)
+  claim axis.can_sharpen_to(sharp)
 
   (half_side, size) = (axis.grid.half_side(), axis.grid.pixel_size(axis.zoom))
   prove 1e3 <= axis.grid.unit <= 1e7
@@ -136,6 +182,7 @@ proof fn a_nudged_axis_barely_moves(axis: Axis, nudge: F64) {
   a_nudge_is_small(half_side, axis.center, nudge)
   sharpening_barely_moves(axis.nudged(nudge))
   the_sharp_center_is_in_the_square(axis.nudged(nudge))
+  sharpening_stays_put(axis.nudged(nudge))
   slacks_add_up(half_side, size, axis.center, axis.nudged(nudge).center, sharp.center)
 }
 
@@ -188,14 +235,25 @@ proof fn equal_centers_show_alike(axis: Axis, center: F64) {
   }
 }
 
-proof fn near_axes_barely_move(view: View, across: Axis, down: Axis) {
-  require view.projection.grid.has(across.center, down.center)
-  require view.across().is_near(across.center), view.down().is_near(down.center)
+proof fn sharp_axes_make_a_sharp_view(view: View, across: Axis, down: Axis) {
+  require view.across().can_sharpen_to(across), view.down().can_sharpen_to(down)
 
-  claim view.centered_on(across, down).is_barely_moved_from(view)
+  spec sharp = view.centered_on(across, down)
+  claim sharp.is_sharp() and sharp.is_barely_moved_from(view)
 
   prove -y_of(down.center) == down.center
   prove -y_of(down.center) - view.down().center == down.center - view.down().center
+  equal_centers_sharpen_alike(down, -y_of(down.center))
+}
+
+proof fn a_sharp_view_has_sharp_starts(view: View) {
+  claim if view.is_sharp() {
+    view.across().start_if_sharp() is not none and view.down().start_if_sharp() is not none
+  }
+
+  the_sharp_center_is_in_the_square(view.across())
+  the_sharp_center_is_in_the_square(view.down())
+  prove -y_of(view.down().sharpened().center) == view.down().sharpened().center
 }
 
 proof fn sharp_axes_show_the_box(view: View, across: Axis, down: Axis, box: Bounds) {

@@ -50,7 +50,9 @@ pub fn View.fit(
   }
 
   claim if succeeds {
-    result.has_screen(projection, width, height) and result.zoom <= deepest_zoom
+    result.has_screen(projection, width, height)
+      and result.zoom <= deepest_zoom
+      and result.is_sharp()
   }
 
   claim if succeeds {
@@ -87,7 +89,7 @@ pub fn View.fit(
       down = view.down().sharpened_to_show(-box.top, -box.bottom) else continue
       sharp = view.centered_on(across, down)
       proof corners_leave_room_for_the_rest(view, box, margin)
-      proof near_axes_barely_move(view, across, down)
+      proof sharp_axes_make_a_sharp_view(view, across, down)
       proof sharp_axes_show_the_box(view, across, down, box)
       prove sharp.is_barely_moved_from(view)
         and view.has_within_margin(latitudes, longitudes, margin)
@@ -112,15 +114,11 @@ fn Axis.sharpened_to_show(self, low: F64, high: F64) -> Axis? {
   proved require @center.abs() <= @grid.half_side()
 
   claim if result is some(sharp) {
-    identical(sharp, Axis { ..self, center: sharp.center })
-      and sharp.center.abs() <= @grid.half_side()
-      and @is_near(sharp.center)
-      and sharp.shows(low)
-      and sharp.shows(high)
+    @can_sharpen_to(sharp) and sharp.shows(low) and sharp.shows(high)
   }
 
   for nudge in [0.0, tie_nudge, -tie_nudge] {
-    proof a_nudged_axis_barely_moves(self, nudge)
+    proof a_nudge_finds_a_sharp_center(self, nudge)
     sharp = @nudged(nudge).sharpened()
     if sharp.shows(low) and sharp.shows(high) { return sharp }
   }

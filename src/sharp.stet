@@ -1,12 +1,25 @@
 // Moving a view so that its tiles' corners are on whole pixels.
 part of mapcoords
 
+// Both axes are just where sharpening would put them.
+pub spec fn View.is_sharp(self) -> Bool {
+  identical(@center, (@across().sharpened().center, y_of(@down().sharpened().center)))
+}
+
 // Only the center differs, by at most half a pixel each way.
 pub spec fn View.is_barely_moved_from(self, before: View) -> Bool {
   @has_screen(before.projection, before.width, before.height)
     and @zoom == before.zoom
     and before.across().is_near(@center.0)
     and before.down().is_near(-@center.1)
+}
+
+// It's this axis with a sharp center in the square, at most half a pixel away.
+spec fn Axis.can_sharpen_to(self, sharp: Axis) -> Bool {
+  identical(sharp, Axis { ..self, center: sharp.center })
+    and identical(sharp.sharpened().center, sharp.center)
+    and sharp.center.abs() <= @grid.half_side()
+    and @is_near(sharp.center)
 }
 
 // The slack is at most a micrometer on a square up to 200,000 km wide, and no map's is wider.
@@ -17,8 +30,12 @@ spec fn Axis.is_near(self, center: F64) -> Bool {
 // Returns the view with the nearest center in the zoom 0 square that puts its tiles' corners on
 // whole pixels. A tie moves the tiles right, or down.
 pub fn View.sharpened(self) -> View {
-  proof the_sharp_center_is_in_the_square(@across())
-  proof the_sharp_center_is_in_the_square(@down())
+  claim result.is_sharp() and result.is_barely_moved_from(self)
+  claim if @is_sharp() { identical(result, self) }
+
+  proof sharpening_finds_a_sharp_center(@across())
+  proof sharpening_finds_a_sharp_center(@down())
+  proof sharp_axes_make_a_sharp_view(self, @across().sharpened(), @down().sharpened())
   @centered_on(@across().sharpened(), @down().sharpened())
 }
 

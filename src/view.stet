@@ -222,6 +222,12 @@ pub spec fn are_by_rows(tiles: [ScreenTile]) -> Bool {
   }
 }
 
+pub spec fn are_on_whole_pixels(tiles: [ScreenTile]) -> Bool {
+  every each in tiles { is_whole(each.x) and is_whole(each.y) }
+}
+
+spec fn is_whole(pixel: F64) -> Bool { pixel == F64(pixel.to_int_clamped()) }
+
 spec fn Tile.is_before(self, column: Int, row: Int) -> Bool {
   @row < row or (@row == row and @column < column)
 }
@@ -236,15 +242,19 @@ pub fn View.tiles(self) -> List<ScreenTile> {
   }
 
   claim are_by_rows(result)
+  claim if @is_sharp() { are_on_whole_pixels(result) }
 
+  proof a_sharp_view_has_sharp_starts(self)
   (across, down) = (@across(), @down())
   (left, top) = (across.start_if_sharp(), down.start_if_sharp())
   var tiles = List<ScreenTile>()
   for row in down.first_tile()..down.last_tile() + 1 {
     invariant @has_listed(tiles, 0, row)
+    invariant left is none or top is none or are_on_whole_pixels(tiles)
 
     for column in across.first_tile()..across.last_tile() + 1 {
       invariant @has_listed(tiles, column, row)
+      invariant left is none or top is none or are_on_whole_pixels(tiles)
 
       tile = Tile { zoom: @zoom, column: u32(column), row: u32(row) }
       tiles.push(ScreenTile {
@@ -265,6 +275,8 @@ pub fn View.tiles(self) -> List<ScreenTile> {
 // The pixel where a column or row begins.
 inline fn Axis.corner_of(self, number: Int, start_if_sharp: Int?) -> F64 {
   proved require 0 <= number < 1 << @zoom, start_if_sharp == @start_if_sharp()
+
+  claim start_if_sharp is none or is_whole(result)
 
   start = start_if_sharp else return @pixel_of(@grid.edge(number << (max_zoom - @zoom)))
   F64(number * tile_size - @half_square() - start)
