@@ -100,6 +100,18 @@ test "a fit's tie goes left or up only to keep a place on screen" {
   expect view.zoom == 2 and spot(view, (0.0, 90.0)) == ((512.0, 257.0), true)
 }
 
+test "one pixel is enough for a place that's on a tie, or a hair from one" (seed: u32, zoom: Zoom) {
+  var rng = random.new(seed)
+  map = Projection.cylindrical(:angles, samples.between(edit rng, 0.0, 85.0))
+  half = 128 << zoom
+  for pixels in [-half, 0, half] + List.filled_by(20, _ => rng.below(2 * half) - half) {
+    tie = east_by(F64(pixels), zoom).1
+    for longitude in [tie.nextafter(-180.0), tie, tie.nextafter(180.0)] {
+      expect View.fit(map, [0.0], [longitude], 1, 1, 0, zoom).zoom == zoom
+    }
+  }
+}
+
 test "one pixel is enough for one place, at any zoom" (seed: u32, zoom: Zoom) {
   for map in samples.random_projections(seed) + [Projection.web_mercator()] {
     points = samples.usable_places(map, seed, 5)

@@ -89,6 +89,13 @@ test "places and tiles move together, by at most half a pixel" (seed: u32) {
   }
 }
 
+// The slack in the claim about half a pixel is a micrometer on a square of this size.
+test "no map's square is over 200,000 km wide" (seed: u32) {
+  for map in samples.projections() + samples.extreme_cones() + samples.random_projections(seed) {
+    expect 2.0 * screens.half_side(map) <= 2e8
+  }
+}
+
 test "a sharp view lists no tile that only touches its screen" (seed: u32) {
   for view in random_views(seed).map(before => before.sharpened()) {
     for each in view.tiles() {
