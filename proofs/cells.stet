@@ -28,7 +28,7 @@ proof fn low_bits_hold_the_cell(cell: Int) {
 
   // These leave no room to skip a pattern on either side of the cell.
   prove shifted(-1).bits() == 0x4337_ffff_ffff_ffff
-  prove shifted(cell_count + 1).bits() == 0x4338_0000_4000_0001
+  prove shifted(cell_count + 1).bits() == 0x4338_0000_4000_0001  // This is the far side.
 }
 
 proof fn no_float_is_between_cells(x: F64) {

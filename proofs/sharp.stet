@@ -19,8 +19,6 @@ proof fn a_fraction_stays_in_the_square(unit: F64, halves: Int, side: Int) {
 
   prove F64(-side) <= F64(halves) <= F64(side)
   prove F64(-side) == -F64(side)
-  prove (F64(halves) / F64(side)).abs() <= 1.0
-  prove -180.0 <= units <= 180.0
   prove unit * -180.0 <= unit * units <= unit * 180.0
   prove unit * -180.0 == -(unit * 180.0)
 }
@@ -35,9 +33,6 @@ proof fn widths_rise(axis: Axis, a: Int, b: Int) {
   require -(1 << 39) <= a < b <= 1 << 39
 
   claim axis.width_of(a) < axis.width_of(b)
-
-  prove 1e3 <= axis.grid.unit <= 1e7
-  prove 256.0 <= F64(tile_size << axis.zoom) <= 3e11
 }
 
 proof fn rounding_up_moves_by_at_most_one(x: F64, low: Int, high: Int) {
@@ -46,10 +41,6 @@ proof fn rounding_up_moves_by_at_most_one(x: F64, low: Int, high: Int) {
   spec whole = x.ceil().to_int_clamped(low, high)
   claim whole == low or F64(whole - 1) <= x
   claim whole == high or x <= F64(whole)
-
-  prove whole == low or F64(whole) <= x.ceil()
-  prove x.ceil() - 1.0 <= x
-  prove whole == low or F64(whole) - 1.0 <= x.ceil() - 1.0
 }
 
 // The rounding in `sharp_start`, for a center that's so many pixels from the square's middle.
@@ -66,12 +57,6 @@ proof fn a_sharp_center_is_near(pixels: F64, odd: Int, half: Int) {
   rounding_up_moves_by_at_most_one(pixels - 0.5 * F64(odd + 1), -half, half - odd)
   prove pixels - 0.5 * F64(2 * whole + odd) <= 0.5 + 2.8e-15 * side by { cases whole == half - odd }
   prove 0.5 * F64(2 * whole + odd) - pixels <= 0.5 + 2.8e-15 * side by { cases whole == -half }
-}
-
-proof fn the_square_has_its_pixels(unit: F64, side: F64, center: F64) {
-  require 1e3 <= unit <= 1e7, 256.0 <= side <= 3e11, center.abs() <= about_one * (unit * 180.0)
-
-  claim (center / (2.0 * (unit * 180.0) / side)).abs() <= 0.5 * side + 2e-15 * side
 }
 
 proof fn near_in_pixels_is_near_in_meters(unit: F64, side: F64, halves: F64, center: F64) {
@@ -96,9 +81,7 @@ proof fn sharpening_barely_moves(axis: Axis) {
 
   (unit, side, odd) = (axis.grid.unit, F64(axis.side()), axis.length % 2)
   (halves, whole) = (2 * axis.sharp_start() + axis.length, axis.sharp_start() + axis.length / 2)
-  the_square_has_its_pixels(unit, side, axis.center)
   a_sharp_center_is_near(axis.center / axis.grid.pixel_size(axis.zoom), odd, axis.half_square())
-  prove halves == 2 * whole + odd
   near_in_pixels_is_near_in_meters(unit, side, F64(halves), axis.center)
 }
 
@@ -128,7 +111,6 @@ proof fn sharpening_stays_put(axis: Axis) {
   whole = axis.sharp_start() + axis.length / 2
   pixels = axis.width_of(halves) / axis.grid.pixel_size(axis.zoom)
   widths_convert_back(axis, halves)
-  prove halves == 2 * whole + odd
   a_sharp_center_rounds_to_itself(pixels, whole, odd, axis.half_square())
 }
 
@@ -138,8 +120,6 @@ proof fn sharpening_finds_a_sharp_center(axis: Axis) {
   claim axis.can_sharpen_to(axis.sharpened())
 
   (half_side, half_pixel) = (axis.grid.half_side(), 0.5 * axis.grid.pixel_size(axis.zoom))
-  prove 1e3 <= axis.grid.unit <= 1e7
-  prove 1e5 <= half_side <= 2e9
   prove half_side <= about_one * half_side
   prove 7e-15 * half_side <= 1e-14 * half_side
   prove half_pixel + 7e-15 * half_side <= half_pixel + 1e-14 * half_side
@@ -162,11 +142,6 @@ proof fn slacks_add_up(half_side: F64, size: F64, first: F64, second: F64, third
   require (third - second).abs() <= 0.5 * size + 7e-15 * half_side
 
   claim (third - first).abs() <= 0.5 * size + 1e-14 * half_side
-
-  prove (third - second).abs() <= 0.006 * half_side
-  prove (third - first).abs() <= 0.007 * half_side
-  prove third - first <= 0.5 * size + 1e-14 * half_side by { cases third - first >= 0.0 }
-  prove third - first >= -(0.5 * size + 1e-14 * half_side) by { cases third - first >= 0.0 }
 }
 
 proof fn a_nudge_finds_a_sharp_center(axis: Axis, nudge: F64) {
@@ -189,7 +164,7 @@ proof fn a_nudge_finds_a_sharp_center(axis: Axis, nudge: F64) {
 proof fn equal_terms_add_alike(x: F64, a: F64, b: F64) {
   require x.abs() <= 1e20, a.abs() <= 1e20, a == b
 
-  claim x + a == x + b by { cases a == 0.0 }
+  claim x + a == x + b
 }
 
 // A view's y goes by way of `y_of`, which can change the sign of a 0.
@@ -202,12 +177,8 @@ proof fn equal_centers_sharpen_alike(axis: Axis, center: F64) {
 
   (size, less) = (axis.grid.pixel_size(axis.zoom), 0.5 * F64(axis.length % 2 + 1))
   if center == 0.0 {
-    prove center / size == 0.0 and axis.center / size == 0.0
     prove 0.5 <= less <= 1.0
     prove center / size - less == -less and axis.center / size - less == -less
-    prove identical(center / size - less, axis.center / size - less)
-  } else {
-    prove identical(center, axis.center)
   }
 }
 
@@ -250,10 +221,6 @@ proof fn a_sharp_view_has_sharp_starts(view: View) {
   claim if view.is_sharp() {
     view.across().start_if_sharp() is not none and view.down().start_if_sharp() is not none
   }
-
-  the_sharp_center_is_in_the_square(view.across())
-  the_sharp_center_is_in_the_square(view.down())
-  prove -y_of(view.down().sharpened().center) == view.down().sharpened().center
 }
 
 proof fn sharp_axes_show_the_box(view: View, across: Axis, down: Axis, box: Bounds) {

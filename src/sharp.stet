@@ -34,7 +34,7 @@ pub fn View.sharpened(self) -> View {
   claim if @is_sharp() { identical(result, self) }
 
   proof sharpening_finds_a_sharp_center(@across())
-  proof sharpening_finds_a_sharp_center(@down())
+  proof sharpening_finds_a_sharp_center(@down())  // Each axis is sharpened by itself.
   proof sharp_axes_make_a_sharp_view(self, @across().sharpened(), @down().sharpened())
   @centered_on(@across().sharpened(), @down().sharpened())
 }

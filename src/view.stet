@@ -249,7 +249,7 @@ pub fn View.tiles(self) -> List<ScreenTile> {
   (left, top) = (across.start_if_sharp(), down.start_if_sharp())
   var tiles = List<ScreenTile>()
   for row in down.first_tile()..down.last_tile() + 1 {
-    invariant @has_listed(tiles, 0, row)
+    invariant @has_listed(tiles, 0, row)  // The rows above are done.
     invariant left is none or top is none or are_on_whole_pixels(tiles)
 
     for column in across.first_tile()..across.last_tile() + 1 {
