@@ -74,7 +74,7 @@ and they're centered on Greenwich.
 ## Views
 A view is a `projection`, a `center` position in the zoom 0 square, a `zoom` from 0 to 30, and a
 `width` and `height` of 1 to 16,384 pixels. A tile is 256 pixels wide. Pixels run right and down from
-(0, 0) at the top left corner, and aren't rounded.
+(0, 0) at the top left corner. A place's pixel isn't rounded.
 
 ```stet
 import local/mapcoords { Projection, View }
@@ -92,12 +92,12 @@ fn main() {
   }
 
   for each in view.tiles() {
-    Console.print("tile {each.tile} is at {each.x.round()}, {each.y.round()}")
+    Console.print("tile {each.tile} is at {each.x}, {each.y}")
   }
 }
 ```
 ```text
-place 0 is at 180, 29
+place 0 is at 181, 29
 place 2 is at 140, 211
 tile 4/7/5 is at -74, -53
 tile 4/8/5 is at 182, -53
@@ -108,15 +108,24 @@ tile 4/8/6 is at 182, 203
 | Call | What it returns |
 |-|-|
 | `View.new(map, (x, y), zoom, width, height)` | The view around that position |
-| `View.fit(map, latitudes, longitudes, width, height, margin = 0, deepest_zoom = 18)` | The view centered midway between the usable places' outermost positions, at the deepest zoom that has them all on screen and at least `margin` pixels from its edges |
+| `View.fit(map, latitudes, longitudes, width, height, margin = 0, deepest_zoom = 18)` | The view centered midway between the usable places' outermost positions, at the deepest zoom that has them all on screen and at least `margin` pixels from its edges, and then sharpened |
 | `view.pixels_of(latitudes, longitudes)` | `xs`, `ys`, `flags` and `on_screen`. A usable place keeps its pixel when it's off screen. A flagged one gets NaN, and is never on screen |
 | `view.places_at(xs, ys)` | What `unproject` gives for those pixels' positions, on screen or off |
 | `view.tiles()` | Each `tile` with any part on screen, and the `x` and `y` of its top left corner, by rows from the top. The map doesn't repeat beyond its square |
 | `view.dragged(right, down)` | The view in which every place has moved so many pixels |
 | `view.zoomed(zoom, x, y)` | The view at that zoom with the same position under that pixel |
+| `view.sharpened()` | The view with the nearest center in the zoom 0 square that puts its tiles' corners on whole pixels. A tie moves the tiles right, or down |
 
 `pixels_into` and `places_into` write to lists that you already have. A drag or a zoom that would take
 the center beyond the zoom 0 square stops at the square's nearest position.
+
+**Draw a sharp view, so that its tiles aren't blurred.** A fitted or sharpened view's tile corners are
+exact whole numbers, and its places move with them. New views, drags and zooms keep their fractions, so
+call `sharpened` when a gesture ends.
+
+A fit measures its margin before it's sharpened, so a place can end up half a pixel into the margin.
+It's never off screen. With a margin of 0, a fit passes over a zoom whose sharp view would lose a place,
+and if that's zoom 0, the places don't fit.
 
 A call fails with the first `ViewError` that applies. For `new` that's `:bad_size` or `:bad_center`.
 For `fit` it's `:bad_size`, `:bad_margin` (negative, or at least half the width or height),
@@ -147,7 +156,8 @@ for a short list takes about 5 microseconds. A call allocates only its results, 
 400 KB in a recommendation.
 
 `pixels_into` and `places_into` take 1.2 to 1.8 times as long as `project_into` and `unproject_into`. A
-fit takes about as long as `project_into`, and keeps only 1,024 positions at a time on each core.
+fit takes about as long as `project_into`, and a microsecond or two to choose its view. It keeps only
+1,024 positions at a time on each core.
 
 bench/load.stet is a mapping app's whole load: a worldwide layer of 20 million places, ten regions of
 a million and 2,000 tracks. A round of it takes about 1 s on four cores, and 2.8 s on one.
@@ -181,8 +191,14 @@ These hold for every call that returns, at any length. The laws about several ca
   where the edges and margins are, are only tested.
 - **If a place is on screen, its tile is among the view's tiles,** however the floats round. Those are
   exactly the tiles of its zoom that overlap the screen, each once, by rows and from left to right.
-- **A fitted view has every usable place on screen,** and within the margin, however the floats round.
-  Where it's centered, that no deeper zoom would do, and when places don't fit, are only tested.
+- **A fitted view has every usable place on screen,** however the floats round. It's at most half a
+  pixel each way from a view that has them all within the margin. Where it's centered, that no deeper
+  zoom would do, and when places don't fit, are only tested.
+- **A sharpened or fitted view has every tile's corner on exactly a whole pixel,** and sharpening it
+  again changes nothing. That it's the right pixel, so that tiles line up with places, is only tested.
+- **Sharpening changes only the center,** which stays in the square and moves by at most half a pixel
+  each way. Here and for a fit, that's to a micrometer on a square up to 200,000 km wide. That no map's
+  is wider, and which way a tie goes, are only tested.
 - **A view is refused** for each of the other reasons exactly when that's the first to apply. A new one
   has the settings that you asked for, and no drag or zoom takes its center out of the square.
 - No index or integer overflow can panic. A call panics only on lists of different lengths, on a zoom
@@ -212,5 +228,7 @@ Only a bug in the package could fail these, and it would then panic. That they p
 - A recommendation has the stretch that it reports, and no rival stretches the places less, among
   random ones and a grid of every kind.
 - A place's or a tile's pixel is right to a micrometer on the map, and so are a drag and a zoom.
+- Sharpening finds the nearest sharp center, and moves places and tiles together. A sharpened view lists
+  no tile that only touches its screen.
 - A usable place converts to its pixel and back as usable, within ten micrometers. The worst that a
   search of 312 million round trips found was 6.2.
