@@ -163,46 +163,68 @@ bench/load.stet is a mapping app's whole load: a worldwide layer of 20 million p
 a million and 2,000 tracks. A round of it takes about 1 s on four cores, and 2.8 s on one.
 
 ## What's proved
-These hold for every call that returns, at any length. The laws about several calls are in proved.stet.
+These hold for every call that returns, at any length and however the floats round. The laws about
+several calls are in proved.stet.
+
+**That the formulas are the right ones is only tested.** The proofs take them as given: those for
+positions, stretch and pixels, for the usable latitudes and the zoom 0 square's size, and for where a
+screen's edges and margins lie on the map.
+
+### Places, positions and tiles
 - **A projection has the settings that you asked for,** and they're refused only if one is out of range.
+  The central meridian is brought within ±180, and a cone with mirrored parallels, such as -30 and 30,
+  comes back as a cylinder.
 - **Each point gets its own answers.** Item i from `project`, `stretch`, `unproject` and `tiles_at` is
-  what the package's formula gives for point i alone. Each `_into` call gives exactly the same, whatever
-  its lists held before. That the formulas are the right ones is only tested.
+  what the formula gives for point i alone. Each `_into` call gives exactly the same, whatever its lists
+  held before.
 - **A place is flagged** exactly when it's invalid or beyond the projection's `south_limit` or
   `north_limit`. Its numbers are then NaN, and if you pass them on, they get no place and no tile.
 - **A position is flagged** as `:invalid` exactly when it isn't finite. A finite one is `:outside` unless
   the inverse formulas put it within 1e-10 degrees of the usable area. A flagged position's place is
   NaN, and any other's is in the usable area.
-- **A position in the square of the zoom 0 tile is in exactly one tile at each zoom level,** however the
-  floats round. It's inside the `bounds` of the tile that it's given and of no other, and that tile is a
-  quarter of the one before. A position beyond the square has none.
+- **A position in the zoom 0 square is in exactly one tile at each zoom level.** It's inside the `bounds`
+  of that tile and of no other, and zooming in finds it in one of that tile's four quarters. A position
+  beyond the square has no tile.
 - **Every usable place is in exactly one tile too,** since `project` only returns positions in that
   square. That the formulas put them there is checked on every call, and isn't proved.
-- **There's a recommendation** exactly when a place is valid. It can show every valid place, and so can
-  the rest of the ranking. The ranking is in order of `worst_stretch`, to 12 decimal places, and none of
-  it beats the recommendation. That those figures are right, and the least possible, is only tested.
+
+### Recommendations
+- **There's a recommendation** exactly when at least one place is valid. It can show every valid place,
+  and so can every map in the ranking.
+- **The ranking is in order of `worst_stretch`,** to 12 decimal places, and no map in it beats the
+  recommendation. That those figures are right, and that no map outside the ranking does better, is only
+  tested.
 - **A worldwide layer is centered on Greenwich.** If no gap between the valid places' longitudes is
-  wider than 5 degrees, as floats measure it, the recommendation and the whole ranking are centered on 0.
-  Where any other layer is centered is only tested.
-- **A view gives each point its own answers too.** A place has the flag that `project` gives it. A
-  flagged one has NaNs and is off screen. A usable one is on screen exactly when its position is within
-  the screen's edges, by the rule above. A pixel gets what `unproject` gives for its position, and is
-  `:invalid` exactly when it isn't finite. The formulas between pixels and positions, which also say
-  where the edges and margins are, are only tested.
-- **If a place is on screen, its tile is among the view's tiles,** however the floats round. Those are
-  exactly the tiles of its zoom that overlap the screen, each once, by rows and from left to right.
-- **A fitted view has every usable place on screen,** however the floats round. It's at most half a
-  pixel each way from a view that has them all within the margin. Where it's centered, that no deeper
-  zoom would do, and when places don't fit, are only tested.
+  wider than 5 degrees, the recommendation and the whole ranking are centered on 0. Rounding can make a
+  gap of exactly 5 count as wider, as in the grid 0.1, 5.1, 10.1 and so on. Where any other layer is
+  centered is only tested.
+
+### Views
+- **A view gives each point its own answers too.** A place has the flag that `project` gives it, and a
+  flagged one has NaNs and is off screen. A pixel gets what `unproject` gives for its position, and is
+  `:invalid` exactly when it isn't finite.
+- **A usable place is on screen** exactly when its position on the map is within the screen's edges.
+  That doesn't go by its pixel, which can be a hair beyond an edge, such as -3e-14. So clamp a pixel
+  before you use it as an index.
+- **If a place is on screen, its tile is among the view's tiles.** Those are exactly the tiles of its
+  zoom that overlap the screen, each once, by rows and from left to right.
+- **A fitted view has every usable place on screen.** It also keeps them `margin` pixels from the edges,
+  less the half pixel that sharpening may move them. That it's centered on them, that no deeper zoom
+  would do, and that it fails with `:does_not_fit` only when it has to, are only tested.
 - **A sharpened or fitted view has every tile's corner on exactly a whole pixel,** and sharpening it
   again changes nothing. That it's the right pixel, so that tiles line up with places, is only tested.
 - **Sharpening changes only the center,** which stays in the square and moves by at most half a pixel
-  each way. Here and for a fit, that's to a micrometer on a square up to 200,000 km wide. That no map's
-  is wider, and which way a tie goes, are only tested.
-- **A view is refused** for each of the other reasons exactly when that's the first to apply. A new one
-  has the settings that you asked for, and no drag or zoom takes its center out of the square.
-- No index or integer overflow can panic. A call panics only on lists of different lengths, on a zoom
-  or a tile that's out of range, or at one of the checks below.
+  each way. That it picks the nearest sharp center, and which way a tie goes, are only tested.
+- **Those half pixels are right to a micrometer** if the zoom 0 square is at most 200,000 km wide. That
+  no map's is wider is only tested.
+- **A new view has the settings that you asked for.** A drag or a zoom keeps its center in the square,
+  and is refused exactly when one of its numbers isn't finite. How far it moves is only tested.
+- **`new` and `fit` refuse** a bad size, center or margin, or a list with no usable place, with the first
+  error that applies. Their only other error is a fit's `:does_not_fit`.
+
+### Panics
+No index or integer overflow can panic. A call panics only on lists of different lengths, on a zoom or
+a tile that's out of range, or at one of the checks below.
 
 ## What's checked as it runs
 Only a bug in the package could fail these, and it would then panic. That they pass is only tested.
