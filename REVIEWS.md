@@ -37,3 +37,45 @@ These are gaps that README.md, NOTES.md or a ticket already names. Maps are Web 
 4. **A ranking has no cones if the outermost latitudes mirror each other,** as with places at -60, 0 and
    60. The recommendation is still the best, but a caller who looks for a cone finds none. NOTES.md says
    so, while README.md's table promises "the best of each kind that can show them all".
+
+## 2027-01-07, at "Say more plainly what's proved, and state the gap in the formulas once"
+**No bug found.** This second review looked where the first didn't.
+
+### What I tried
+All of it went through separate programs that add the package as README.md says. One was also released.
+- Other builds: 34,000 calls, many with odd numbers and settings, built with AVX-512, without it, for
+  development, as JavaScript and as Wasm. All five printed the same answers. I couldn't try ARM.
+- 200 layers converted at once, from tasks and from inside a parallel loop. The answers were those of
+  one at a time.
+- The stretch at 88,000 places on 4,200 maps, against 70-digit formulas. The worst was off by 4 parts in
+  10^14. And 46,500 Web Mercator tiles, many on a tile's meridian, against OpenStreetMap's formula.
+- 21,000 rankings, for which kinds they list, and with each cone against a separate search for the best
+  of its kind. Each map was made again from its public settings, and had the stretch that was reported.
+  The first review's gap 4 also happens when the latitudes only nearly mirror, as -45 and
+  45.00000000000001 do, and then may drop just one of the cones.
+- 3,000 lists shuffled, repeated and mixed with invalid places. No ranking or fit changed.
+- 4,000 fits on recommended maps, each saved as text and made again. The places lay in their own tiles'
+  images. 472 of them were dragged there and back 60 times, sharpening each time, and none drifted.
+- Times for 4 million places that were all on a corner, on a pole, NaN or near 1e-310. The last were the
+  slowest, at up to ten times the usual.
+
+### For the owner to decide
+None of these breaks a rule. Maps are Web Mercator unless recommended.
+1. **Web Mercator's limit is outside when it's rounded up,** as in 85.05112878 or 85.051129. Fitting the
+   corners (-85.051129, -180) and (85.051129, 180) to 800 by 600 fails with `:no_usable_place`. With
+   London added, it shows only London, at zoom 18. With 85.0511 it shows the world.
+2. **A longitude a hair past 180 is drawn on the west edge.** Fitting (-18, 177) and (-16, 180) to 800 by
+   600 with a margin of 20 gives zoom 8, but with 180.00000000000003 it gives zoom 1. An outline that
+   another program clipped at 180, and rounded so, would cross the whole map.
+3. **A world grid that stops short of the poles gets a very narrow map.** The centers of the 1 degree
+   cells, from -89.5 to 89.5, get the equirectangular map that's true at 84.64. It's 3,700 km wide and
+   20,000 km tall, which does give the least worst stretch. From -90 to 90 they get the familiar one.
+4. **Writing 180 or -180 can change a recommendation's center,** if the widest gaps tie and are over 5
+   degrees. Longitudes -180, -170 and so on to 170 are centered on -5, and the same places from 0 to 350
+   on 5, so their tile numbers differ. NOTES.md's rule for ties doesn't say which gap is "across 180"
+   when a place is on it.
+5. **Dragging a sharp view by whole pixels may not leave it exactly sharp.** Drag the view of Sharp tiles'
+   case 1 by (7, 0), and its first tile is at x = -60.99999999999994. Of the drags from 1 to 100,
+   12 left a fraction. Sharpening mends it, but an app that pans by arrow keys might not think to.
+6. **A caller can't compare two views, or two projections, with `==`.** It doesn't compile, so an app that
+   redraws only when its view has changed has to compare the fields.
