@@ -118,6 +118,23 @@ pub proof fn a_usable_place_is_barely_moved(
   }
 }
 
+// An outline that was clipped at the cut, and then rounded, doesn't jump to the map's other edge.
+pub proof fn a_place_just_past_the_cut_is_drawn_on_it(
+  projection: Projection,
+  latitude: F64,
+  past_cut: F64,
+  on_cut: F64,
+) {
+  spec past = past_cut - projection.central_meridian
+  spec on = on_cut - projection.central_meridian
+
+  require projection.surface is not :polar(_, _)
+  require (on == 180.0 and 180.0 < past <= 180.0 + 5e-13)
+    or (on == -180.0 and -180.0 - 5e-13 <= past < -180.0)
+
+  claim identical(projection.drawn_at(latitude, past_cut), projection.drawn_at(latitude, on_cut))
+}
+
 // The spec's rule, from a place to its tile. `other` is any tile at all, at any zoom level.
 pub proof fn a_usable_place_is_in_exactly_one_tile(
   projection: Projection,
