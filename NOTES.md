@@ -53,7 +53,7 @@
   that outlines don't jump. Each way of writing it is a point of its own, with one tile: on a map
   centered on Greenwich, 180 is on the east edge and -180 on the west.
 - Unless a map is centered on Greenwich, both edges of its cut convert back to the same longitude, so
-  a position on one edge may be drawn on the other when it's projected again.
+  a position on one edge, or within rounding of it, may be drawn on the other when it's projected again.
 - Whether a place is on screen goes by its position, as its tile does, and not by its pixel. Within a
   micrometer of the screen's edge, the pixel may be on the other side.
 - A finite pixel is never invalid. One so far off that its position overflows a float is outside.

@@ -65,6 +65,10 @@ Item i of a result is always about point i. A point's flag is `:usable`, `:outsi
 or `:invalid` if it isn't finite or is past latitude ±90 or longitude ±360. A flagged point's numbers
 are NaN, its column and row are `no_tile`, and the result's `get(i)` returns none for it.
 
+A cylinder or a cone is cut opposite its central meridian. If a longitude less the central meridian is
+beyond ±180 by at most 5e-13 degrees, the place is drawn where exactly ±180 would put it, so an outline
+that was clipped at 180.00000000000003 doesn't jump. Farther beyond, it wraps to the other edge.
+
 `project_into`, `unproject_into`, `stretch_into` and `tiles_into` write to lists that you already have.
 
 A recommendation, and every map in a ranking, is centered opposite the widest gap between the valid
@@ -179,6 +183,8 @@ screen's edges and margins lie on the map.
   held before.
 - **A place is flagged** exactly when it's invalid or beyond the projection's `south_limit` or
   `north_limit`. Its numbers are then NaN, and if you pass them on, they get no place and no tile.
+- **A place just past a cylinder's or a cone's cut,** by at most 5e-13 degrees, is drawn exactly where
+  one on the cut is. That one farther past wraps to the other edge is only tested.
 - **A position is flagged** as `:invalid` exactly when it isn't finite. A finite one is `:outside` unless
   the inverse formulas put it within 1e-10 degrees of the usable area. A flagged position's place is
   NaN, and any other's is in the usable area.

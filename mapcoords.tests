@@ -10,6 +10,12 @@ fn plain_wrap(longitude: F64) -> F64 {
   longitude + if longitude > 180.0 { -360.0 } else if longitude < -180.0 { 360.0 } else { 0.0 }
 }
 
+fn Projection.plain_east(self, longitude: F64) -> F64 {
+  east = longitude - @central_meridian
+  is_just_past_cut = @surface is not :polar(_, _) and 180.0 < east.abs() <= 180.0 + 5e-13
+  if is_just_past_cut { 180.0 * east.sign() } else { plain_wrap(east) }
+}
+
 fn Projection.plain_northing(self, latitude: F64) -> F64 {
   match (@surface, @preserves) {
     (:cylindrical(_), :angles) => @origin_girth * trig.isometric_latitude(latitude)
@@ -36,7 +42,7 @@ fn Projection.plain_northing(self, latitude: F64) -> F64 {
 
 fn Projection.plain_position(self, latitude: F64, longitude: F64) -> (F64, F64) {
   if @plain_flag(latitude, longitude) != :usable { return (F64.nan(), F64.nan()) }
-  (east, northing) = (plain_wrap(longitude - @central_meridian), @plain_northing(latitude))
+  (east, northing) = (@plain_east(longitude), @plain_northing(latitude))
   var x = @origin_degree() * east, y = northing
   if @surface is not :cylindrical(_) {
     lean = 0.5 * @taper * east

@@ -133,6 +133,8 @@ pub proof fn a_place_just_past_the_cut_is_drawn_on_it(
     or (on == -180.0 and -180.0 - 5e-13 <= past < -180.0)
 
   claim identical(projection.drawn_at(latitude, past_cut), projection.drawn_at(latitude, on_cut))
+
+  mapcoords.equally_far_east_is_drawn_alike(projection, latitude, past_cut, on_cut)
 }
 
 // The spec's rule, from a place to its tile. `other` is any tile at all, at any zoom level.

@@ -112,6 +112,12 @@ pub fn usable_places(projection: Projection, seed: Int, count: Size) -> Points {
     points.add(latitude, between(edit rng, -180.0, 180.0))
   }
 
+  // These are just past the cut, where the central meridian leaves them valid.
+  for east in [180.0 + 4e-13, 180.0 + 6e-13, -180.0 - 4e-13, -180.0 - 6e-13] {
+    if (center + east).abs() > 360.0 { continue }
+    for latitude in [south, 0.0, north] { points.add(latitude, center + east) }
+  }
+
   points
 }
 

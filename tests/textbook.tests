@@ -26,6 +26,7 @@ pub fn usable_latitudes(projection: Projection) -> (F64, F64) {
 
 pub fn position(projection: Projection, latitude: F64, longitude: F64) -> (F64, F64) {
   var east = longitude - projection.central_meridian
+  if 180.0 < east.abs() <= 180.0 + 5e-13 { east = 180.0 * east.sign() }
   while east > 180.0 { east -= 360.0 }
   while east < -180.0 { east += 360.0 }
   (phi, lambda) = (latitude.to_radians(), east.to_radians())
