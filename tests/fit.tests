@@ -160,6 +160,29 @@ test "the margin is measured before the view is sharpened" {
   expect names[0] == "5/14/10 at (-36, -216)" and names[15] == "5/17/13 at (732, 552)"
 }
 
+test "the world's usual bounds can be fitted, though they're flagged as outside" {
+  limit = each(85.051129, 85.05112878)
+  corners = [(-limit, -180.0), (limit, 180.0)]
+  for view in [fit(corners, 800, 600), fit(corners + [london], 800, 600)] {
+    expect view.zoom == 1 and view.center == (0.0, 0.0)
+    pixels = view.pixels_of([-limit, limit], [-180.0, 180.0])
+    expect pixels.flags.all(flag => flag == :outside) and pixels.on_screen == [false, false]
+    expect pixels.get(0) is none and pixels.get(1) is none
+  }
+
+  expect fit([(-85.05113, -180.0), (85.05113, 180.0)], 800, 600) fails :no_usable_place
+}
+
+test "a place just beyond one limit is fitted with the others" {
+  view = fit([(85.051129, 0.0), london], 800, 600, 20)
+  expect view.zoom == 2 and rounded(view.center) == (0.0, 13_384_429.40)
+  expect spot(view, london) == ((399.64, 470.51), true)
+
+  albers = Projection.conic(:areas, 29.5, 45.5, -96.0)
+  on_cone = View.fit(albers, [-60.0000005, 40.0], [-96.0, -96.0], 800, 600)
+  expect on_cone.zoom == 3 and rounded(on_cone.center) == (0.0, 102_523.70)
+}
+
 test "places on both sides of the cut get a wide view, unless the map is cut elsewhere" {
   (latitudes, longitudes) = ([-17.0, -17.0], [179.0, -179.0])
   pacific = Projection.cylindrical(:angles, central_meridian: 180.0)
