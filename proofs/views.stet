@@ -102,7 +102,7 @@ proof fn a_block_has_its_extent(
   }
 
   prove square.holds(Extent.of(xs, ys, flags))
-  prove map.has_usable_place(latitudes, longitudes) or Extent {}.holds(Extent.of(xs, ys, flags))
+  prove map.has_place_to_fit(latitudes, longitudes) or Extent {}.holds(Extent.of(xs, ys, flags))
 }
 
 spec fn View.has_in_range(self, tile: Tile) -> Bool {

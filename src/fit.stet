@@ -1,9 +1,20 @@
 // Choosing the view that shows a list of places.
 part of mapcoords
 
-pub spec fn Projection.has_usable_place(self, latitudes: [F64], longitudes: [F64]) -> Bool {
+// A fit counts the valid places that are at most a millionth of a degree beyond the usable area.
+pub spec fn Projection.fit_counts(self, latitude: F64, longitude: F64) -> Bool {
+  @flag_for(latitude, longitude) != :invalid
+    and @south_limit - 1e-6 <= latitude <= @north_limit + 1e-6
+}
+
+// It counts one that's beyond a limit as if it were on that limit.
+pub spec fn Projection.counted_at(self, latitude: F64, longitude: F64) -> (F64, F64) {
+  @drawn_at(latitude.clamp(@south_limit, @north_limit), longitude)
+}
+
+pub spec fn Projection.has_place_to_fit(self, latitudes: [F64], longitudes: [F64]) -> Bool {
   longitudes.size == latitudes.size
-    and any i, latitude in latitudes { @flag_for(latitude, longitudes[i]) == :usable }
+    and any i, latitude in latitudes { @fit_counts(latitude, longitudes[i]) }
 }
 
 // The position is on screen, and at least `margin` pixels from all four edges.
@@ -19,8 +30,8 @@ pub spec fn View.has_within_margin(
   margin: Size,
 ) -> Bool {
   longitudes.size == latitudes.size and every i, latitude in latitudes {
-    if @projection.flag_for(latitude, longitudes[i]) == :usable {
-      @is_within_margin(@projection.drawn_at(latitude, longitudes[i]), margin)
+    if @projection.fit_counts(latitude, longitudes[i]) {
+      @is_within_margin(@projection.counted_at(latitude, longitudes[i]), margin)
     }
   }
 }
@@ -43,7 +54,7 @@ pub fn View.fit(
     fails :bad_size(_, _)
   } else if margin < 0 or 2 * margin >= width or 2 * margin >= height {
     fails :bad_margin(_)
-  } else if not projection.has_usable_place(latitudes, longitudes) {
+  } else if not projection.has_place_to_fit(latitudes, longitudes) {
     fails :no_usable_place
   } else {
     succeeds or fails :does_not_fit
@@ -57,8 +68,8 @@ pub fn View.fit(
 
   claim if succeeds {
     every i, latitude in latitudes {
-      if projection.flag_for(latitude, longitudes[i]) == :usable {
-        (x, y) = projection.drawn_at(latitude, longitudes[i])
+      if projection.fit_counts(latitude, longitudes[i]) {
+        (x, y) = projection.counted_at(latitude, longitudes[i])
         result.is_on_screen(x, y)
       }
     }
@@ -143,15 +154,15 @@ spec fn Bounds.surrounds(self, position: (F64, F64)) -> Bool {
 fn Projection.box_around(self, latitudes: [F64], longitudes: [F64]) -> Bounds? {
   require longitudes.size == latitudes.size
 
-  claim (result is none) == not @has_usable_place(latitudes, longitudes)
+  claim (result is none) == not @has_place_to_fit(latitudes, longitudes)
   claim if result is some(box) {
     @grid.has(box.left, box.top) and @grid.has(box.right, box.bottom)
   }
 
   claim if result is some(box) {
     every i, latitude in latitudes {
-      if @flag_for(latitude, longitudes[i]) == :usable {
-        box.surrounds(@drawn_at(latitude, longitudes[i]))
+      if @fit_counts(latitude, longitudes[i]) {
+        box.surrounds(@counted_at(latitude, longitudes[i]))
       }
     }
   }
@@ -193,8 +204,8 @@ spec fn Extent.holds(self, other: Extent) -> Bool {
   @left <= other.left and other.right <= @right and @bottom <= other.bottom and other.top <= @top
 }
 
-// It's in the square, and holds the usable ones of the first `count` places. It's empty if no place
-// is usable.
+// It's in the square, and holds those of the first `count` places that a fit counts. It's empty if
+// it counts none.
 spec fn Projection.is_extent_of(
   self,
   latitudes: [F64],
@@ -205,10 +216,10 @@ spec fn Projection.is_extent_of(
   longitudes.size == latitudes.size
     and is_within(@grid.half_side(), extent.left, extent.right)
     and is_within(@grid.half_side(), extent.bottom, extent.top)
-    and (Extent {}.holds(extent) or @has_usable_place(latitudes, longitudes))
+    and (Extent {}.holds(extent) or @has_place_to_fit(latitudes, longitudes))
     and every i in 0..min(count, latitudes.size) {
-      (x, y) = @drawn_at(latitudes[i], longitudes[i])
-      @flag_for(latitudes[i], longitudes[i]) != :usable or extent.holds(Extent.at(x, y))
+      (x, y) = @counted_at(latitudes[i], longitudes[i])
+      not @fit_counts(latitudes[i], longitudes[i]) or extent.holds(Extent.at(x, y))
     }
 }
 

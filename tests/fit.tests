@@ -2,6 +2,7 @@ import mapcoords { Projection, View, Zoom }
 import random
 import ./samples { Points }
 import ./screens { is_sharp, london, madrid, new_york, rounded, spot, tile_names }
+import ./textbook
 
 const cities = [london, (89.0, 0.0), madrid, (91.0, 0.0)]
 
@@ -196,12 +197,24 @@ fn least_clearance(view: View, positions: [(F64, F64)]) -> F64 {
 
 fn midway(offsets: [F64]) -> F64? { ((try offsets.min()) + (try offsets.max())) / 2.0 }
 
+// The latitude that a fit counts a place at.
+fn counted(map: Projection, latitude: F64) -> F64 {
+  (south, north) = textbook.usable_latitudes(map)
+  for limit in [south, north] {
+    is_beyond = latitude.abs() > limit.abs() and latitude.abs() <= 90.0
+    if is_beyond and (latitude - limit).abs() <= 1e-6 { return limit }
+  }
+
+  latitude
+}
+
 // Compares a fit with a plain version, on a screen that's chosen at random.
 fn expect_plain_fit(map: Projection, points: Points, edit rng: random.Rng) {
   (width, height) = (screens.random_size(edit rng), screens.random_size(edit rng))
   margin = if rng.chance(0.5) { 0 } else { rng.below((min(width, height) + 1) / 2) }
   deepest: Zoom = if rng.chance(0.5) { 30 } else { rng.below(31) }
-  positions = map.project(points.latitudes, points.longitudes)
+  latitudes = points.latitudes.map(latitude => counted(map, latitude))
+  positions = map.project(latitudes, points.longitudes)
   usable = List.filled_by(positions.xs.size, i => i).filter_map(i => positions.get(i))
   (some(x), some(y)) = (midway(usable.map(at => at.0)), midway(usable.map(at => at.1))) else {
     expect View.fit(map, points.latitudes, points.longitudes, width, height) fails :no_usable_place
@@ -216,7 +229,7 @@ fn expect_plain_fit(map: Projection, points: Points, edit rng: random.Rng) {
     expect samples.are_identical(view.sharpened().center, view.center)
     before = View.new(map, (x, y), view.zoom, width, height)
     expect least_clearance(before, usable) >= F64(margin) - screens.micrometer(view)
-    expect view.pixels_of(points.latitudes, points.longitudes).on_screen
+    expect view.pixels_of(latitudes, points.longitudes).on_screen
       == positions.flags.map(flag => flag == :usable)
     too_deep = view.zoom + 1
   } catch :does_not_fit {}
@@ -233,6 +246,27 @@ test "a fit is centered, has every usable place on screen, and couldn't be deepe
   for k, map in samples.projections() + samples.random_projections(seed) {
     expect_plain_fit(map, samples.layer(Int(seed) + k, 1 + rng.below(80)), edit rng)
     expect_plain_fit(map, samples.assorted(map, seed), edit rng)
+  }
+}
+
+test "every map's fit counts a valid place up to a millionth of a degree past a limit" (seed: u32) {
+  var rng = random.new(seed)
+  for map in samples.projections() + samples.random_projections(seed) {
+    (limit, outward) = if rng.chance(0.5) {
+      (map.north_limit, 1.0)
+    } else {
+      (map.south_limit, -1.0)
+    }
+
+    past = [2e-14, 1e-6 * rng.float(), 0.999999e-6, 1.000001e-6, -0.5e-6][rng.below(5)]
+    longitude = if rng.chance(0.1) { 360.1 } else { samples.between(edit rng, -360.0, 360.0) }
+
+    // It's alone, or somewhere among places that are usable, outside or invalid.
+    var points = samples.layer(seed, [0, 1, 70, 1100][rng.below(4)])
+    at = rng.below(points.latitudes.size + 1)
+    points.latitudes.insert(at, limit + outward * past)
+    points.longitudes.insert(at, longitude)
+    expect_plain_fit(map, points, edit rng)
   }
 }
 
@@ -253,6 +287,14 @@ test "a long list's outermost place counts wherever it is" {
   (points.latitudes[at], points.longitudes[at]) = madrid
   view = View.fit(Projection.web_mercator(), points.latitudes, points.longitudes, 800, 600)
   expect view.zoom == 5 and view.center == fit(cities, 800, 600).center
+}
+
+test "a long list's place that's just beyond a limit counts wherever it is" {
+  var points = screens.points_of(List.filled(40_001, london))
+  at = each(0, 1023, 1024, 20_479, 20_480, 40_000)
+  (points.latitudes[at], points.longitudes[at]) = (-85.051129, 20.0)
+  view = View.fit(Projection.web_mercator(), points.latitudes, points.longitudes, 800, 600)
+  expect view.center == fit([london, (-mapcoords.max_latitude, 20.0)], 800, 600).center
 }
 
 test "the order of 0 and -0 doesn't change a fit" {
