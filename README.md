@@ -131,6 +131,10 @@ A fit measures its margin before it's sharpened, so a place can end up half a pi
 It's never off screen. With a margin of 0, a fit passes over a zoom whose sharp view would lose a place,
 and if that's zoom 0, the places don't fit.
 
+A fit also counts a valid place that's at most a millionth of a degree beyond a latitude limit, as if it
+were on that limit. So it takes Web Mercator's usual bounds of ±85.051129. Everywhere else such a place
+is flagged as outside, and it has no pixel.
+
 A call fails with the first `ViewError` that applies. For `new` that's `:bad_size` or `:bad_center`.
 For `fit` it's `:bad_size`, `:bad_margin` (negative, or at least half the width or height),
 `:no_usable_place` or `:does_not_fit` even at zoom 0. For a drag or a zoom it's `:not_finite`.
@@ -161,7 +165,7 @@ for a short list takes about 5 microseconds. A call allocates only its results, 
 
 `pixels_into` and `places_into` take 1.2 to 1.8 times as long as `project_into` and `unproject_into`. A
 fit takes about as long as `project_into`, and a microsecond or two to choose its view. It keeps only
-1,024 positions at a time on each core.
+64 positions at a time on each core.
 
 bench/load.stet is a mapping app's whole load: a worldwide layer of 20 million places, ten regions of
 a million and 2,000 tracks. A round of it takes about 1 s on four cores, and 2.8 s on one.
@@ -214,9 +218,10 @@ screen's edges and margins lie on the map.
   before you use it as an index.
 - **If a place is on screen, its tile is among the view's tiles.** Those are exactly the tiles of its
   zoom that overlap the screen, each once, by rows and from left to right.
-- **A fitted view has every usable place on screen.** It also keeps them `margin` pixels from the edges,
-  less the half pixel that sharpening may move them. That it's centered on them, that no deeper zoom
-  would do, and that it fails with `:does_not_fit` only when it has to, are only tested.
+- **A fitted view has every usable place on screen,** and also the point on the limit for each valid
+  place that's at most a millionth of a degree beyond one. It keeps them `margin` pixels from the edges,
+  less the half pixel that sharpening may move them. That it's centered on just those, that no deeper
+  zoom would do, and that it fails with `:does_not_fit` only when it has to, are only tested.
 - **A sharpened or fitted view has every tile's corner on exactly a whole pixel,** and sharpening it
   again changes nothing. That it's the right pixel, so that tiles line up with places, is only tested.
 - **Sharpening changes only the center,** which stays in the square and moves by at most half a pixel
@@ -225,8 +230,8 @@ screen's edges and margins lie on the map.
   no map's is wider is only tested.
 - **A new view has the settings that you asked for.** A drag or a zoom keeps its center in the square,
   and is refused exactly when one of its numbers isn't finite. How far it moves is only tested.
-- **`new` and `fit` refuse** a bad size, center or margin, or a list with no usable place, with the first
-  error that applies. Their only other error is a fit's `:does_not_fit`.
+- **`new` and `fit` refuse** a bad size, center or margin, or a list with no place that a fit counts, with
+  the first error that applies. Their only other error is a fit's `:does_not_fit`.
 
 ### Panics
 No index or integer overflow can panic. A call panics only on lists of different lengths, on a zoom or

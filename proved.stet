@@ -189,6 +189,14 @@ pub proof fn a_fit_has_every_usable_place_on_screen(
   ) returns view {
     if view.pixels_of(latitudes, longitudes) returns pixels { pixels.on_screen[i] }
   }
+
+  // A usable place counts where it's drawn.
+  (latitude, longitude) = (latitudes[i], longitudes[i])
+  prove projection.fit_counts(latitude, longitude)
+  prove identical(
+    projection.counted_at(latitude, longitude),
+    projection.drawn_at(latitude, longitude),
+  )
 }
 
 // An app that fetches a view's tiles has the one under each place that it draws.

@@ -81,28 +81,28 @@ proof fn centering_cannot_overflow(pixel: F64, middle: F64) {
   prove -F64.max_value() - 8192.0 <= pixel - 8192.0
 }
 
-proof fn a_block_has_its_extent(
+proof fn projecting_counts_each_place(
   map: Projection,
   latitudes: [F64],
+  counted: [F64],
   longitudes: [F64],
   xs: [F64],
   ys: [F64],
   flags: [Flag],
 ) {
-  require map.has_projected(latitudes, longitudes, xs, ys, flags)
+  require map.has_projected(counted, longitudes, xs, ys, flags), latitudes.size == counted.size
+  require every i, latitude in latitudes { identical(counted[i], map.counted_latitude(latitude)) }
 
-  claim map.is_extent_of(latitudes, longitudes, latitudes.size, Extent.of(xs, ys, flags))
-
-  projecting_draws_each_place(map, latitudes, longitudes, xs, ys, flags)
-  (low, high) = ((-map.grid.half_side()).ordered_bits(), map.grid.half_side().ordered_bits())
-  square = Extent { left: low, right: high, bottom: low, top: high }
-  prove map.grid.half_side() > 0.0
-  prove every i, flag in flags {
-    if flag == :usable { square.holds(Extent.at(xs[i], ys[i])) }
+  claim every i, latitude in latitudes {
+    if map.fit_counts(latitude, longitudes[i]) {
+      identical((xs[i], ys[i]), map.counted_at(latitude, longitudes[i]))
+        and map.grid.has(xs[i], ys[i])
+    } else {
+      xs[i].is_nan() and ys[i].is_nan()
+    }
   }
 
-  prove square.holds(Extent.of(xs, ys, flags))
-  prove map.has_place_to_fit(latitudes, longitudes) or Extent {}.holds(Extent.of(xs, ys, flags))
+  projecting_draws_each_place(map, counted, longitudes, xs, ys, flags)
 }
 
 spec fn View.has_in_range(self, tile: Tile) -> Bool {

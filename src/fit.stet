@@ -38,7 +38,8 @@ pub spec fn View.has_within_margin(
 
 // Returns the view that's centered on the usable places, at the deepest zoom that has them all on
 // screen and at least `margin` pixels from its edges. It's then sharpened, which can move a place
-// half a pixel into the margin, but never off screen.
+// half a pixel into the margin, but never off screen. A valid place that's at most a millionth of a
+// degree beyond a latitude limit counts as if it were on that limit.
 pub fn View.fit(
   projection: Projection,
   latitudes: [F64],
@@ -150,7 +151,7 @@ spec fn Bounds.surrounds(self, position: (F64, F64)) -> Bool {
   @left <= position.0 <= @right and @bottom <= position.1 <= @top
 }
 
-// Returns the smallest box around the usable places' positions, or none if there are none.
+// Returns the smallest box around the places that a fit counts, or none if there are none.
 fn Projection.box_around(self, latitudes: [F64], longitudes: [F64]) -> Bounds? {
   require longitudes.size == latitudes.size
 
@@ -168,63 +169,56 @@ fn Projection.box_around(self, latitudes: [F64], longitudes: [F64]) -> Bounds? {
   }
 
   extent = @extent(latitudes, longitudes)
-  if extent.left > extent.right { return none }
+  if extent.left > extent.right { none } else { extent }
+}
+
+// The extent of no positions.
+const nowhere = Bounds {
+  left: F64.infinity(),
+  right: -F64.infinity(),
+  bottom: F64.infinity(),
+  top: -F64.infinity(),
+}
+
+// Each of these is one instruction, unlike `min` and `max`, and passes over a NaN in `other`.
+inline fn Bounds.joined(self, other: Bounds) -> Bounds {
   Bounds {
-    left: F64.from_ordered_bits(extent.left),
-    right: F64.from_ordered_bits(extent.right),
-    bottom: F64.from_ordered_bits(extent.bottom),
-    top: F64.from_ordered_bits(extent.top),
+    left: if other.left < @left { other.left } else { @left },
+    right: if other.right > @right { other.right } else { @right },
+    bottom: if other.bottom < @bottom { other.bottom } else { @bottom },
+    top: if other.top > @top { other.top } else { @top },
   }
 }
 
-// The `ordered_bits` of the outermost of some positions. An integer's minimum is faster than a
-// float's, and doesn't depend on whether 0 or -0 comes first.
-type Extent {
-  left: u64 = u64.max_value(),
-  right: u64 = 0,
-  bottom: u64 = u64.max_value(),
-  top: u64 = 0,
-}
-
-inline fn Extent.at(x: F64, y: F64) -> Extent {
-  Extent {
-    left: x.ordered_bits(),
-    right: x.ordered_bits(),
-    bottom: y.ordered_bits(),
-    top: y.ordered_bits(),
-  }
-}
-
-inline fn Extent.join(edit self, other: Extent) {
-  (@left, @right) = (min(@left, other.left), max(@right, other.right))
-  (@bottom, @top) = (min(@bottom, other.bottom), max(@top, other.top))
-}
-
-spec fn Extent.holds(self, other: Extent) -> Bool {
+spec fn Bounds.holds(self, other: Bounds) -> Bool {
   @left <= other.left and other.right <= @right and @bottom <= other.bottom and other.top <= @top
 }
 
-// It's in the square, and holds those of the first `count` places that a fit counts. It's empty if
-// it counts none.
+// It's in the square, and it's empty unless there's a place to fit.
+spec fn Projection.allows(self, extent: Bounds, has_place: Bool) -> Bool {
+  edge = @grid.half_side()
+  Bounds { left: -edge, right: edge, bottom: -edge, top: edge }.holds(extent)
+    and (has_place or nowhere.holds(extent))
+}
+
+// It holds those of the first `count` places that a fit counts.
 spec fn Projection.is_extent_of(
   self,
   latitudes: [F64],
   longitudes: [F64],
   count: Int,
-  extent: Extent,
+  extent: Bounds,
 ) -> Bool {
   longitudes.size == latitudes.size
-    and is_within(@grid.half_side(), extent.left, extent.right)
-    and is_within(@grid.half_side(), extent.bottom, extent.top)
-    and (Extent {}.holds(extent) or @has_place_to_fit(latitudes, longitudes))
+    and @allows(extent, @has_place_to_fit(latitudes, longitudes))
     and every i in 0..min(count, latitudes.size) {
-      (x, y) = @counted_at(latitudes[i], longitudes[i])
-      not @fit_counts(latitudes[i], longitudes[i]) or extent.holds(Extent.at(x, y))
+      not @fit_counts(latitudes[i], longitudes[i])
+        or extent.surrounds(@counted_at(latitudes[i], longitudes[i]))
     }
 }
 
-// Returns the extent of the usable places' positions.
-fn Projection.extent(self, latitudes: [F64], longitudes: [F64]) -> Extent {
+// Returns the extent of the places that a fit counts.
+fn Projection.extent(self, latitudes: [F64], longitudes: [F64]) -> Bounds {
   require longitudes.size == latitudes.size
 
   claim @is_extent_of(latitudes, longitudes, latitudes.size, result)
@@ -235,66 +229,116 @@ fn Projection.extent(self, latitudes: [F64], longitudes: [F64]) -> Extent {
     @extent_of_part(latitudes.chunk_up_to(k, size), longitudes.chunk_up_to(k, size))
   })
 
-  var extent = Extent {}
+  var extent = nowhere
   for k, more in parts {
     invariant @is_extent_of(latitudes, longitudes, k * size, extent)
 
-    extent.join(more)
+    extent = extent.joined(more)
   }
 
   extent
 }
 
-// This keeps only one block's positions at a time.
-fn Projection.extent_of_part(self, latitudes: [F64], longitudes: [F64]) -> Extent {
+// This keeps only one run's positions at a time. With longer ones, copying the latitudes would wait
+// for memory.
+simd fn Projection.extent_of_part(self, latitudes: [F64], longitudes: [F64]) -> Bounds {
   require longitudes.size == latitudes.size
 
   claim @is_extent_of(latitudes, longitudes, latitudes.size, result)
 
-  var xs = [0.0; block_size], ys = [0.0; block_size], flags = [Flag.usable; block_size]
-  var extent = Extent {}
-  for start in 0..latitudes.size by block_size {
-    end = min(start + block_size, latitudes.size)
+  simd512.enable()
+  var counted = [0.0; run_size], flags = [Flag.usable; run_size]
+  var xs = [0.0; run_size], ys = [0.0; run_size], lanes = Lanes {}
+  for start in 0..latitudes.size by run_size {
+    invariant every k in 0..run_size {
+      @allows(lanes.extent(k), @has_place_to_fit(latitudes, longitudes))
+    }
+
+    invariant every i in 0..min(start, latitudes.size) {
+      not @fit_counts(latitudes[i], longitudes[i])
+        or lanes.extent(i % run_size).surrounds(@counted_at(latitudes[i], longitudes[i]))
+    }
+
+    end = min(start + run_size, latitudes.size)
     count = end - start
+    fetch_ahead(latitudes[start..])
+    for k, latitude in latitudes[start..end] { counted[k] = @counted_latitude(latitude) }
     @project_block(
-      latitudes[start..end],
+      counted[..count],
       longitudes[start..end],
       edit xs[..count],
       edit ys[..count],
       edit flags[..count],
     )
-    proof a_block_has_its_extent(
+    proof projecting_counts_each_place(
       self,
       latitudes[start..end],
+      counted[..count],
       longitudes[start..end],
       xs[..count],
       ys[..count],
       flags[..count],
     )
-    extent.join(Extent.of(xs[..count], ys[..count], flags[..count]))
+    spec before = lanes
+    lanes.add(xs[..count], ys[..count])
+    prove every k in 0..run_size { lanes.extent(k).holds(before.extent(k)) }
+    prove every i in start..end {
+      not @fit_counts(latitudes[i], longitudes[i])
+        or lanes.extent(i % run_size).surrounds(@counted_at(latitudes[i], longitudes[i]))
+    } by {
+      prove i % run_size == i - start
+    }
+  }
+
+  var extent = nowhere
+  for k in 0..run_size {
+    invariant @allows(extent, @has_place_to_fit(latitudes, longitudes))
+    invariant every j in 0..k { extent.holds(lanes.extent(j)) }
+
+    extent = extent.joined(lanes.extent(k))
   }
 
   extent
 }
 
-simd fn Extent.of(xs: [F64], ys: [F64], flags: [Flag]) -> Extent {
-  require xs.size == flags.size, ys.size == flags.size
+// A limit is often written to six decimal places, and rounded up.
+const limit_slack = 1e-6
 
-  claim every i, flag in flags {
-    if flag == :usable { result.holds(Extent.at(xs[i], ys[i])) }
+// Moves a valid latitude that's within the slack of a limit onto it.
+inline fn Projection.counted_latitude(self, latitude: F64) -> F64 {
+  (south, north) = (max(@south_limit - limit_slack, -90.0), min(@north_limit + limit_slack, 90.0))
+  is_near = (south <= latitude) & (latitude <= north)
+  if is_near { latitude.clamp(@south_limit, @north_limit) } else { latitude }
+}
+
+// An extent for each index of a run, so that a vector of positions can be added at once.
+type Lanes {
+  lefts: [F64; run_size] = [nowhere.left; run_size],
+  rights: [F64; run_size] = [nowhere.right; run_size],
+  bottoms: [F64; run_size] = [nowhere.bottom; run_size],
+  tops: [F64; run_size] = [nowhere.top; run_size],
+}
+
+inline fn Lanes.extent(self, k: Size) -> Bounds {
+  require k < run_size
+
+  Bounds { left: @lefts[k], right: @rights[k], bottom: @bottoms[k], top: @tops[k] }
+}
+
+inline fn Bounds.at(x: F64, y: F64) -> Bounds { Bounds { left: x, right: x, bottom: y, top: y } }
+
+// A flagged place's NaNs change nothing.
+inline fn Lanes.add(edit self, xs: [F64], ys: [F64]) {
+  require xs.size <= run_size, ys.size == xs.size
+
+  claim every k in 0..run_size {
+    before = (old self).extent(k)
+    identical(@extent(k), if k < xs.size { before.joined(Bounds.at(xs[k], ys[k])) } else { before })
   }
 
-  claim every other: Extent {
-    other.holds(result)
-      or any i, flag in flags { flag == :usable and not other.holds(Extent.at(xs[i], ys[i])) }
+  for k, x in xs {
+    wider = @extent(k).joined(Bounds.at(x, ys[k]))
+    (@lefts[k], @rights[k]) = (wider.left, wider.right)
+    (@bottoms[k], @tops[k]) = (wider.bottom, wider.top)
   }
-
-  simd512.enable()
-  var extent = Extent {}
-  for i, flag in flags {
-    point = Extent.at(xs[i], ys[i])
-    extent.join(if flag == :usable { point } else { Extent {} })
-  }
-
-  extent
 }
