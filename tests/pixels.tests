@@ -114,3 +114,17 @@ test "the round trip holds at zoom 0 on the largest screen, at the extreme setti
 test "a long list's places come back in order" {
   expect comes_back(europe(), samples.mixed_places(3, each(2100, 20_001)))
 }
+
+// Returns an on-screen place's x, rounded down.
+fn column_of(view: View, longitude: F64) -> F64 {
+  pixels = view.pixels_of([0.0], [longitude])
+  expect pixels.on_screen[0]
+  pixels.xs[0].floor()
+}
+
+test "a place at the screen's edge has a pixel in the image" {
+  web = Projection.web_mercator()
+  expect column_of(View.new(web, (7_337_954.72, 0.0), 2, 375, 600).sharpened(), 0.0) == 0.0
+  expect column_of(View.new(web, (-3_913_575.85, 0.0), 2, 200, 600).sharpened(), -1e-14) == 199.0
+  expect column_of(View.fit(web, [0.0, 0.0], [-180.0, 180.0], 1024, 600), 180.0) == 1024.0
+}
