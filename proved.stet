@@ -199,6 +199,29 @@ pub proof fn a_fit_has_every_usable_place_on_screen(
   )
 }
 
+// An app can round an on-screen place's pixel down and index its image, unless both the place and
+// the screen's edge are on the square's right or bottom edge.
+pub proof fn a_place_on_screen_has_a_pixel_in_the_image(
+  view: View,
+  latitudes: [F64],
+  longitudes: [F64],
+  i: Size,
+) {
+  require longitudes.size == latitudes.size, i < latitudes.size
+
+  spec position = view.projection.drawn_at(latitudes[i], longitudes[i])
+  spec square = view.projection.bounds(Tile { zoom: 0, column: 0, row: 0 })
+  spec is_at_right = position.0 == square.right and view.edges(0).right == square.right
+  spec is_at_bottom = position.1 == square.bottom and view.edges(0).bottom == square.bottom
+  claim if view.pixels_of(latitudes, longitudes) returns pixels {
+    (x, y) = (pixels.xs[i], pixels.ys[i])
+    if pixels.on_screen[i] {
+      (0.0 <= x < F64(view.width) or (x == F64(view.width) and is_at_right))
+        and (0.0 <= y < F64(view.height) or (y == F64(view.height) and is_at_bottom))
+    }
+  }
+}
+
 // An app that fetches a view's tiles has the one under each place that it draws.
 pub proof fn a_place_on_screen_has_its_tile_listed(
   view: View,

@@ -115,6 +115,39 @@ test "a long list's places come back in order" {
   expect comes_back(europe(), samples.mixed_places(3, each(2100, 20_001)))
 }
 
+// The view in which a position is on a corner of the screen, to within rounding.
+fn cornered(map: Projection, position: (F64, F64), edit rng: random.Rng) -> View {
+  (width, height) = (screens.random_size(edit rng), screens.random_size(edit rng))
+  view = View.new(map, position, rng.below(31), width, height)
+  (right, down) = ([-0.5, 0.5][rng.below(2)] * F64(width), [-0.5, 0.5][rng.below(2)] * F64(height))
+  if rng.chance(0.5) { view.dragged(right, down) } else { view.dragged(right, down).sharpened() }
+}
+
+test "an on-screen place's pixel is in the image, unless it's on the square's far edge" (
+  seed: u32,
+) {
+  var rng = random.new(seed)
+  for map in samples.projections() + samples.random_projections(seed) {
+    places = samples.usable_places(map, seed, 20)
+    corner = map.project(places.latitudes, places.longitudes).get(rng.below(places.latitudes.size))
+    view = cornered(map, corner else panic("the place is usable"), edit rng)
+    var points = screens.places_around(view, seed)
+    points.latitudes.extend(places.latitudes)
+    points.longitudes.extend(places.longitudes)
+    positions = map.project(points.latitudes, points.longitudes)
+    (pixels, edge) = (view.pixels_of(points.latitudes, points.longitudes), screens.half_side(map))
+    for i, is_on_screen in pixels.on_screen {
+      if not is_on_screen { continue }
+      (x, y) = (pixels.xs[i], pixels.ys[i])
+      expect 0.0 <= x < F64(view.width) or (x == F64(view.width) and positions.xs[i] == edge)
+      expect 0.0 <= y < F64(view.height) or (y == F64(view.height) and positions.ys[i] == -edge)
+      expect screens.is_pixel_of(view, (x, y), positions.xs[i], positions.ys[i])
+    }
+
+    expect comes_back(view, points)
+  }
+}
+
 // Returns an on-screen place's x, rounded down.
 fn column_of(view: View, longitude: F64) -> F64 {
   pixels = view.pixels_of([0.0], [longitude])
