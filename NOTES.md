@@ -29,6 +29,8 @@
 12. Every tile of a sharpened or fitted view has its corner on exactly a whole pixel.
 13. Sharpening moves places and tiles together, by at most half a pixel each way, to a micrometer.
 14. Sharpening a sharpened or fitted view changes nothing.
+15. An on-screen place's pixel, rounded down, is in my image, unless it's on the square's right or
+    bottom edge.
 
 ## Other rules
 - A cone has more freedom than a cylinder or a polar map, so it's nearly always recommended, unless the
@@ -54,8 +56,8 @@
   centered on Greenwich, 180 is on the east edge and -180 on the west.
 - Unless a map is centered on Greenwich, both edges of its cut convert back to the same longitude, so
   a position on one edge, or within rounding of it, may be drawn on the other when it's projected again.
-- Whether a place is on screen goes by its position, as its tile does, and not by its pixel. Within a
-  micrometer of the screen's edge, the pixel may be on the other side.
+- Whether a place is on screen goes by its position, as its tile does, and not by its pixel. So one
+  that's off screen by less than a micrometer may have a pixel in the image.
 - A finite pixel is never invalid. One so far off that its position overflows a float is outside.
 - A new view's size is checked before its center, and a center that isn't finite is a bad center.
 - A view's zoom is a `Zoom`, as a tile's is, so one beyond 0 to 30 is a panic and not an error.

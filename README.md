@@ -140,8 +140,9 @@ For `fit` it's `:bad_size`, `:bad_margin` (negative, or at least half the width 
 `:no_usable_place` or `:does_not_fit` even at zoom 0. For a drag or a zoom it's `:not_finite`.
 
 The screen includes its left and top edges, and its right or bottom edge only where that's the square's
-too. A place within a micrometer of an edge or a margin may count as on either side of it, so the pixel
-of one that's on screen can be a hair beyond the edge.
+too. A place within a micrometer of an edge or a margin may count as on either side of it. **An on-screen
+place's pixel, rounded down, is in your image:** x is at least 0 and less than the width, and y likewise.
+Only a place on the square's right or bottom edge can be at exactly the width or the height.
 
 **Places on both sides of the map's cut get a wide view.** On Web Mercator, longitudes 179 and -179
 are at opposite ends of the map, so their fit shows the whole world's width. Another central meridian
@@ -214,8 +215,8 @@ screen's edges and margins lie on the map.
   flagged one has NaNs and is off screen. A pixel gets what `unproject` gives for its position, and is
   `:invalid` exactly when it isn't finite.
 - **A usable place is on screen** exactly when its position on the map is within the screen's edges.
-  That doesn't go by its pixel, which can be a hair beyond an edge, such as -3e-14. So clamp a pixel
-  before you use it as an index.
+- **An on-screen place's pixel is in the image.** Its x is at least 0 and less than the width, or equals
+  the width where both the place and the screen's right edge are on the square's. The same goes for y.
 - **If a place is on screen, its tile is among the view's tiles.** Those are exactly the tiles of its
   zoom that overlap the screen, each once, by rows and from left to right.
 - **A fitted view has every usable place on screen,** and also the point on the limit for each valid

@@ -220,6 +220,8 @@ pub proof fn a_place_on_screen_has_a_pixel_in_the_image(
         and (0.0 <= y < F64(view.height) or (y == F64(view.height) and is_at_bottom))
     }
   }
+
+  mapcoords.an_answer_is_in_the_image(view, latitudes[i], longitudes[i])
 }
 
 // An app that fetches a view's tiles has the one under each place that it draws.

@@ -44,6 +44,41 @@ proof fn nans_are_nowhere(view: View, x: F64, y: F64) {
 
   claim view.pixel_for(x, y).0.is_nan() and view.pixel_for(x, y).1.is_nan()
   claim not view.across().shows(x)
+
+  prove not view.across().shows(x) and not view.down().shows(-y)
+  prove view.across().pixel_of(x).is_nan() and view.down().pixel_of(-y).is_nan()
+}
+
+proof fn a_shown_offset_is_in_the_image(axis: Axis, offset: F64) {
+  require axis.center.abs() <= axis.grid.half_side(), offset.abs() <= axis.grid.half_side()
+
+  spec pixel = axis.drawn_pixel(offset, axis.window())
+  claim if axis.shows(offset) {
+    0.0 <= pixel <= F64(axis.length) and (pixel < F64(axis.length) or offset >= axis.end())
+  }
+
+  prove not axis.pixel_of(offset).is_nan()
+  prove 0.0 <= F64(axis.length) * (1.0 - F64.epsilon()) < F64(axis.length)
+}
+
+// The same goes for both axes of a place's answer.
+internal proof fn an_answer_is_in_the_image(view: View, latitude: F64, longitude: F64) {
+  spec position = view.projection.drawn_at(latitude, longitude)
+  spec square = view.projection.bounds(Tile { zoom: 0, column: 0, row: 0 })
+  spec pixel = view.pixel_for(position.0, position.1)
+  claim if view.is_on_screen(position.0, position.1) {
+    0.0 <= pixel.0 <= F64(view.width)
+      and 0.0 <= pixel.1 <= F64(view.height)
+      and (pixel.0 < F64(view.width) or position.0 == view.edges(0).right == square.right)
+      and (pixel.1 < F64(view.height) or position.1 == view.edges(0).bottom == square.bottom)
+  }
+
+  if view.is_on_screen(position.0, position.1) {
+    edges_span_the_square(view.projection.grid)
+    axes_follow_the_rule(view, position.0, position.1)
+    a_shown_offset_is_in_the_image(view.across(), position.0)
+    a_shown_offset_is_in_the_image(view.down(), -position.1)
+  }
 }
 
 proof fn a_position_gives_its_answer(

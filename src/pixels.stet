@@ -162,7 +162,7 @@ simd fn View.move_to_screen(self, edit xs: [F64], edit ys: [F64], edit on_screen
   (x_window, y_window) = (across.window(), down.window())
   for i in 0..on_screen.size {
     on_screen[i] = x_window.has(xs[i]) & y_window.has(-ys[i])
-    (xs[i], ys[i]) = (across.pixel_of(xs[i]), down.pixel_of(-ys[i]))
+    (xs[i], ys[i]) = (across.drawn_pixel(xs[i], x_window), down.drawn_pixel(-ys[i], y_window))
   }
 }
 

@@ -59,7 +59,8 @@ pub spec fn View.is_on_screen(self, x: F64, y: F64) -> Bool {
 }
 
 pub spec fn View.pixel_for(self, x: F64, y: F64) -> (F64, F64) {
-  (@across().pixel_of(x), @down().pixel_of(-y))
+  (across, down) = (@across(), @down())
+  (across.drawn_pixel(x, across.window()), down.drawn_pixel(-y, down.window()))
 }
 
 pub spec fn View.has_screen(self, projection: Projection, width: Int, height: Int) -> Bool {
@@ -198,6 +199,14 @@ inline fn Axis.window(self) -> Window {
 
 inline fn Window.has(self, offset: F64) -> Bool {
   (@start <= offset) & ((offset < @end) | @has_end)
+}
+
+// The pixel of a place. Rounding can put one that's on screen just outside the image, so this takes
+// that back. Only a place on the square's far edge may be at the full length.
+inline fn Axis.drawn_pixel(self, offset: F64, window: Window) -> F64 {
+  (pixel, length) = (@pixel_of(offset), F64(@length))
+  last = if offset < window.end { length * (1.0 - F64.epsilon()) } else { length }
+  if window.has(offset) { pixel.clamp(0.0, last) } else { pixel }
 }
 
 // A tile, and the pixel of its top left corner.
