@@ -51,6 +51,27 @@ test "a view that's already sharp keeps its center" {
   expect samples.are_identical(centered(2, 512, 512).sharpened().center, (0.0, 0.0))
 }
 
+fn corner_of(view: View, name: Str) -> (F64, F64)? {
+  view.tiles().first_where(each => "{each.tile}" == name).map(each => (each.x, each.y))
+}
+
+test "a fitted view stays sharp when it's moved by whole pixels" {
+  cities = screens.points_of([london, screens.madrid])
+  fitted = View.fit(Projection.web_mercator(), cities.latitudes, cities.longitudes, 800, 600, 20)
+  (dragged, zoomed) = (fitted.dragged(7.0, 0.0), fitted.zoomed(6, 100.0, 100.0))
+  expect corner_of(dragged, "5/14/10") == (-61.0, -46.0)
+  expect corner_of(zoomed, "6/29/20") == (20.0, -192.0)
+  for view in [dragged, zoomed] {
+    expect samples.are_identical(view.sharpened().center, view.center)
+  }
+}
+
+test "a sharp view still stops exactly at the square's edge" {
+  view = centered(0, 801, 601).sharpened().dragged(1000.0, 0.0)
+  expect view.center.0 == -screens.half_side(view.projection)
+  expect corner_of(view, "0/0/0") == (400.5, 173.0)
+}
+
 fn random_views(seed: Int) -> List<View> {
   var rng = random.new(seed)
   maps = samples.projections() + samples.random_projections(seed)
