@@ -96,12 +96,21 @@ fn is_screen_size(width: Int, height: Int) -> Bool {
   1 <= width <= max_screen_size and 1 <= height <= max_screen_size
 }
 
+// Its center is on the edge of the zoom 0 square.
+pub spec fn View.is_stopped(self) -> Bool {
+  @center.0.abs() == @projection.grid.half_side() or @center.1.abs() == @projection.grid.half_side()
+}
+
 // Returns the view in which every place has moved so many pixels. The center stops at the edge of
 // the zoom 0 square.
 pub fn View.dragged(self, right: F64, down: F64) -> View fails ViewError {
   claim succeeds == (right.is_finite() and down.is_finite())
   claim if succeeds {
     result.has_screen(@projection, @width, @height) and result.zoom == @zoom
+  }
+
+  claim if succeeds and @is_sharp() and right == right.floor() and down == down.floor() {
+    result.is_sharp() or result.is_stopped()
   }
 
   if not (right.is_finite() and down.is_finite()) { fail :not_finite(right, down) }
@@ -115,6 +124,10 @@ pub fn View.zoomed(self, zoom: Zoom, x: F64, y: F64) -> View fails ViewError {
   claim succeeds == (x.is_finite() and y.is_finite())
   claim if succeeds {
     result.has_screen(@projection, @width, @height) and result.zoom == zoom
+  }
+
+  claim if succeeds and @is_sharp() and zoom >= @zoom and x == x.floor() and y == y.floor() {
+    result.is_sharp() or result.is_stopped()
   }
 
   if not (x.is_finite() and y.is_finite()) { fail :not_finite(x, y) }

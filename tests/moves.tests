@@ -50,6 +50,14 @@ fn has_stopped(view: View) -> Bool {
   max(view.center.0.abs(), view.center.1.abs()) == screens.half_side(view.projection)
 }
 
+test "other moves keep their fractions" {
+  sharp = europe().sharpened()
+  expect tile_names(sharp.dragged(7.0, 0.25))[0] == "5/14/10 at (-61, -45.75)"
+  expect tile_names(sharp.zoomed(6, 100.5, 100.0))[0] == "6/28/20 at (-236.5, -192)"
+  expect tile_names(sharp.zoomed(4, 101.0, 100.0))[0] == "4/6/4 at (-239.5, -229)"
+  expect tile_names(europe().dragged(7.0, 0.0))[0] == "5/14/10 at (-61.4, -46.48)"
+}
+
 test "a drag moves the map by that much, to a micrometer" (seed: u32) {
   var rng = random.new(seed)
   for map in samples.projections() + samples.random_projections(seed) {

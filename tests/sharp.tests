@@ -110,6 +110,49 @@ test "places and tiles move together, by at most half a pixel" (seed: u32) {
   }
 }
 
+// The pixel of the zoom 0 square's top left corner, going by the first tile.
+fn origin_of(view: View) -> (F64, F64) {
+  first = view.tiles()[0]
+  (first.x - 256.0 * F64(first.tile.column), first.y - 256.0 * F64(first.tile.row))
+}
+
+// The square's corner is at exactly this pixel, but for an axis that stopped at the square's edge.
+fn expect_origin(view: View, origin: (F64, F64)) {
+  (side, edge) = (F64(256 << view.zoom), screens.half_side(view.projection))
+  var has_stopped = false
+  for (expected, found, length, offset) in [
+    (origin.0, origin_of(view).0, view.width, view.center.0),
+    (origin.1, origin_of(view).1, view.height, -view.center.1),
+  ] {
+    middle = F64(length) / 2.0 - expected
+    if 0.0 <= middle <= side {
+      expect found == expected
+    } else {
+      expect offset == edge.copysign(middle)
+      has_stopped = true
+    }
+  }
+
+  expect has_stopped or samples.are_identical(view.sharpened().center, view.center)
+}
+
+fn whole_pixels(edit rng: random.Rng) -> F64 {
+  reach = [1, 100, 100, 20_000, 1 << rng.below(50)][rng.below(5)]
+  F64(rng.between(-reach, reach))
+}
+
+test "whole drags and zooms move a sharp view's tiles by exactly whole pixels" (seed: u32) {
+  var rng = random.new(seed)
+  for view in random_views(seed).map(before => before.sharpened()) {
+    ((left, top), x, y) = (origin_of(view), whole_pixels(edit rng), whole_pixels(edit rng))
+    expect_origin(view.dragged(x, y), (left + x, top + y))
+
+    zoom = min(view.zoom + [0, 1, rng.below(31)][rng.below(3)], 30)
+    scale = F64(1 << (zoom - view.zoom))
+    expect_origin(view.zoomed(zoom, x, y), ((left - x) * scale + x, (top - y) * scale + y))
+  }
+}
+
 // The slack in the claim about half a pixel is a micrometer on a square of this size.
 test "no map's square is over 200,000 km wide" (seed: u32) {
   for map in samples.projections() + samples.extreme_cones() + samples.random_projections(seed) {
