@@ -31,6 +31,7 @@
 14. Sharpening a sharpened or fitted view changes nothing.
 15. An on-screen place's pixel, rounded down, is in my image, unless it's on the square's right or
     bottom edge.
+16. Dragging a sharp view by whole pixels leaves it sharp, unless it stops at the square's edge.
 
 ## Other rules
 - A cone has more freedom than a cylinder or a polar map, so it's nearly always recommended, unless the
@@ -64,4 +65,5 @@
 - A view can be zoomed about a pixel that's off screen, and centered where the square has no map.
 - A view that has exactly a sharpened view's settings is just as sharp, however it was made. So I can
   save one and make it again with `View.new`.
+- If a sharp view's whole move stops at the square's edge in one direction, it stays sharp in the other.
 - A sharpened or fitted view never lists a tile that only touches its screen.

@@ -124,8 +124,9 @@ tile 4/8/6 is at 182, 203
 the center beyond the zoom 0 square stops at the square's nearest position.
 
 **Draw a sharp view, so that its tiles aren't blurred.** A fitted or sharpened view's tile corners are
-exact whole numbers, and its places move with them. New views, drags and zooms keep their fractions, so
-call `sharpened` when a gesture ends.
+exact whole numbers, and its places move with them. A sharp view stays sharp when it's dragged by whole
+pixels, or zoomed to the same or a deeper level about a whole pixel, unless it stops at the square's edge.
+New views and other moves keep their fractions, so call `sharpened` when a gesture ends.
 
 A fit measures its margin before it's sharpened, so a place can end up half a pixel into the margin.
 It's never off screen. With a margin of 0, a fit passes over a zoom whose sharp view would lose a place,
@@ -231,6 +232,9 @@ screen's edges and margins lie on the map.
   no map's is wider is only tested.
 - **A new view has the settings that you asked for.** A drag or a zoom keeps its center in the square,
   and is refused exactly when one of its numbers isn't finite. How far it moves is only tested.
+- **A sharp view stays sharp** when it's dragged by whole pixels, or zoomed no shallower about a whole
+  pixel, unless its center ends up on the square's edge. That it lands on the right pixel, and that other
+  moves keep their fractions, are only tested.
 - **`new` and `fit` refuse** a bad size, center or margin, or a list with no place that a fit counts, with
   the first error that applies. Their only other error is a fit's `:does_not_fit`.
 

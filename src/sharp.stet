@@ -39,6 +39,29 @@ pub fn View.sharpened(self) -> View {
   @centered_on(@across().sharpened(), @down().sharpened())
 }
 
+// The view is sharp and the pixels are whole, so only rounding could blur a move by or about them.
+fn View.is_moved_sharply(self, x: F64, y: F64) -> Bool {
+  claim if @is_sharp() and x == x.floor() and y == y.floor() { result }
+
+  proof a_sharp_view_has_sharp_starts(self)
+  @across().start_if_sharp() is not none
+    and @down().start_if_sharp() is not none
+    and x == x.floor()
+    and y == y.floor()
+}
+
+// Takes back a move's rounding. An axis that stopped at the square's edge stays exactly there,
+// though that isn't sharp on an odd screen.
+fn View.sharpened_unless_stopped(self) -> View {
+  claim result.is_sharp() or result.is_stopped()
+  claim result.has_screen(@projection, @width, @height) and result.zoom == @zoom
+
+  (sharp, edge) = (@sharpened(), @projection.grid.half_side())
+  x = if @center.0.abs() == edge { @center.0 } else { sharp.center.0 }
+  y = if @center.1.abs() == edge { @center.1 } else { sharp.center.1 }
+  View { ..sharp, center: (x, y) }
+}
+
 fn View.centered_on(self, across: Axis, down: Axis) -> View {
   proved require @projection.grid.has(across.center, down.center)
 

@@ -102,7 +102,7 @@ pub spec fn View.is_stopped(self) -> Bool {
 }
 
 // Returns the view in which every place has moved so many pixels. The center stops at the edge of
-// the zoom 0 square.
+// the zoom 0 square. Short of that, whole pixels leave a sharp view sharp.
 pub fn View.dragged(self, right: F64, down: F64) -> View fails ViewError {
   claim succeeds == (right.is_finite() and down.is_finite())
   claim if succeeds {
@@ -115,11 +115,13 @@ pub fn View.dragged(self, right: F64, down: F64) -> View fails ViewError {
 
   if not (right.is_finite() and down.is_finite()) { fail :not_finite(right, down) }
   size = @projection.grid.pixel_size(@zoom)
-  @moved(-right * size, down * size, @zoom)
+  moved = @moved(-right * size, down * size, @zoom)
+  if @is_moved_sharply(right, down) { moved.sharpened_unless_stopped() } else { moved }
 }
 
 // Returns the view at another zoom that has the same position under the pixel (x, y). The center
-// stops at the edge of the zoom 0 square.
+// stops at the edge of the zoom 0 square. Short of that, a whole pixel leaves a sharp view sharp,
+// unless the zoom is shallower.
 pub fn View.zoomed(self, zoom: Zoom, x: F64, y: F64) -> View fails ViewError {
   claim succeeds == (x.is_finite() and y.is_finite())
   claim if succeeds {
@@ -139,7 +141,8 @@ pub fn View.zoomed(self, zoom: Zoom, x: F64, y: F64) -> View fails ViewError {
   proof centering_cannot_overflow(x, @across().middle())
   proof centering_cannot_overflow(y, @down().middle())
   (right, down) = (x - @across().middle(), y - @down().middle())
-  @moved(right * shrinkage, -down * shrinkage, zoom)
+  moved = @moved(right * shrinkage, -down * shrinkage, zoom)
+  if zoom >= @zoom and @is_moved_sharply(x, y) { moved.sharpened_unless_stopped() } else { moved }
 }
 
 // Moves the center so many meters, or to the nearest position in the square.
