@@ -128,3 +128,34 @@ test "of equal gaps, the one across 180 is cut, or else the westernmost" {
   expect is_centered_on(on_three_parallels(List.filled_by(60, i => F64(6 * i + 1))), -2.0)
   expect is_centered_on(on_three_parallels([170.0, 0.0, -170.0]), 95.0)
 }
+
+// These are in tenths of a degree, and each is the float that's nearest to its decimal.
+fn grid(first: Int, step: Int, count: Size) -> List<F64> {
+  List.filled_by(count, i => F64(first + i * step) / 10.0)
+}
+
+fn in_single_precision(longitudes: [F64]) -> List<F64> { longitudes.map(each => F64(F32(each))) }
+
+fn center_of(longitudes: [F64]) -> F64 {
+  points = on_three_parallels(longitudes)
+  best = recommend(points.latitudes, points.longitudes) else panic("there are valid places")
+  expect is_centered_on(points, best.projection.central_meridian)
+  best.projection.central_meridian
+}
+
+test "the 5 degree grid from 0.1 is centered on Greenwich, in single precision too" {
+  expect_albers_on(on_three_parallels(grid(1, 50, 72)), 0.0)
+  expect_albers_on(on_three_parallels(in_single_precision(grid(1, 50, 72))), 0.0)
+}
+
+test "a 10 degree grid is cut across 180, however it's written" {
+  for first in [-1799, 1] { expect center_of(grid(first, 100, 36)).round_to(9) == -4.9 }
+  for (first, count) in [(-1800, 36), (-1800, 37), (0, 36)] {
+    expect center_of(grid(first, 100, count)) == -5.0
+  }
+}
+
+test "gaps that differ by 0.00005 degrees tie, and ones that differ by 0.001 don't" {
+  expect center_of([-170.0, -100.0, -50.0, 20.00005, 70.0, 120.0, 170.0]) == 45.0
+  expect center_of([-170.0, -100.0, -50.0, 20.001, 70.0, 120.0, 170.0]).round_to(9) == 165.0005
+}
