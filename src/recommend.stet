@@ -15,7 +15,7 @@ pub spec fn has_valid_place(latitudes: [F64], longitudes: [F64]) -> Bool {
   }
 }
 
-// The valid places' longitudes have no gap that's wider than 5 degrees.
+// The valid places' longitudes have no gap that's wider than 5.0001 degrees.
 pub spec fn is_worldwide(latitudes: [F64], longitudes: [F64]) -> Bool {
   longitudes.size == latitudes.size and every west: F64 {
     every east: F64 {
@@ -31,7 +31,7 @@ spec fn is_in_arc(longitude: F64, west: F64, east: F64) -> Bool {
   west < longitude < east or west < longitude - 360.0 < east
 }
 
-spec fn is_wide_arc(west: F64, east: F64) -> Bool { -180.0 <= east <= 180.0 and east - west > 5.0 }
+spec fn is_wide_arc(west: F64, east: F64) -> Bool { -180.0 <= east <= 180.0 and east - west > 5.0001 }
 
 // `project` would flag none of the places as outside.
 pub spec fn Projection.can_show(self, latitudes: [F64], longitudes: [F64]) -> Bool {

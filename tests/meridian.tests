@@ -96,9 +96,14 @@ fn ring(edit rng: random.Rng, cut: Int, margin: Int, step: Int) -> Points {
   points
 }
 
-test "a layer with no gap wider than 5 degrees is centered on Greenwich" (seed: u32) {
+// These are half of 5.0001 degrees, and 0.0001 degrees, rounded down.
+const half_limit = 50_001 * degree / 20_000
+const tie = degree / 10_000
+
+test "a layer with no gap wider than 5.0001 degrees is centered on Greenwich" (seed: u32) {
   var rng = random.new(seed)
-  for step in [5 * degree, 5 * degree / 2, degree, rng.between(degree / 4, 5 * degree)] {
+  any_step = rng.between(degree / 4, 5 * degree)
+  for step in [2 * half_limit, 5 * degree, 5 * degree / 2, degree, any_step] {
     cut = any_cut(edit rng)
     expect is_centered_on(ring(edit rng, cut, step / 2, step), 0.0)
   }
@@ -109,17 +114,17 @@ fn is_cut_at(points: Points, cut: Int) -> Bool {
   is_centered_on(points, opposite) or (opposite == -180.0 and is_centered_on(points, 180.0))
 }
 
-test "a layer is cut at its one gap that's wider than 5 degrees, by however little" (seed: u32) {
+test "a layer is cut at its one gap that's wider than 5.0001 degrees, by any amount" (seed: u32) {
   var rng = random.new(seed)
   for extra in [1, rng.between(1, degree), rng.between(1, 170 * degree)] {
     cut = any_cut(edit rng)
-    expect is_cut_at(ring(edit rng, cut, 5 * degree / 2 + extra, 5 * degree), cut)
+    expect is_cut_at(ring(edit rng, cut, half_limit + extra, 5 * degree), cut)
   }
 }
 
-test "the limit is 5 degrees in a layer that is summarized in several parts too" {
+test "the limit is 5.0001 degrees in a layer that is summarized in several parts too" {
   var rng = random.new(each(0..8))
-  (cut, margin, step) = (any_cut(edit rng), 5 * degree / 2, degree / 128)
+  (cut, margin, step) = (any_cut(edit rng), half_limit, degree / 128)
   expect is_centered_on(ring(edit rng, cut, margin, step), 0.0)
   expect is_cut_at(ring(edit rng, cut, margin + 1, step), cut)
 }
@@ -158,4 +163,48 @@ test "a 10 degree grid is cut across 180, however it's written" {
 test "gaps that differ by 0.00005 degrees tie, and ones that differ by 0.001 don't" {
   expect center_of([-170.0, -100.0, -50.0, 20.00005, 70.0, 120.0, 170.0]) == 45.0
   expect center_of([-170.0, -100.0, -50.0, 20.001, 70.0, 120.0, 170.0]).round_to(9) == 165.0005
+}
+
+test "any regular grid is centered by its step and its start, however it's rounded" (seed: u32) {
+  var rng = random.new(seed)
+  step = [10, 25, 50, 60, 72, 100, 144, 225, 450, 1200, 1800][rng.below(11)]
+  west = -1800 + if rng.chance(0.3) { 0 } else { rng.below(step) }
+  expected = if step <= 50 { 0.0 } else { F64(2 * west - step + 3600) / 20.0 }
+
+  // It's written from anywhere, and may end where it began.
+  count = 3600 / step
+  first = (west + 3600) % step - 3600 + step * rng.below(count)
+  longitudes = grid(first, step, count + rng.below(2))
+  expect (center_of(longitudes) - expected).abs() <= 1e-12
+  expect (center_of(in_single_precision(longitudes)) - expected).abs() <= 2e-5
+}
+
+test "the map is cut at the first gap from 180 that's within 0.0001 of the widest" (seed: u32) {
+  var rng = random.new(seed)
+  count = rng.between(2, 30)
+  shortfalls = List.filled_by(count, _ => [0, tie / 2, tie, tie + 1, 2 * tie, degree][rng.below(6)])
+  gaps = shortfalls.map(shortfall => 6 * degree - shortfall)
+  widest = gaps.max() else panic("there are gaps")
+
+  // The first gap is across 180, or ends there. Places a degree apart fill what the gaps leave.
+  var at = -turn / 2 - if rng.chance(0.5) { gaps[0] } else { rng.between(1, gaps[0]) }
+  end = at + turn
+  var ticks = List<Int>(), cuts = List<Int>()
+  for gap in gaps {
+    if widest - gap <= tie { cuts.push(2 * at + gap) }
+    ticks.push(at + gap)
+    at += gap + rng.below(degree)
+    ticks.push(at)
+  }
+
+  while at < end {
+    at = min(at + degree, end)
+    ticks.push(at)
+  }
+
+  start = [-turn, -turn / 2, 1 - turn / 2, 0][rng.below(4)]
+  longitudes = ticks.map(tick => in_degrees(start + (tick - start).floor_mod(turn)))
+  opposite = in_degrees(cuts[0] + turn) / 2.0
+  expected = if widest <= 2 * half_limit { 0.0 } else { opposite }
+  expect (center_of(longitudes) - expected).floor_mod(360.0) == 0.0
 }
