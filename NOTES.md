@@ -21,7 +21,7 @@
    made longer or shorter.
 7. The zoom 0 tile is the smallest square around (0, 0) that holds the usable area, to a micrometer,
    so the tiles that I store by number stay the right ones.
-8. A layer with no gap wider than 5 degrees between its valid places' longitudes is centered on
+8. A layer with no gap wider than 5.0001 degrees between its valid places' longitudes is centered on
    Greenwich, whatever its order or length, and whether its longitudes run from -180 or from 0.
 9. If a place is on screen, its tile at that zoom is among the view's tiles, however the numbers round.
 10. A fitted view has every usable place on screen, however the numbers round.
@@ -38,8 +38,7 @@
   places are balanced about the equator or go beyond its usable area. A tie goes to the cylinder, then
   the polar map, then the cone.
 - A recommendation leaves out invalid places. The cut along the map's edge doesn't count as stretch.
-- A gap that differs from 5 degrees only by rounding may count as wider or not. If wider gaps tie, the
-  map is cut at the one across 180, or else at the westernmost.
+- A layer whose places are all on 180 is centered on -180, however they're written.
 - A list with both poles, or a pole and a place over 60 degrees past the equator, gets the plain
   equirectangular map, and its worst stretch is infinite.
 - A cone whose standard parallels mirror each other is returned as the cylinder that it is. So a

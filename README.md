@@ -72,8 +72,10 @@ that was clipped at 180.00000000000003 doesn't jump. Farther beyond, it wraps to
 `project_into`, `unproject_into`, `stretch_into` and `tiles_into` write to lists that you already have.
 
 A recommendation, and every map in a ranking, is centered opposite the widest gap between the valid
-places' longitudes, which may be across 180. If that gap is 5 degrees or less, the layer is worldwide,
-and they're centered on Greenwich.
+places' longitudes, which may be across 180. If that gap is 5.0001 degrees or less, the layer is
+worldwide, and they're centered on Greenwich. Otherwise every gap within 0.0001 degrees of the widest ties
+with it, which allows for single-precision data. A tie goes to the gap across 180, or else the
+westernmost. A place on 180 counts as at -180, so the gap to its west is the one across 180.
 
 ## Views
 A view is a `projection`, a `center` position in the zoom 0 square, a `zoom` from 0 to 30, and a
@@ -207,9 +209,8 @@ screen's edges and margins lie on the map.
   recommendation. That those figures are right, and that no map outside the ranking does better, is only
   tested.
 - **A worldwide layer is centered on Greenwich.** If no gap between the valid places' longitudes is
-  wider than 5 degrees, the recommendation and the whole ranking are centered on 0. Rounding can make a
-  gap of exactly 5 count as wider, as in the grid 0.1, 5.1, 10.1 and so on. Where any other layer is
-  centered is only tested.
+  wider than 5.0001 degrees, the recommendation and the whole ranking are centered on 0. Rounding can
+  make a gap of exactly 5.0001 count as wider. Where any other layer is centered is only tested.
 
 ### Views
 - **A view gives each point its own answers too.** A place has the flag that `project` gives it, and a
@@ -262,7 +263,8 @@ Only a bug in the package could fail these, and it would then panic. That they p
 - The stretch is what a ruler finds on the map.
 - The zoom 0 square is the smallest that holds the usable area, to half a micrometer, on all nine kinds
   of projection. Web Mercator's tiles are OpenStreetMap's.
-- A recommendation's map is cut at the widest gap between the places, if that's over 5 degrees.
+- A recommendation's map is cut at the widest gap between the places, if that's over 5.0001 degrees,
+  and a tie goes by the rule above, however a grid is written or rounded.
 - A recommendation has the stretch that it reports, and no rival stretches the places less, among
   random ones and a grid of every kind.
 - A place's or a tile's pixel is right to a micrometer on the map, and so are a drag and a zoom.

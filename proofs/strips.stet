@@ -64,3 +64,22 @@ proof fn a_gap_lies_between_spans(coverage: Coverage, k: Size, previous: F64) {
     longitudes_stay_in_order()
   }
 }
+
+// Counting a place on 180 as at -180 leaves it in the same arcs.
+proof fn a_worldwide_layer_has_no_wide_gap(sites: Sites, coverage: Coverage) {
+  require sites.are_covered(sites.latitudes.size, coverage.strips)
+
+  claim if is_worldwide(sites.latitudes, sites.longitudes) { not coverage.has_wide_gap() }
+
+  prove every west: F64 {
+    every east: F64 {
+      every i, latitude in sites.latitudes {
+        if is_wide_arc(west, east)
+            and is_place(latitude, sites.longitudes[i])
+            and is_in_arc(wrap_longitude(sites.longitudes[i]), west, east) {
+          is_in_arc(sites.longitude(i), west, east) and not coverage.has_gap(west, east)
+        }
+      }
+    }
+  }
+}

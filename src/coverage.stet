@@ -33,12 +33,14 @@ inline fn Sites.latitude(self, i: Size) -> F64 {
   if is_place(@latitudes[i], @longitudes[i]) { @latitudes[i] } else { @stand_in.0 }
 }
 
+// A place on 180 counts as at -180, so that how it's written can't decide a tie between gaps.
 inline fn Sites.longitude(self, i: Size) -> F64 {
   require i < @latitudes.size
 
   claim -180.0 <= result <= 180.0
 
-  wrap_longitude(if is_place(@latitudes[i], @longitudes[i]) { @longitudes[i] } else { @stand_in.1 })
+  longitude = if is_place(@latitudes[i], @longitudes[i]) { @longitudes[i] } else { @stand_in.1 }
+  longitude + if longitude >= 180.0 { -360.0 } else if longitude < -180.0 { 360.0 } else { 0.0 }
 }
 
 inline fn Sites.part(self, k: Size, size: Size) -> Sites {
@@ -262,8 +264,41 @@ spec fn Coverage.has_wide_gap(self) -> Bool {
   }
 }
 
-// In degrees. It's wider than a strip, so a gap inside a strip can't matter.
-const max_worldwide_gap = 5.0
+// The longitudes from one span to the next. If it's the gap across 180, `west` is below -180.
+type Gap { west: F64, east: F64 }
+  claim -540.0 <= @west <= 180.0 and -180.0 <= @east <= 180.0
+
+fn Gap.width(self) -> F64 { @east - @west }
+
+// Returns the gap across 180, and then the others from the west.
+fn Coverage.gaps(self) -> List<Gap> {
+  proved require has_longitude(@strips)
+
+  claim not result.is_empty()
+  claim every gap in result { @has_gap(gap.west, gap.east) }
+
+  last = @strips.last_where(strip => not strip.is_empty()) else never
+  proof the_last_span_ends_the_turn(self, last.high)
+  var previous = last.high - 360.0, gaps = List<Gap>()
+  for k, strip in @strips {
+    invariant -540.0 <= previous <= 180.0
+    invariant @ends_by(k, previous)
+
+    if strip.is_empty() { continue }
+    proof a_gap_lies_between_spans(self, k, previous)
+    gaps.push(Gap { west: previous, east: strip.low })
+    previous = strip.high
+  }
+
+  gaps
+}
+
+// Gaps that differ by at most this many degrees count as equal, which allows for longitudes that
+// were rounded to single precision.
+const gap_slack = 0.0001
+
+// This is 5 degrees and the slack. It's wider than a strip, so a gap inside a strip can't matter.
+const max_worldwide_gap = 5.0001
 
 // Returns the meridian that's opposite the widest gap between the places' longitudes, so that a map
 // centered on it is cut open as far from them as it can be. A worldwide layer has no gap that's
@@ -274,24 +309,10 @@ fn Coverage.middle_meridian(self) -> F64 {
   claim -180.0 <= result <= 180.0
   claim @has_wide_gap() or result == 0.0
 
-  // The gap across longitude 180 comes first, so it wins a tie.
-  last = @strips.last_where(strip => not strip.is_empty()) else never
-  proof the_last_span_ends_the_turn(self, last.high)
-  var previous = last.high - 360.0, widest = -1.0, middle = 0.0
-  for k, strip in @strips {
-    invariant -540.0 <= previous <= 180.0 and -540.0 <= middle <= 540.0
-    invariant @has_wide_gap() or widest <= max_worldwide_gap
-    invariant @ends_by(k, previous)
+  gaps = @gaps()
+  widest = (gaps.max_by(gap => gap.width()) else never).width()
+  if widest <= max_worldwide_gap { return 0.0 }
 
-    if strip.is_empty() { continue }
-    proof a_gap_lies_between_spans(self, k, previous)
-    if strip.low - previous > widest {
-      widest = strip.low - previous
-      middle = (previous + strip.low) / 2.0 + 180.0
-    }
-
-    previous = strip.high
-  }
-
-  if widest <= max_worldwide_gap { 0.0 } else { wrap_longitude(middle) }
+  cut = gaps.first_where(gap => widest - gap.width() <= gap_slack) else never
+  wrap_longitude((cut.west + cut.east) / 2.0 + 180.0)
 }

@@ -20,7 +20,9 @@ test "the middle meridian is opposite the widest gap" {
   expect meridian_of([30.0, -10.0, 0.0]) == 10.0
   expect meridian_of([170.0, -160.0]) == -175.0
   expect meridian_of([170.0, 200.0]) == -175.0
-  expect meridian_of([180.0, -180.0]) == 180.0
+  expect meridian_of([180.0, -180.0]) == -180.0 and meridian_of([180.0]) == -180.0
+  expect meridian_of([0.0, 180.0]) == -90.0
+  expect meridian_of([0.0, 179.99999999999997, 180.0]) == 90.0
   expect meridian_of([-90.0, 90.0]) == 0.0
   expect meridian_of([10.25, 10.75]) == 10.5
   expect meridian_of([10.0, F64.nan(), 999.0, 20.0]) == 15.0

@@ -31,7 +31,9 @@ spec fn is_in_arc(longitude: F64, west: F64, east: F64) -> Bool {
   west < longitude < east or west < longitude - 360.0 < east
 }
 
-spec fn is_wide_arc(west: F64, east: F64) -> Bool { -180.0 <= east <= 180.0 and east - west > 5.0001 }
+spec fn is_wide_arc(west: F64, east: F64) -> Bool {
+  -180.0 <= east <= 180.0 and east - west > 5.0001
+}
 
 // `project` would flag none of the places as outside.
 pub spec fn Projection.can_show(self, latitudes: [F64], longitudes: [F64]) -> Bool {
@@ -88,6 +90,7 @@ pub fn rank_projections(latitudes: [F64], longitudes: [F64]) -> List<Recommendat
   prove coverage.south <= sites.latitude(0).ordered_bits() <= coverage.north
   prove -90.0 <= area.south and area.north <= 90.0
   prove every i in 0..latitudes.size { area.south <= sites.latitude(i) <= area.north }
+  proof a_worldwide_layer_has_no_wide_gap(sites, coverage)
   prove if is_worldwide(latitudes, longitudes) { area.meridian == 0.0 }
 
   var ranking = area.candidates(sites, coverage.equator.latitudes())

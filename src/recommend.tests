@@ -26,17 +26,17 @@ fn plain_ranking(points: samples.Points) -> List<Recommendation> {
 }
 
 fn plain_meridian(longitudes: [F64]) -> F64 {
-  sorted = longitudes.sorted()
-  var previous = sorted[sorted.size - 1] - 360.0, widest = -1.0, middle = 0.0
-  for longitude in sorted {
-    if longitude - previous > widest {
-      (widest, middle) = (longitude - previous, (previous + longitude) / 2.0 + 180.0)
+  easts = longitudes.map(longitude => if longitude == 180.0 { -180.0 } else { longitude }).sorted()
+  wests = [easts[easts.size - 1] - 360.0] + easts
+  var widest = 0.0
+  for i, east in easts { widest = max(widest, east - wests[i]) }
+  for i, east in easts {
+    if widest > 5.0001 and widest - (east - wests[i]) <= 0.0001 {
+      return plain_wrap((wests[i] + east) / 2.0 + 180.0)
     }
-
-    previous = longitude
   }
 
-  if widest > 5.0 { plain_wrap(middle) } else { 0.0 }
+  0.0
 }
 
 fn PlainArea.around(self, dip: F64) -> (F64, F64) {
