@@ -1,9 +1,7 @@
 # Notes
 
 ## Open questions
-- With a margin of 0, sharpening a fit could push a place off screen, which rule 10 forbids. Is it right
-  that the rule wins? Such a fit takes the other side of a tie if that shows every place. Otherwise it
-  takes the deepest zoom whose sharp view does, and if there's none, the places don't fit.
+None.
 
 ## Rules that must always hold
 1. My results line up with my list: item i of every result is about point i, whatever the other
@@ -32,6 +30,7 @@
 15. An on-screen place's pixel, rounded down, is in my image, unless it's on the square's right or
     bottom edge.
 16. Dragging a sharp view by whole pixels leaves it sharp, unless it stops at the square's edge.
+17. A fit never loses a place to sharpening, even if that costs a zoom level or the fit.
 
 ## Other rules
 - A cone has more freedom than a cylinder or a polar map, so it's nearly always recommended, unless the
@@ -64,5 +63,7 @@
 - A view can be zoomed about a pixel that's off screen, and centered where the square has no map.
 - A view that has exactly a sharpened view's settings is just as sharp, however it was made. So I can
   save one and make it again with `View.new`.
+- If sharpening a fit would push a place off screen, it takes the other side of a tie if that shows every
+  place, before it gives up a zoom level.
 - If a sharp view's whole move stops at the square's edge in one direction, it stays sharp in the other.
 - A sharpened or fitted view never lists a tile that only touches its screen.

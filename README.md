@@ -152,6 +152,16 @@ are at opposite ends of the map, so their fit shows the whole world's width. Ano
 avoids that, as in `Projection.cylindrical(:angles, central_meridian: 180.0)`. That map has its own
 tile numbers.
 
+## Allowances for rounding
+Rounding may decide either way exactly at one of these limits.
+
+| Degrees | What it allows |
+|-|-|
+| 5e-13 | A longitude this far past a cylinder's or a cone's cut is drawn on the cut |
+| 0.000001 | A fit counts a valid place this far beyond a latitude limit as on the limit |
+| 5.0001 | A layer whose widest gap is this wide is still worldwide |
+| 0.0001 | A gap that's this much narrower than the widest ties with it |
+
 ## Speed
 The loops are vectorized, use the package's own polynomials (src/trig.stet), and share a long list
 among the cores. These are nanoseconds for each of 10 million places, across the nine kinds of
