@@ -45,7 +45,6 @@ proof fn nans_are_nowhere(view: View, x: F64, y: F64) {
   claim view.pixel_for(x, y).0.is_nan() and view.pixel_for(x, y).1.is_nan()
   claim not view.across().shows(x)
 
-  prove not view.across().shows(x) and not view.down().shows(-y)
   prove view.across().pixel_of(x).is_nan() and view.down().pixel_of(-y).is_nan()
 }
 
@@ -74,8 +73,6 @@ internal proof fn an_answer_is_in_the_image(view: View, latitude: F64, longitude
   }
 
   if view.is_on_screen(position.0, position.1) {
-    edges_span_the_square(view.projection.grid)
-    axes_follow_the_rule(view, position.0, position.1)
     a_shown_offset_is_in_the_image(view.across(), position.0)
     a_shown_offset_is_in_the_image(view.down(), -position.1)
   }

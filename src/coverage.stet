@@ -282,7 +282,7 @@ fn Coverage.gaps(self) -> List<Gap> {
   var previous = last.high - 360.0, gaps = List<Gap>()
   for k, strip in @strips {
     invariant -540.0 <= previous <= 180.0
-    invariant @ends_by(k, previous)
+    invariant @ends_by(k, previous)  // So no place is between it and the next span.
 
     if strip.is_empty() { continue }
     proof a_gap_lies_between_spans(self, k, previous)

@@ -43,7 +43,6 @@ pub fn View.sharpened(self) -> View {
 fn View.is_moved_sharply(self, x: F64, y: F64) -> Bool {
   claim if @is_sharp() and x == x.floor() and y == y.floor() { result }
 
-  proof a_sharp_view_has_sharp_starts(self)
   @across().start_if_sharp() is not none
     and @down().start_if_sharp() is not none
     and x == x.floor()
