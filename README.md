@@ -143,9 +143,10 @@ For `fit` it's `:bad_size`, `:bad_margin` (negative, or at least half the width 
 `:no_usable_place` or `:does_not_fit` even at zoom 0. For a drag or a zoom it's `:not_finite`.
 
 The screen includes its left and top edges, and its right or bottom edge only where that's the square's
-too. A place within a micrometer of an edge or a margin may count as on either side of it. **An on-screen
-place's pixel, rounded down, is in your image:** x is at least 0 and less than the width, and y likewise.
-Only a place on the square's right or bottom edge can be at exactly the width or the height.
+too. A place within a micrometer of an edge or a margin may count as on either side of it.
+
+**An on-screen place's pixel, rounded down, is in your image, unless the place is on the square's right
+or bottom edge.** There it can be at exactly the width or the height.
 
 **Places on both sides of the map's cut get a wide view.** On Web Mercator, longitudes 179 and -179
 are at opposite ends of the map, so their fit shows the whole world's width. Another central meridian

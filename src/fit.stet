@@ -201,7 +201,7 @@ spec fn Projection.allows(self, extent: Bounds, has_place: Bool) -> Bool {
     and (has_place or nowhere.holds(extent))
 }
 
-// It holds those of the first `count` places that a fit counts.
+// It's an allowed extent, and holds those of the first `count` places that a fit counts.
 spec fn Projection.is_extent_of(
   self,
   latitudes: [F64],

@@ -130,6 +130,7 @@ inline fn Projection.east_of(self, kind: Kind, longitude: F64) -> F64 {
   (east + turn).clamp(-180.0, 180.0)
 }
 
+// The law about the cut, in proved.stet, can't see `east_of` or a map's kind.
 internal proof fn equally_far_east_is_drawn_alike(map: Projection, latitude: F64, a: F64, b: F64) {
   claim map.kind().is_polar() == (map.surface is :polar(_, _))
   claim if identical(map.east_of(map.kind(), a), map.east_of(map.kind(), b)) {
