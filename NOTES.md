@@ -1,8 +1,5 @@
 # Notes
 
-## Open questions
-None.
-
 ## Rules that must always hold
 1. My results line up with my list: item i of every result is about point i, whatever the other
    points are. An `_into` call gives the same results, whatever my lists held before.
@@ -11,7 +8,8 @@ None.
 3. A place lands where the textbook formula puts it, and the stretch that I'm told is the stretch
    that the map really has there. A position is never moved by more than rounding to fit the map.
 4. Converting a usable place to the map and back moves it by no more than a micrometer, which is the
-   spec's "stated distance".
+   spec's "stated distance". By way of its pixel, on screen or off, it comes back as usable, within
+   ten micrometers.
 5. Every usable place is in exactly one tile at each zoom level, and zooming in never takes it out of
    the tile that it was in.
 6. The recommended projection can show all of my places, and no other on offer stretches them less.
@@ -21,45 +19,45 @@ None.
    so the tiles that I store by number stay the right ones.
 8. A layer with no gap wider than 5.0001 degrees between its valid places' longitudes is centered on
    Greenwich, whatever its order or length, and whether its longitudes run from -180 or from 0.
-9. If a place is on screen, its tile at that zoom is among the view's tiles, however the numbers round.
-10. A fitted view has every usable place on screen, however the numbers round.
-11. A usable place converts to its pixel and back as usable, within ten micrometers, on screen or off.
-12. Every tile of a sharpened or fitted view has its corner on exactly a whole pixel.
-13. Sharpening moves places and tiles together, by at most half a pixel each way, to a micrometer.
-14. Sharpening a sharpened or fitted view changes nothing.
-15. An on-screen place's pixel, rounded down, is in my image, unless it's on the square's right or
-    bottom edge.
-16. Dragging a sharp view by whole pixels leaves it sharp, unless it stops at the square's edge.
-17. A fit never loses a place to sharpening, even if that costs a zoom level or the fit.
+9. If a place is on screen, its tile at that zoom is among the view's tiles, however the numbers
+   round. Its pixel, rounded down, is in my image, unless it's on the square's right or bottom edge.
+10. A fitted view has every usable place on screen, however the numbers round. It never loses one to
+    sharpening, even if that costs a zoom level or the fit.
+11. A sharpened or fitted view is sharp: every tile has its corner on exactly a whole pixel, and
+    sharpening it again changes nothing. Dragging it by whole pixels leaves it sharp, unless it stops
+    at the square's edge.
+12. Sharpening moves places and tiles together, by at most half a pixel each way, to a micrometer.
 
 ## Other rules
-- A cone has more freedom than a cylinder or a polar map, so it's nearly always recommended, unless the
-  places are balanced about the equator or go beyond its usable area. A tie goes to the cylinder, then
-  the polar map, then the cone.
-- A recommendation leaves out invalid places. The cut along the map's edge doesn't count as stretch.
-- A layer whose places are all on 180 is centered on -180, however they're written.
-- A list with both poles, or a pole and a place over 60 degrees past the equator, gets the plain
-  equirectangular map, and its worst stretch is infinite.
-- A cone whose standard parallels mirror each other is returned as the cylinder that it is. So a
-  ranking has no cones if the southernmost and northernmost places mirror each other.
+### Projections and tiles
 - A standard parallel has to be in the usable area, and only a polar map's can be beyond ±85.0511.
 - The equator crosses the central meridian at (0, 0), except on a polar map, which has its pole there.
-- A place outside the usable area has no tile, so one at 89 north has none on Web Mercator.
+- A position within 1e-10 degrees of the map's edge converts back to a place on the edge.
+- A place on a map's cut may be drawn on either edge, according to how its longitude is written, so
+  that outlines don't jump. Each way of writing it is a point of its own, with one tile: on a map
+  centered on Greenwich, 180 is on the east edge and -180 on the west. On any other map, both edges
+  convert back to the same longitude, so a position on one edge, or within rounding of it, may be
+  drawn on the other when it's projected again.
 - Some tiles hold none of the usable area, and a position in one still gets its number.
 - Web Mercator's square is exactly EPSG:3857's, so another program's position on its edge has a tile.
   One that's beyond a square by however little has none, even if it converts back to a place.
 - A position on the line between two tiles belongs to the one on the right, or the one below.
-- A position within 1e-10 degrees of the map's edge converts back to a place on the edge.
-- A place on a map's cut may be drawn on either edge, according to how its longitude is written, so
-  that outlines don't jump. Each way of writing it is a point of its own, with one tile: on a map
-  centered on Greenwich, 180 is on the east edge and -180 on the west.
-- Unless a map is centered on Greenwich, both edges of its cut convert back to the same longitude, so
-  a position on one edge, or within rounding of it, may be drawn on the other when it's projected again.
+
+### Recommendations
+- A cone has more freedom than a cylinder or a polar map, so it's nearly always recommended, unless the
+  places are balanced about the equator or go beyond its usable area. A tie goes to the cylinder, then
+  the polar map, then the cone.
+- A ranking has no cones if the southernmost and northernmost places mirror each other.
+- A recommendation leaves out invalid places. The cut along the map's edge doesn't count as stretch.
+- A layer whose places are all on 180 is centered on -180, however they're written.
+- A list with both poles, or a pole and a place over 60 degrees past the equator, gets the plain
+  equirectangular map, and its worst stretch is infinite.
+
+### Views
 - Whether a place is on screen goes by its position, as its tile does, and not by its pixel. So one
   that's off screen by less than a micrometer may have a pixel in the image.
-- A finite pixel is never invalid. One so far off that its position overflows a float is outside.
-- A new view's size is checked before its center, and a center that isn't finite is a bad center.
-- A view's zoom is a `Zoom`, as a tile's is, so one beyond 0 to 30 is a panic and not an error.
+- A pixel that's so far off that its position overflows a float is outside.
+- A center that isn't finite is a bad center.
 - A view can be zoomed about a pixel that's off screen, and centered where the square has no map.
 - A view that has exactly a sharpened view's settings is just as sharp, however it was made. So I can
   save one and make it again with `View.new`.
