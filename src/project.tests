@@ -26,7 +26,7 @@ fn Projection.projects_plainly(self, points: samples.Points) -> Bool {
 }
 
 test "positions and stretches are exactly the plain version's" (seed: u32) {
-  for projection in samples.projections() + samples.random_projections(seed) {
+  for projection in samples.many_projections(seed) {
     expect projection.projects_plainly(samples.assorted(projection, seed))
   }
 }

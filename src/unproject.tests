@@ -55,7 +55,7 @@ fn Projection.unprojects_plainly(self, xs: [F64], ys: [F64]) -> Bool {
 }
 
 test "places are exactly the plain version's, from on the map and off it" (seed: u32) {
-  for projection in samples.projections() + samples.random_projections(seed) {
+  for projection in samples.many_projections(seed) {
     (xs, ys) = samples.assorted_positions(projection, seed)
     expect projection.unprojects_plainly(xs, ys)
   }

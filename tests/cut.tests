@@ -16,7 +16,7 @@ test "an outline that was clipped a hair past 180 is fitted as if it ended there
 }
 
 test "a place a hair past a cone's cut stays on its own edge" {
-  albers = Projection.conic(:areas, 29.5, 45.5, -96.0)
+  albers = samples.us_albers()
   positions = albers.project([40.0; 4], [84.0, 84.0000000000001, 84.000000001, -276.0])
   for i, sign in [1.0, 1.0, -1.0, -1.0] {
     expect rounded((positions.xs[i], positions.ys[i])) == (sign * 7_615_896.57, 14_848_461.89)
@@ -30,7 +30,7 @@ fn is_drawn_near(map: Projection, latitude: F64, longitudes: [F64; 2], meters: F
 
 test "every map draws a place at its cut's near edge up to 5e-13 degrees past it" (seed: u32) {
   var rng = random.new(seed)
-  for map in samples.projections() + samples.random_projections(seed) {
+  for map in samples.many_projections(seed) {
     for latitude in [map.south_limit, between(edit rng, -60.0, 60.0), map.north_limit] {
       for sign in [1.0, -1.0] {
         // Adding and subtracting the central meridian rounds by less than 1e-13.

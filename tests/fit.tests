@@ -138,7 +138,7 @@ test "a fit uses the screen's right edge only where that's the square's" {
 
 test "on a cone, a fit goes by positions and not by latitudes" {
   places = [(47.6, -122.3), (25.8, -80.2), new_york, (49.0, -96.0)]
-  (albers, points) = (Projection.conic(:areas, 29.5, 45.5, -96.0), screens.points_of(places))
+  (albers, points) = (samples.us_albers(), screens.points_of(places))
   view = View.fit(albers, points.latitudes, points.longitudes, 1280, 720, 16)
   expect view.zoom == 5 and rounded(view.center) == (-68_349.13, 4_100_948.04)
   expect places.map(place => spot(view, place).0)
@@ -151,7 +151,7 @@ test "on a cone, a fit goes by positions and not by latitudes" {
 
 test "the margin is measured before the view is sharpened" {
   places = [(47.6, -122.3), (25.8, -80.2), new_york, (49.0, -96.0)]
-  (albers, points) = (Projection.conic(:areas, 29.5, 45.5, -96.0), screens.points_of(places))
+  (albers, points) = (samples.us_albers(), screens.points_of(places))
   view = View.fit(albers, points.latitudes, points.longitudes, 919, 720, 16)
   expect view.zoom == 5 and rounded(view.center) == (-70_485.04, 4_100_948.04)
   expect spot(view, places[0]).0 == (16.64, 58.44) and spot(view, new_york).0 == (903.09, 253.02)
@@ -179,7 +179,7 @@ test "a place just beyond one limit is fitted with the others" {
   expect view.zoom == 2 and rounded(view.center) == (0.0, 13_384_429.40)
   expect spot(view, london) == ((399.64, 470.51), true)
 
-  albers = Projection.conic(:areas, 29.5, 45.5, -96.0)
+  albers = samples.us_albers()
   on_cone = View.fit(albers, [-60.0000005, 40.0], [-96.0, -96.0], 800, 600)
   expect on_cone.zoom == 3 and rounded(on_cone.center) == (0.0, 102_523.70)
 }
@@ -243,7 +243,7 @@ fn expect_plain_fit(map: Projection, points: Points, edit rng: random.Rng) {
 
 test "a fit is centered, has every usable place on screen, and couldn't be deeper" (seed: u32) {
   var rng = random.new(seed)
-  for k, map in samples.projections() + samples.random_projections(seed) {
+  for k, map in samples.many_projections(seed) {
     expect_plain_fit(map, samples.layer(Int(seed) + k, 1 + rng.below(80)), edit rng)
     expect_plain_fit(map, samples.assorted(map, seed), edit rng)
   }
@@ -251,7 +251,7 @@ test "a fit is centered, has every usable place on screen, and couldn't be deepe
 
 test "every map's fit counts a valid place up to a millionth of a degree past a limit" (seed: u32) {
   var rng = random.new(seed)
-  for map in samples.projections() + samples.random_projections(seed) {
+  for map in samples.many_projections(seed) {
     (limit, outward) = if rng.chance(0.5) {
       (map.north_limit, 1.0)
     } else {

@@ -60,7 +60,7 @@ test "other moves keep their fractions" {
 
 test "a drag moves the map by that much, to a micrometer" (seed: u32) {
   var rng = random.new(seed)
-  for map in samples.projections() + samples.random_projections(seed) {
+  for map in samples.many_projections(seed) {
     view = screens.random_view(map, edit rng)
     (right, down) = (samples.between(edit rng, -200.0, 200.0), samples.between(edit rng, -9.0, 9.0))
     after = view.dragged(right, down)
@@ -72,7 +72,7 @@ test "a drag moves the map by that much, to a micrometer" (seed: u32) {
 
 test "a zoom keeps the position under its pixel, to a micrometer" (seed: u32, zoom: Zoom) {
   var rng = random.new(seed)
-  for map in samples.projections() + samples.random_projections(seed) {
+  for map in samples.many_projections(seed) {
     view = screens.random_view(map, edit rng)
     (right, down) = (F64(rng.below(1600) - 800) / 4.0, F64(rng.below(100) - 50) / 4.0)
     pixel = (F64(view.width) / 2.0 + right, F64(view.height) / 2.0 + down)

@@ -42,7 +42,7 @@ test "the screen has its right and bottom edges where they're the square's" {
 
 test "pixels, and what's on screen, are the plain version's to a micrometer" (seed: u32) {
   var rng = random.new(seed)
-  for map in samples.projections() + samples.random_projections(seed) {
+  for map in samples.many_projections(seed) {
     view = screens.random_view(map, edit rng)
     points = screens.places_around(view, seed)
     positions = map.project(points.latitudes, points.longitudes)
@@ -96,7 +96,7 @@ fn comes_back(view: View, points: samples.Points) -> Bool {
 
 test "to a pixel and back moves a place by at most ten micrometers" (seed: u32) {
   var rng = random.new(seed)
-  for map in samples.projections() + samples.random_projections(seed) {
+  for map in samples.many_projections(seed) {
     view = screens.random_view(map, edit rng)
     expect comes_back(view, screens.places_around(view, seed))
   }
@@ -127,7 +127,7 @@ test "an on-screen place's pixel is in the image, unless it's on the square's fa
   seed: u32,
 ) {
   var rng = random.new(seed)
-  for map in samples.projections() + samples.random_projections(seed) {
+  for map in samples.many_projections(seed) {
     places = samples.usable_places(map, seed, 20)
     corner = map.project(places.latitudes, places.longitudes).get(rng.below(places.latitudes.size))
     view = cornered(map, corner else panic("the place is usable"), edit rng)

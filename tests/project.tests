@@ -84,7 +84,7 @@ fn matches_snyder(projection: Projection, expected: (F64, F64)) -> Bool {
 
 test "the cones give the answers of Snyder's worked examples" {
   expect matches_snyder(Projection.conic(:angles, 33.0, 45.0, -96.0), (0.2966785, 0.2462112))
-  expect matches_snyder(Projection.conic(:areas, 29.5, 45.5, -96.0), (0.2952720, 0.2416774))
+  expect matches_snyder(samples.us_albers(), (0.2952720, 0.2416774))
   expect matches_snyder(Projection.conic(:distances, 29.5, 45.5, -96.0), (0.2952057, 0.2424021))
 }
 

@@ -14,6 +14,9 @@ pub fn between(edit rng: random.Rng, low: F64, high: F64) -> F64 {
   low + (high - low) * rng.float()
 }
 
+// The usual map of the United States.
+pub fn us_albers() -> Projection { Projection.conic(:areas, 29.5, 45.5, -96.0) }
+
 // One ordinary projection of each kind.
 pub fn nine_kinds() -> List<Projection> {
   Preserves.all.flat_map(preserves => [
@@ -64,6 +67,9 @@ pub fn random_projections(seed: Int) -> List<Projection> {
 
   all
 }
+
+// The fixed projections and the random ones, for a rule that has to hold on every map.
+pub fn many_projections(seed: Int) -> List<Projection> { projections() + random_projections(seed) }
 
 // Every cone that can be made from parallels at a limit, at the equator or a hair apart.
 pub fn extreme_cones() -> List<Projection> {

@@ -64,7 +64,7 @@ test "the tiles are those that a search around the center finds, in its order" (
 
 test "a place that's on screen is in one of the view's tiles" (seed: u32) {
   var rng = random.new(seed)
-  for map in samples.projections() + samples.random_projections(seed) {
+  for map in samples.many_projections(seed) {
     view = screens.random_view(map, edit rng)
     points = screens.places_around(view, seed)
     positions = map.project(points.latitudes, points.longitudes)

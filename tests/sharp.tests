@@ -74,7 +74,7 @@ test "a sharp view still stops exactly at the square's edge" {
 
 fn random_views(seed: Int) -> List<View> {
   var rng = random.new(seed)
-  maps = samples.projections() + samples.random_projections(seed)
+  maps = samples.many_projections(seed)
   maps.map(map => screens.random_view(map, edit rng))
 }
 
@@ -155,7 +155,7 @@ test "whole drags and zooms move a sharp view's tiles by exactly whole pixels" (
 
 // The slack in the claim about half a pixel is a micrometer on a square of this size.
 test "no map's square is over 200,000 km wide" (seed: u32) {
-  for map in samples.projections() + samples.extreme_cones() + samples.random_projections(seed) {
+  for map in samples.many_projections(seed) + samples.extreme_cones() {
     expect 2.0 * screens.half_side(map) <= 2e8
   }
 }

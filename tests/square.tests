@@ -30,7 +30,7 @@ test "the north polar equidistant map keeps its square and its tile numbers" {
 }
 
 test "the Albers map of the United States keeps its square and its tile numbers" {
-  map = Projection.conic(:areas, 29.5, 45.5, -96.0)
+  map = samples.us_albers()
   expect_edges_at(map, 17_497_378.302355, tolerance: 1e-6)
   expect tile_at_zoom_20(map, 40.7, -74.0) == "20/578955/387714"
 }

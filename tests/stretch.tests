@@ -16,7 +16,7 @@ fn measured_scale(projection: Projection, a: (F64, F64), b: (F64, F64)) -> F64 {
 test "the stretch is what a ruler finds on the map" (seed: u32) {
   var rng = random.new(seed)
   step = 1e-4
-  for projection in samples.projections() + samples.random_projections(seed) {
+  for projection in samples.many_projections(seed) {
     for _ in 0..10 {
       latitude =
         samples.between(edit rng, projection.south_limit + 0.1, projection.north_limit - 0.1)
@@ -34,7 +34,7 @@ test "the stretch is what a ruler finds on the map" (seed: u32) {
 }
 
 test "there's no stretch along a standard parallel" (seed: u32) {
-  for projection in samples.projections() + samples.random_projections(seed) {
+  for projection in samples.many_projections(seed) {
     parallels = match projection.surface {
       :cylindrical(parallel) => [parallel, -parallel]
       :conic(south, north) => [south, north]

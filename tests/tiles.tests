@@ -83,7 +83,7 @@ test "every usable place is in exactly one tile, inside its tile of the level ab
   seed: u32,
   zoom: Zoom,
 ) {
-  for projection in samples.projections() + samples.random_projections(seed) {
+  for projection in samples.many_projections(seed) {
     points = samples.usable_places(projection, seed, 20)
     positions = projection.project(points.latitudes, points.longitudes)
     tiles = projection.tiles_at(positions.xs, positions.ys, zoom)

@@ -14,7 +14,7 @@ fn comes_back(projection: Projection, points: samples.Points) -> Bool {
 
 test "there and back moves a place by at most a micrometer" (seed: u32) {
   expect mapcoords.round_trip_tolerance == 1e-6
-  for projection in samples.projections() + samples.random_projections(seed) {
+  for projection in samples.many_projections(seed) {
     expect comes_back(projection, samples.usable_places(projection, seed, 100))
   }
 }
@@ -28,7 +28,7 @@ test "the round trip holds on the most extreme cones" {
 // If a position off the map were accepted, its place would be drawn somewhere else.
 test "a position that's accepted is where its place is drawn" (seed: u32) {
   var rng = random.new(seed)
-  for projection in samples.projections() + samples.random_projections(seed) {
+  for projection in samples.many_projections(seed) {
     reach = (10.0).pow(samples.between(edit rng, 6.0, 9.0))
     xs = List.filled_by(100, _ => samples.between(edit rng, -reach, reach))
     ys = List.filled_by(100, _ => samples.between(edit rng, -reach, reach))
@@ -105,7 +105,7 @@ test "a huge position is outside, and one that isn't finite is invalid" {
     -F64.infinity(),
     F64.nan(),
   ]
-  for projection in samples.projections() + samples.random_projections(1) {
+  for projection in samples.many_projections(1) {
     for x in odd {
       // Each is converted alone as well, so that no other point has flagged its block.
       places = projection.unproject(List.filled(odd.size, x), odd)
