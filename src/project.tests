@@ -1,4 +1,5 @@
 // The vector code has to give exactly the answers of the plain version in mapcoords.tests.
+import /tests/helpers { are_identical }
 import /tests/samples
 
 fn Projection.projects_plainly(self, points: samples.Points) -> Bool {
@@ -14,11 +15,11 @@ fn Projection.projects_plainly(self, points: samples.Points) -> Bool {
 
     positions.flags[i] == flag
       and stretches.flags[i] == flag
-      and samples.are_identical(
+      and are_identical(
         (positions.xs[i], positions.ys[i]),
         @plain_position(latitude, points.longitudes[i]),
       )
-      and samples.are_identical(
+      and are_identical(
         (stretches.north_south[i], stretches.east_west[i]),
         (stretch.north_south, stretch.east_west),
       )

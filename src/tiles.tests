@@ -1,6 +1,7 @@
 // The vector code has to give exactly the answers of this version, which searches a tile's edges.
 import sim
 import tasks
+import /tests/helpers { half_side }
 import /tests/samples
 
 // Returns the last column whose left edge isn't beyond the offset.
@@ -16,7 +17,7 @@ fn Projection.plain_column(self, offset: F64, zoom: Zoom) -> u32 {
 
 fn Projection.tiles_plainly(self, xs: [F64], ys: [F64], zoom: Zoom) -> Bool {
   tiles = @tiles_at(xs, ys, zoom)
-  edge = @bounds(Tile { zoom: 0, column: 0, row: 0 }).right
+  edge = half_side(self)
   every i, x in xs {
     (tiles.columns[i], tiles.rows[i])
       == if x.abs() <= edge and ys[i].abs() <= edge {

@@ -1,5 +1,6 @@
 // The vector code has to give exactly the answers of this version, which takes one position at a
 // time.
+import /tests/helpers { are_identical }
 import /tests/samples
 
 fn Projection.plain_latitude(self, x: F64, y: F64) -> F64 {
@@ -49,8 +50,7 @@ fn Projection.unprojects_plainly(self, xs: [F64], ys: [F64]) -> Bool {
   places = @unproject(xs, ys)
   every i, x in xs {
     (flag, place) = @plain_place(x, ys[i])
-    places.flags[i] == flag
-      and samples.are_identical((places.latitudes[i], places.longitudes[i]), place)
+    places.flags[i] == flag and are_identical((places.latitudes[i], places.longitudes[i]), place)
   }
 }
 

@@ -1,8 +1,8 @@
 // Places on a map's cut, opposite its central meridian, and just past it.
 import mapcoords { Projection, View }
 import random
+import ./helpers { rounded }
 import ./samples { between }
-import ./screens { rounded }
 
 fn fiji(west: F64, east: F64) -> View {
   View.fit(Projection.web_mercator(), [-18.0, -16.0], [west, east], 800, 600, 20)

@@ -1,13 +1,14 @@
 import mapcoords { Projection, View, Zoom }
 import random
+import ./helpers { are_identical, rounded }
 import ./samples { Points }
-import ./screens { is_sharp, london, madrid, new_york, rounded, spot, tile_names }
+import ./screens { is_sharp, london, madrid, new_york, spot, tile_names }
 import ./textbook
 
 const cities = [london, (89.0, 0.0), madrid, (91.0, 0.0)]
 
 fn fit(places: [(F64, F64)], width: Int, height: Int, margin: Int = 0) -> View {
-  points = screens.points_of(places)
+  points = samples.points_of(places)
   View.fit(Projection.web_mercator(), points.latitudes, points.longitudes, width, height, margin)
 }
 
@@ -138,7 +139,7 @@ test "a fit uses the screen's right edge only where that's the square's" {
 
 test "on a cone, a fit goes by positions and not by latitudes" {
   places = [(47.6, -122.3), (25.8, -80.2), new_york, (49.0, -96.0)]
-  (albers, points) = (samples.us_albers(), screens.points_of(places))
+  (albers, points) = (samples.us_albers(), samples.points_of(places))
   view = View.fit(albers, points.latitudes, points.longitudes, 1280, 720, 16)
   expect view.zoom == 5 and rounded(view.center) == (-68_349.13, 4_100_948.04)
   expect places.map(place => spot(view, place).0)
@@ -151,7 +152,7 @@ test "on a cone, a fit goes by positions and not by latitudes" {
 
 test "the margin is measured before the view is sharpened" {
   places = [(47.6, -122.3), (25.8, -80.2), new_york, (49.0, -96.0)]
-  (albers, points) = (samples.us_albers(), screens.points_of(places))
+  (albers, points) = (samples.us_albers(), samples.points_of(places))
   view = View.fit(albers, points.latitudes, points.longitudes, 919, 720, 16)
   expect view.zoom == 5 and rounded(view.center) == (-70_485.04, 4_100_948.04)
   expect spot(view, places[0]).0 == (16.64, 58.44) and spot(view, new_york).0 == (903.09, 253.02)
@@ -226,7 +227,7 @@ fn expect_plain_fit(map: Projection, points: Points, edit rng: random.Rng) {
     view = View.fit(map, points.latitudes, points.longitudes, width, height, margin, deepest)
     expect (view.width, view.height) == (width, height) and view.zoom <= deepest
     expect is_sharp(view) and screens.is_sharpened_from(view, (x, y))
-    expect samples.are_identical(view.sharpened().center, view.center)
+    expect are_identical(view.sharpened().center, view.center)
     before = View.new(map, (x, y), view.zoom, width, height)
     expect least_clearance(before, usable) >= F64(margin) - screens.micrometer(view)
     expect view.pixels_of(latitudes, points.longitudes).on_screen
@@ -277,12 +278,12 @@ test "a fit has both places on screen when they only just fit" (seed: u32) {
     map = Projection.cylindrical(:angles, samples.between(edit rng, 0.0, 85.0))
     west = samples.between(edit rng, -180.0, 0.0)
     east = west + 180.0 / F64(1 << rng.below(30))
-    expect_plain_fit(map, screens.points_of([(10.0, west), (10.0, east)]), edit rng)
+    expect_plain_fit(map, samples.points_of([(10.0, west), (10.0, east)]), edit rng)
   }
 }
 
 test "a long list's outermost place counts wherever it is" {
-  var points = screens.points_of(List.filled(40_001, london))
+  var points = samples.points_of(List.filled(40_001, london))
   at = each(0, 1023, 1024, 20_479, 20_480, 40_000)
   (points.latitudes[at], points.longitudes[at]) = madrid
   view = View.fit(Projection.web_mercator(), points.latitudes, points.longitudes, 800, 600)
@@ -290,7 +291,7 @@ test "a long list's outermost place counts wherever it is" {
 }
 
 test "a long list's place that's just beyond a limit counts wherever it is" {
-  var points = screens.points_of(List.filled(40_001, london))
+  var points = samples.points_of(List.filled(40_001, london))
   at = each(0, 1023, 1024, 20_479, 20_480, 40_000)
   (points.latitudes[at], points.longitudes[at]) = (-85.051129, 20.0)
   view = View.fit(Projection.web_mercator(), points.latitudes, points.longitudes, 800, 600)
@@ -299,5 +300,5 @@ test "a long list's place that's just beyond a limit counts wherever it is" {
 
 test "the order of 0 and -0 doesn't change a fit" {
   zeros = [(0.0, -0.0), (-0.0, 0.0)]
-  expect samples.are_identical(fit(zeros, 9, 9).center, fit(zeros.reversed(), 9, 9).center)
+  expect are_identical(fit(zeros, 9, 9).center, fit(zeros.reversed(), 9, 9).center)
 }

@@ -1,6 +1,7 @@
 // Each `_into` call has to give exactly the answers of the call that returns new lists, at any
 // length and whatever its lists held before.
 import mapcoords { Flag, Projection, View }
+import ./helpers { are_identical }
 import ./samples { Points }
 
 // Two lists of numbers and one of flags, which is what each conversion fills.
@@ -18,7 +19,7 @@ fn leftovers(size: Size) -> Answers {
 
 fn Answers.are(self, first: [F64], second: [F64], flags: [Flag]) -> Bool {
   @flags == flags and every i in 0..flags.size {
-    samples.are_identical((@first[i], @second[i]), (first[i], second[i]))
+    are_identical((@first[i], @second[i]), (first[i], second[i]))
   }
 }
 

@@ -1,6 +1,7 @@
 // Which meridian a ranking's maps are centered on.
 import mapcoords { rank_projections, recommend }
 import random
+import ./helpers { best_for }
 import ./samples { Points, between }
 
 // The recommendation and the whole ranking are on exactly this meridian, and -0 won't do for 0.
@@ -22,7 +23,7 @@ fn on_three_parallels(longitudes: [F64]) -> Points {
 
 // Places on those three parallels get the same cone, whatever their longitudes are.
 fn expect_albers_on(points: Points, meridian: F64) {
-  best = recommend(points.latitudes, points.longitudes) else panic("there are valid places")
+  best = best_for(points.latitudes, points.longitudes)
   expect "{best.projection}"
     == "Albers equal-area conic, true at -32.78 and 60.4, centered on {meridian.round_to(2)}"
   expect best.worst_stretch.to_fixed(4) == "1.3745"
@@ -143,7 +144,7 @@ fn in_single_precision(longitudes: [F64]) -> List<F64> { longitudes.map(each => 
 
 fn center_of(longitudes: [F64]) -> F64 {
   points = on_three_parallels(longitudes)
-  best = recommend(points.latitudes, points.longitudes) else panic("there are valid places")
+  best = best_for(points.latitudes, points.longitudes)
   expect is_centered_on(points, best.projection.central_meridian)
   best.projection.central_meridian
 }

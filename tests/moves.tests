@@ -1,8 +1,9 @@
 // Dragging and zooming a view.
 import mapcoords { View, Zoom }
 import random
+import ./helpers { half_side, rounded }
 import ./samples
-import ./screens { centered, europe, london, madrid, rounded, spot, tile_names }
+import ./screens { centered, europe, london, madrid, spot, tile_names }
 
 test "a drag moves the places and the tiles" {
   view = europe().dragged(100.0, -50.0)
@@ -26,7 +27,7 @@ test "the center stops at the square's nearest position" {
   expect rounded(view.center) == (-20_037_508.34, 0.0)
   expect tile_names(view) == ["0/0/0 at (400, 172)"]
 
-  (edge, huge) = (screens.half_side(world.projection), F64.max_value())
+  (edge, huge) = (half_side(world.projection), F64.max_value())
   expect world.dragged(-64.0, -1000.0).center == (edge / 2.0, -edge)
   expect world.dragged(huge, huge).center == (-edge, edge)
   expect world.zoomed(1, 528.0, 0.0).center == (edge / 2.0, edge)
@@ -47,7 +48,7 @@ test "numbers that aren't finite are refused" {
 }
 
 fn has_stopped(view: View) -> Bool {
-  max(view.center.0.abs(), view.center.1.abs()) == screens.half_side(view.projection)
+  max(view.center.0.abs(), view.center.1.abs()) == half_side(view.projection)
 }
 
 test "other moves keep their fractions" {

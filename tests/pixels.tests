@@ -1,11 +1,12 @@
 import mapcoords { Flag, Projection, View }
 import random
+import ./helpers { are_identical, half_side, rounded }
 import ./samples
 import ./screens { centered, europe, london, madrid, new_york, spot }
 import ./textbook
 
 test "places keep their order, a flagged one has no pixel, and one that's off screen keeps its" {
-  points = screens.points_of([london, (89.0, 0.0), madrid, (91.0, 0.0), new_york])
+  points = samples.points_of([london, (89.0, 0.0), madrid, (91.0, 0.0), new_york])
   pixels = europe().pixels_of(points.latitudes, points.longitudes)
   expect pixels.flags == [Flag.usable, :outside, :usable, :invalid, :usable]
   expect pixels.on_screen == [true, false, true, false, false]
@@ -26,7 +27,7 @@ test "the screen has its left edge, and not its right" {
 
 test "the screen has its top edge, and not its bottom" {
   web = Projection.web_mercator()
-  y = screens.half_side(web) / 2.0
+  y = half_side(web) / 2.0
   expect spot(View.new(web, (0.0, -y), 2, 512, 512), (0.0, 0.0)) == ((256.0, 0.0), true)
   expect spot(View.new(web, (0.0, y), 2, 512, 512), (0.0, 0.0)) == ((256.0, 512.0), false)
 }
@@ -62,12 +63,11 @@ test "pixels, and what's on screen, are the plain version's to a micrometer" (se
 
 test "pixels convert back to places, flagged as their positions would be" {
   expect europe().places_at([0.0], [0.0]).get(0) is some(corner)
-    and screens.rounded(corner, 6) == (54.610887, -19.493925)
+    and rounded(corner, 6) == (54.610887, -19.493925)
 
   places = centered(0, 800, 600).places_at([464.0, 100.0, F64.nan()], [300.0; 3])
   expect places.flags == [Flag.usable, :outside, :invalid]
-  expect places.get(0) is some(place)
-    and samples.are_identical(screens.rounded(place, 12), (0.0, 90.0))
+  expect places.get(0) is some(place) and are_identical(rounded(place, 12), (0.0, 90.0))
 }
 
 test "a huge pixel is outside, and one that isn't finite is invalid" {
@@ -105,7 +105,7 @@ test "to a pixel and back moves a place by at most ten micrometers" (seed: u32) 
 // There a pixel's last digit is worth the most, and could push a place on the map's edge off it.
 test "the round trip holds at zoom 0 on the largest screen, at the extreme settings" {
   for seed, map in samples.projections() + samples.extreme_cones() {
-    edge = screens.half_side(map)
+    edge = half_side(map)
     view = View.new(map, (-0.9 * edge, 0.7 * edge), 0, 16_384, 16_384)
     expect comes_back(view, samples.usable_places(map, seed, 20))
   }
@@ -135,7 +135,7 @@ test "an on-screen place's pixel is in the image, unless it's on the square's fa
     points.latitudes.extend(places.latitudes)
     points.longitudes.extend(places.longitudes)
     positions = map.project(points.latitudes, points.longitudes)
-    (pixels, edge) = (view.pixels_of(points.latitudes, points.longitudes), screens.half_side(map))
+    (pixels, edge) = (view.pixels_of(points.latitudes, points.longitudes), half_side(map))
     for i, is_on_screen in pixels.on_screen {
       if not is_on_screen { continue }
       (x, y) = (pixels.xs[i], pixels.ys[i])

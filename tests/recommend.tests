@@ -1,5 +1,6 @@
 import mapcoords { Pole, Preserves, Projection, Recommendation, rank_projections, recommend }
 import random
+import ./helpers { best_for }
 import ./samples { Points, between }
 
 // Measures every place, and returns none if one is outside.
@@ -73,7 +74,7 @@ test "no rival does better than the best candidate that preserves the same thing
   for _ in 0..10 {
     points = scattered(edit rng)
     ranking = rank_projections(points.latitudes, points.longitudes)
-    best = recommend(points.latitudes, points.longitudes) else panic("there are valid places")
+    best = best_for(points.latitudes, points.longitudes)
     for candidate in ranking {
       for rival in rivals(edit rng, candidate.projection) {
         worst = worst_stretch(rival, points) else continue
@@ -84,10 +85,6 @@ test "no rival does better than the best candidate that preserves the same thing
       }
     }
   }
-}
-
-fn best_for(latitudes: [F64], longitudes: [F64]) -> Recommendation {
-  recommend(latitudes, longitudes) else panic("there are valid places")
 }
 
 test "the tropics get a cylinder, the middle latitudes a cone, and Antarctica a polar map" {

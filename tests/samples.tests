@@ -10,6 +10,10 @@ pub fn Points.add(edit self, latitude: F64, longitude: F64) {
   @longitudes.push(longitude)
 }
 
+pub fn points_of(places: [(F64, F64)]) -> Points {
+  Points { latitudes: places.map(place => place.0), longitudes: places.map(place => place.1) }
+}
+
 pub fn between(edit rng: random.Rng, low: F64, high: F64) -> F64 {
   low + (high - low) * rng.float()
 }
@@ -204,11 +208,6 @@ pub fn assorted(projection: Projection, seed: Int) -> Points {
   }
 
   points
-}
-
-// Compares floats by their bits, so that NaN is equal to itself and 0 isn't equal to -0.
-pub fn are_identical(a: (F64, F64), b: (F64, F64)) -> Bool {
-  a.0.bits() == b.0.bits() and a.1.bits() == b.1.bits()
 }
 
 // The positions of assorted places, and then the same again, moved by a hair or far off the map.

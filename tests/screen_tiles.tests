@@ -1,6 +1,7 @@
 // The tiles that a view lists.
 import mapcoords { Projection, Tile, View }
 import random
+import ./helpers { half_side }
 import ./samples
 import ./screens { centered, tile_names }
 
@@ -79,7 +80,7 @@ test "a place that's on screen is in one of the view's tiles" (seed: u32) {
 
 test "a place whose pixel rounds to the screen's edge is on screen only if its tile is" {
   web = Projection.web_mercator()
-  x = screens.half_side(web) / 2.0
+  x = half_side(web) / 2.0
   place = (0.0, -1e-300)
   expect screens.spot(View.new(web, (x, 0.0), 2, 512, 512), place) == ((0.0, 256.0), false)
   expect screens.spot(View.new(web, (-x, 0.0), 2, 512, 512), place) == ((512.0, 256.0), true)

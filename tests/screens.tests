@@ -2,15 +2,12 @@
 // settings and the size of its zoom 0 tile.
 import mapcoords { Projection, Tile, View, Zoom }
 import random
+import ./helpers { half_side, rounded }
 import ./samples { Points }
 
 pub const london = (51.5074, -0.1278)
 pub const madrid = (40.4168, -3.7038)
 pub const new_york = (40.7, -74.0)
-
-pub fn points_of(places: [(F64, F64)]) -> Points {
-  Points { latitudes: places.map(place => place.0), longitudes: places.map(place => place.1) }
-}
 
 // The view that fits London and Madrid, before it's sharpened.
 pub fn europe() -> View {
@@ -21,17 +18,11 @@ pub fn centered(zoom: Zoom, width: Int, height: Int) -> View {
   View.new(Projection.web_mercator(), (0.0, 0.0), zoom, width, height)
 }
 
-pub fn rounded(pair: (F64, F64), places: Int = 2) -> (F64, F64) {
-  (pair.0.round_to(places), pair.1.round_to(places))
-}
-
 // Returns a usable place's pixel, to two decimal places, and whether it's on screen.
 pub fn spot(view: View, place: (F64, F64)) -> ((F64, F64), Bool) {
   pixels = view.pixels_of([place.0], [place.1])
   (rounded(pixels.get(0) else panic("the place is flagged")), pixels.on_screen[0])
 }
-
-pub fn half_side(map: Projection) -> F64 { map.bounds(Tile { zoom: 0, column: 0, row: 0 }).right }
 
 pub fn meters_per_pixel(view: View) -> F64 {
   2.0 * half_side(view.projection) / (256.0 * (2.0).powi(view.zoom))

@@ -1,8 +1,9 @@
 // Sharpening a view.
 import mapcoords { Projection, View }
 import random
+import ./helpers { are_identical, half_side, rounded }
 import ./samples
-import ./screens { centered, europe, is_sharp, london, rounded, spot, tile_names }
+import ./screens { centered, europe, is_sharp, london, spot, tile_names }
 
 test "a drag keeps its fractions until it's sharpened" {
   dragged = europe().sharpened().dragged(100.3, -50.8)
@@ -48,7 +49,7 @@ test "sharpening keeps the center in the square" {
 }
 
 test "a view that's already sharp keeps its center" {
-  expect samples.are_identical(centered(2, 512, 512).sharpened().center, (0.0, 0.0))
+  expect are_identical(centered(2, 512, 512).sharpened().center, (0.0, 0.0))
 }
 
 fn corner_of(view: View, name: Str) -> (F64, F64)? {
@@ -56,19 +57,17 @@ fn corner_of(view: View, name: Str) -> (F64, F64)? {
 }
 
 test "a fitted view stays sharp when it's moved by whole pixels" {
-  cities = screens.points_of([london, screens.madrid])
+  cities = samples.points_of([london, screens.madrid])
   fitted = View.fit(Projection.web_mercator(), cities.latitudes, cities.longitudes, 800, 600, 20)
   (dragged, zoomed) = (fitted.dragged(7.0, 0.0), fitted.zoomed(6, 100.0, 100.0))
   expect corner_of(dragged, "5/14/10") == (-61.0, -46.0)
   expect corner_of(zoomed, "6/29/20") == (20.0, -192.0)
-  for view in [dragged, zoomed] {
-    expect samples.are_identical(view.sharpened().center, view.center)
-  }
+  for view in [dragged, zoomed] { expect are_identical(view.sharpened().center, view.center) }
 }
 
 test "a sharp view still stops exactly at the square's edge" {
   view = centered(0, 801, 601).sharpened().dragged(1000.0, 0.0)
-  expect view.center.0 == -screens.half_side(view.projection)
+  expect view.center.0 == -half_side(view.projection)
   expect corner_of(view, "0/0/0") == (400.5, 173.0)
 }
 
@@ -83,7 +82,7 @@ test "sharpening finds the nearest sharp center, and then leaves it there" (seed
     view = before.sharpened()
     expect (view.zoom, view.width, view.height) == (before.zoom, before.width, before.height)
     expect is_sharp(view) and screens.is_sharpened_from(view, before.center)
-    expect samples.are_identical(view.sharpened().center, view.center)
+    expect are_identical(view.sharpened().center, view.center)
     expect View.new(view.projection, view.center, view.zoom, view.width, view.height).tiles()
       == view.tiles()
   }
@@ -118,7 +117,7 @@ fn origin_of(view: View) -> (F64, F64) {
 
 // The square's corner is at exactly this pixel, but for an axis that stopped at the square's edge.
 fn expect_origin(view: View, origin: (F64, F64)) {
-  (side, edge) = (F64(256 << view.zoom), screens.half_side(view.projection))
+  (side, edge) = (F64(256 << view.zoom), half_side(view.projection))
   var has_stopped = false
   for (expected, found, length, offset) in [
     (origin.0, origin_of(view).0, view.width, view.center.0),
@@ -133,7 +132,7 @@ fn expect_origin(view: View, origin: (F64, F64)) {
     }
   }
 
-  expect has_stopped or samples.are_identical(view.sharpened().center, view.center)
+  expect has_stopped or are_identical(view.sharpened().center, view.center)
 }
 
 fn whole_pixels(edit rng: random.Rng) -> F64 {
@@ -156,7 +155,7 @@ test "whole drags and zooms move a sharp view's tiles by exactly whole pixels" (
 // The slack in the claim about half a pixel is a micrometer on a square of this size.
 test "no map's square is over 200,000 km wide" (seed: u32) {
   for map in samples.many_projections(seed) + samples.extreme_cones() {
-    expect 2.0 * screens.half_side(map) <= 2e8
+    expect 2.0 * half_side(map) <= 2e8
   }
 }
 

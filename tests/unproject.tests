@@ -1,5 +1,6 @@
 import mapcoords { Flag, Preserves, Projection, Tile }
 import random
+import ./helpers { half_side }
 import ./samples
 import ./textbook
 
@@ -70,7 +71,7 @@ test "the slack at the map's edge is 1e-10 degrees" {
 // A square that overflows, or a logarithm of one, could give a latitude that looks right.
 test "a position beyond the top tile is outside, at every distance" {
   for projection in samples.projections() + samples.extreme_cones() {
-    var reach = 1.001 * projection.bounds(Tile { zoom: 0, column: 0, row: 0 }).right
+    var reach = 1.001 * half_side(projection)
     var xs = List<F64>(), ys = List<F64>()
     while reach.is_finite() {
       xs.extend([reach, 0.0, 0.0, -reach])

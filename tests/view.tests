@@ -1,11 +1,11 @@
 // Making a view.
 import mapcoords { Projection, View, ViewError }
+import ./helpers { half_side }
 import ./samples
-import ./screens
 
 test "a view has the settings that it was asked for, out to the square's corners" {
   for map in samples.nine_kinds() {
-    edge = screens.half_side(map)
+    edge = half_side(map)
     view = View.new(map, (edge, -edge), 30, 1, 16_384)
     expect (view.center, view.zoom, view.width, view.height) == ((edge, -edge), 30, 1, 16_384)
     expect "{view.projection}" == "{map}"
@@ -21,7 +21,7 @@ test "a bad size is refused, before a bad center" {
 test "a center that isn't in the square is refused" {
   expect View.new(Projection.web_mercator(), (21e6, 0.0), 0, 800, 600) fails :bad_center(_, _)
   for map in samples.nine_kinds() {
-    for beyond in [screens.half_side(map).nextafter(1e99), F64.infinity(), F64.nan()] {
+    for beyond in [half_side(map).nextafter(1e99), F64.infinity(), F64.nan()] {
       expect View.new(map, (beyond, 0.0), 0, 800, 600) fails :bad_center(_, _)
       expect View.new(map, (0.0, -beyond), 0, 800, 600) fails :bad_center(_, _)
     }
