@@ -51,7 +51,7 @@ test "a map is cut at a gap of 6 degrees, which an invalid place doesn't fill" {
   expect_albers_on(points, 147.0)
 }
 
-test "a layer with a gap of exactly 5 degrees is worldwide, and one with 5.25 isn't" {
+test "a gap of 5 degrees is within the worldwide limit of 5.0001, and one of 5.25 isn't" {
   expect_albers_on(on_three_parallels(degrees_with_a_gap() + [-35.25]), 147.375)
   expect_albers_on(on_three_parallels(degrees_with_a_gap() + [-35.0]), 0.0)
 }
@@ -59,6 +59,19 @@ test "a layer with a gap of exactly 5 degrees is worldwide, and one with 5.25 is
 test "two places that are close together aren't worldwide" {
   expect_albers_on(on_three_parallels([177.0, -179.0]), 179.0)
   expect_albers_on(on_three_parallels([-0.25, -0.125]), -0.1875)
+}
+
+test "a map of Fiji isn't cut at longitude 180" {
+  expect best_for([-18.0, -17.0], [177.0, -179.0]).projection.central_meridian == 179.0
+}
+
+test "a layer around the globe is cut at its one gap of 5.25 degrees, wherever that is" (
+  eighths: u16,
+) {
+  cut = F64(eighths % 2880) / 8.0 - 180.0
+  longitudes = List.filled_by(1420, i => (cut + 2.625 + F64(i) / 4.0).floor_mod(360.0))
+  center = best_for(List.filled(longitudes.size, 10.0), longitudes).projection.central_meridian
+  expect (center - cut).abs() == 180.0
 }
 
 // These layers' longitudes are whole numbers of ticks, so that no gap between them is rounded.

@@ -1,4 +1,4 @@
-// Dragging and zooming a view.
+// Dragging and zooming a view. sharp.tests has which moves leave it sharp.
 import mapcoords { View, Zoom }
 import random
 import ./helpers { half_side, rounded }
@@ -49,14 +49,6 @@ test "numbers that aren't finite are refused" {
 
 fn has_stopped(view: View) -> Bool {
   max(view.center.0.abs(), view.center.1.abs()) == half_side(view.projection)
-}
-
-test "other moves keep their fractions" {
-  sharp = europe().sharpened()
-  expect tile_names(sharp.dragged(7.0, 0.25))[0] == "5/14/10 at (-61, -45.75)"
-  expect tile_names(sharp.zoomed(6, 100.5, 100.0))[0] == "6/28/20 at (-236.5, -192)"
-  expect tile_names(sharp.zoomed(4, 101.0, 100.0))[0] == "4/6/4 at (-239.5, -229)"
-  expect tile_names(europe().dragged(7.0, 0.0))[0] == "5/14/10 at (-61.4, -46.48)"
 }
 
 test "a drag moves the map by that much, to a micrometer" (seed: u32) {

@@ -1,4 +1,4 @@
-import mapcoords { Flag, Preserves, Projection }
+import mapcoords { Preserves, Projection }
 import ./samples
 import ./textbook
 
@@ -13,7 +13,7 @@ fn is_within(meters: F64, a: (F64, F64), b: (F64, F64)) -> Bool {
 test "Web Mercator gives EPSG:3857's numbers" {
   web = Projection.web_mercator()
   edge = 20_037_508.342789244
-  expect position_of(web, 0.0, 0.0) == (0.0, 0.0)
+  expect position_of(web, 0.0, 0.0) == (0.0, 0.0) and position_of(web, 0.0, 360.0) == (0.0, 0.0)
   expect is_within(1e-7, position_of(web, mapcoords.max_latitude, 180.0), (edge, edge))
   expect is_within(1e-7, position_of(web, -mapcoords.max_latitude, -180.0), (-edge, -edge))
 
@@ -61,20 +61,6 @@ test "the usable area ends exactly at its limits" {
   }
 }
 
-test "project_into overwrites all that was there" {
-  var xs = [7.0; 2], ys = [F64.nan(); 2], flags = [Flag.invalid; 2]
-  Projection.web_mercator().project_into([0.0; 2], [0.0, 360.0], edit xs, edit ys, edit flags)
-  expect xs == [0.0; 2] and ys == [0.0; 2] and flags == [Flag.usable; 2]
-}
-
-test "bad settings are refused" {
-  bad = each(F64.nan(), F64.infinity(), 360.1, -360.1)
-  expect Projection.cylindrical(:angles, 0.0, bad) fails :bad_central_meridian(_)
-  expect Projection.cylindrical(:angles, bad) fails :bad_standard_parallel(_)
-  expect Projection.cylindrical(:distances, 90.0) fails :bad_standard_parallel(_)
-  expect Projection.cylindrical(:angles, 0.0, 270.0).central_meridian == -90.0
-}
-
 // Snyder's examples are on a sphere of radius 1, with the origin at 23 degrees north.
 fn matches_snyder(projection: Projection, expected: (F64, F64)) -> Bool {
   (x, y) = position_of(projection, 35.0, -75.0)
@@ -111,14 +97,4 @@ test "a cone that's nearly a cylinder, or nearly has one parallel, gives nearly 
   (tangent, close) =
     (Projection.conic(preserves, 40.0, 40.0), Projection.conic(preserves, 40.0, 40.0 + 1e-12))
   expect is_within(1e-6, position_of(close, 50.0, 170.0), position_of(tangent, 50.0, 170.0))
-}
-
-test "a standard parallel has to be in the usable area" {
-  expect Projection.conic(:areas, 30.0, 90.0) fails :bad_standard_parallel(_)
-  expect Projection.conic(:areas, F64.nan(), 30.0) fails :bad_standard_parallel(_)
-  expect Projection.conic(:areas, -70.0, 80.0) fails :bad_standard_parallel(_)
-  expect Projection.conic(:areas, 70.0, -80.0) fails :bad_standard_parallel(_)
-  expect Projection.stereographic(:north, -71.0) fails :bad_standard_parallel(_)
-  expect Projection.conic(:areas, 30.0, 40.0, 400.0) fails :bad_central_meridian(_)
-  expect Projection.polar(:areas, :north, 400.0) fails :bad_central_meridian(_)
 }

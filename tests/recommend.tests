@@ -1,4 +1,5 @@
-import mapcoords { Pole, Preserves, Projection, Recommendation, rank_projections, recommend }
+// Which maps are ranked, and how little they stretch. meridian.tests has where they're centered.
+import mapcoords { Pole, Preserves, Projection, rank_projections, recommend }
 import random
 import ./helpers { best_for }
 import ./samples { Points, between }
@@ -111,19 +112,6 @@ test "places on one or two parallels aren't stretched at all" {
   expect alone.worst_stretch.is_near(1.0, 1e-12) and alone.projection.surface is :cylindrical(_)
   expect best_for([each(-90.0, 0.0, 89.0, 90.0)], [2.0]).worst_stretch.is_near(1.0, 1e-12)
   expect best_for([60.0, 30.0, 60.0], [0.0; 3]).worst_stretch.is_near(1.0, 1e-12)
-}
-
-test "a map of Fiji isn't cut at longitude 180" {
-  expect best_for([-18.0, -17.0], [177.0, -179.0]).projection.central_meridian == 179.0
-}
-
-test "a layer around the globe is cut at its one gap of 5.25 degrees, wherever that is" (
-  eighths: u16,
-) {
-  cut = F64(eighths % 2880) / 8.0 - 180.0
-  longitudes = List.filled_by(1420, i => (cut + 2.625 + F64(i) / 4.0).floor_mod(360.0))
-  center = best_for(List.filled(longitudes.size, 10.0), longitudes).projection.central_meridian
-  expect (center - cut).abs() == 180.0
 }
 
 test "only the equirectangular map shows both poles" {

@@ -1,5 +1,5 @@
-// A projection is the one that was asked for, and says which one it is.
-import mapcoords { Pole, Preserves, Projection, Surface, recommend }
+// A projection is the one that was asked for, and says which one it is. Bad settings are refused.
+import mapcoords { Pole, Preserves, Projection, Surface }
 import ./helpers { best_for }
 
 test "an Arctic map that's true south of the equator doesn't read as an Antarctic one" {
@@ -34,4 +34,22 @@ test "different projections have different descriptions" {
       if "{a}" == "{b}" { expect settings(a) == settings(b) }
     }
   }
+}
+
+test "bad settings are refused" {
+  bad = each(F64.nan(), F64.infinity(), 360.1, -360.1)
+  expect Projection.cylindrical(:angles, 0.0, bad) fails :bad_central_meridian(_)
+  expect Projection.cylindrical(:angles, bad) fails :bad_standard_parallel(_)
+  expect Projection.cylindrical(:distances, 90.0) fails :bad_standard_parallel(_)
+  expect Projection.cylindrical(:angles, 0.0, 270.0).central_meridian == -90.0
+}
+
+test "a standard parallel has to be in the usable area" {
+  expect Projection.conic(:areas, 30.0, 90.0) fails :bad_standard_parallel(_)
+  expect Projection.conic(:areas, F64.nan(), 30.0) fails :bad_standard_parallel(_)
+  expect Projection.conic(:areas, -70.0, 80.0) fails :bad_standard_parallel(_)
+  expect Projection.conic(:areas, 70.0, -80.0) fails :bad_standard_parallel(_)
+  expect Projection.stereographic(:north, -71.0) fails :bad_standard_parallel(_)
+  expect Projection.conic(:areas, 30.0, 40.0, 400.0) fails :bad_central_meridian(_)
+  expect Projection.polar(:areas, :north, 400.0) fails :bad_central_meridian(_)
 }

@@ -1,4 +1,4 @@
-// Sharpening a view.
+// Sharpening a view, and which moves leave it sharp.
 import mapcoords { Projection, View }
 import random
 import ./helpers { are_identical, half_side, rounded }
@@ -52,25 +52,6 @@ test "a view that's already sharp keeps its center" {
   expect are_identical(centered(2, 512, 512).sharpened().center, (0.0, 0.0))
 }
 
-fn corner_of(view: View, name: Str) -> (F64, F64)? {
-  view.tiles().first_where(each => "{each.tile}" == name).map(each => (each.x, each.y))
-}
-
-test "a fitted view stays sharp when it's moved by whole pixels" {
-  cities = samples.points_of([london, screens.madrid])
-  fitted = View.fit(Projection.web_mercator(), cities.latitudes, cities.longitudes, 800, 600, 20)
-  (dragged, zoomed) = (fitted.dragged(7.0, 0.0), fitted.zoomed(6, 100.0, 100.0))
-  expect corner_of(dragged, "5/14/10") == (-61.0, -46.0)
-  expect corner_of(zoomed, "6/29/20") == (20.0, -192.0)
-  for view in [dragged, zoomed] { expect are_identical(view.sharpened().center, view.center) }
-}
-
-test "a sharp view still stops exactly at the square's edge" {
-  view = centered(0, 801, 601).sharpened().dragged(1000.0, 0.0)
-  expect view.center.0 == -half_side(view.projection)
-  expect corner_of(view, "0/0/0") == (400.5, 173.0)
-}
-
 fn random_views(seed: Int) -> List<View> {
   var rng = random.new(seed)
   maps = samples.many_projections(seed)
@@ -107,6 +88,40 @@ test "places and tiles move together, by at most half a pixel" (seed: u32) {
       expect screens.is_pixel_of(view, (each.x, each.y), bounds.left, bounds.top)
     }
   }
+}
+
+// The slack in the claim about half a pixel is a micrometer on a square of this size.
+test "no map's square is over 200,000 km wide" (seed: u32) {
+  for map in samples.many_projections(seed) + samples.extreme_cones() {
+    expect 2.0 * half_side(map) <= 2e8
+  }
+}
+
+test "a sharp view lists no tile that only touches its screen" (seed: u32) {
+  for view in random_views(seed).map(before => before.sharpened()) {
+    for each in view.tiles() {
+      expect -256.0 < each.x < F64(view.width) and -256.0 < each.y < F64(view.height)
+    }
+  }
+}
+
+fn corner_of(view: View, name: Str) -> (F64, F64)? {
+  view.tiles().first_where(each => "{each.tile}" == name).map(each => (each.x, each.y))
+}
+
+test "a fitted view stays sharp when it's moved by whole pixels" {
+  cities = samples.points_of([london, screens.madrid])
+  fitted = View.fit(Projection.web_mercator(), cities.latitudes, cities.longitudes, 800, 600, 20)
+  (dragged, zoomed) = (fitted.dragged(7.0, 0.0), fitted.zoomed(6, 100.0, 100.0))
+  expect corner_of(dragged, "5/14/10") == (-61.0, -46.0)
+  expect corner_of(zoomed, "6/29/20") == (20.0, -192.0)
+  for view in [dragged, zoomed] { expect are_identical(view.sharpened().center, view.center) }
+}
+
+test "a sharp view still stops exactly at the square's edge" {
+  view = centered(0, 801, 601).sharpened().dragged(1000.0, 0.0)
+  expect view.center.0 == -half_side(view.projection)
+  expect corner_of(view, "0/0/0") == (400.5, 173.0)
 }
 
 // The pixel of the zoom 0 square's top left corner, going by the first tile.
@@ -152,17 +167,10 @@ test "whole drags and zooms move a sharp view's tiles by exactly whole pixels" (
   }
 }
 
-// The slack in the claim about half a pixel is a micrometer on a square of this size.
-test "no map's square is over 200,000 km wide" (seed: u32) {
-  for map in samples.many_projections(seed) + samples.extreme_cones() {
-    expect 2.0 * half_side(map) <= 2e8
-  }
-}
-
-test "a sharp view lists no tile that only touches its screen" (seed: u32) {
-  for view in random_views(seed).map(before => before.sharpened()) {
-    for each in view.tiles() {
-      expect -256.0 < each.x < F64(view.width) and -256.0 < each.y < F64(view.height)
-    }
-  }
+test "other moves keep their fractions" {
+  sharp = europe().sharpened()
+  expect tile_names(sharp.dragged(7.0, 0.25))[0] == "5/14/10 at (-61, -45.75)"
+  expect tile_names(sharp.zoomed(6, 100.5, 100.0))[0] == "6/28/20 at (-236.5, -192)"
+  expect tile_names(sharp.zoomed(4, 101.0, 100.0))[0] == "4/6/4 at (-239.5, -229)"
+  expect tile_names(europe().dragged(7.0, 0.0))[0] == "5/14/10 at (-61.4, -46.48)"
 }

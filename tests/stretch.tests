@@ -1,4 +1,4 @@
-import mapcoords { Preserves, Projection, Stretch }
+import mapcoords { Projection, Stretch }
 import random
 import ./samples
 import ./textbook

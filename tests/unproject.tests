@@ -1,4 +1,4 @@
-import mapcoords { Flag, Preserves, Projection, Tile }
+import mapcoords { Flag, Preserves, Projection }
 import random
 import ./helpers { half_side }
 import ./samples
