@@ -28,11 +28,25 @@ test "the middle meridian is opposite the widest gap" {
   expect meridian_of([10.0, F64.nan(), 999.0, 20.0]) == 15.0
 }
 
-test "no other meridian has all the places nearer to it" (seed: u32, count: u8) {
+// The gap that's cut may be 0.0001 degrees narrower than the widest, which puts the outermost
+// places half of that farther from the middle.
+const tie_allowance = 0.0001 / 2.0
+
+test "no other meridian has all the places nearer to it, but for a tie" (seed: u32, count: u8) {
   var rng = random.new(seed)
   longitudes = List.filled_by(Int(count % 20) + 1, _ => 720.0 * rng.float() - 360.0)
-  least = reach_from(meridian_of(longitudes), longitudes)
+  least = reach_from(meridian_of(longitudes), longitudes) - tie_allowance
   for other in -180..180 { expect reach_from(F64(other), longitudes) >= least - 1e-9 }
+}
+
+test "a tie can use nearly all of that allowance, and a gap that doesn't tie uses none" {
+  for (narrower_by, farther_by) in [(0.000098, 0.000049), (0.000102, 0.0)] {
+    // The gap across 180 is the narrower one, and cutting the other would center the map on 180.
+    east = 90.0 + narrower_by / 4.0
+    longitudes = [-east, east]
+    loss = reach_from(meridian_of(longitudes), longitudes) - reach_from(180.0, longitudes)
+    expect loss.is_near(farther_by, 1e-9) and loss <= tie_allowance
+  }
 }
 
 fn reach_from(meridian: F64, longitudes: [F64]) -> F64 {
