@@ -23,6 +23,16 @@ test "a place a hair past a cone's cut stays on its own edge" {
   }
 }
 
+test "a map that's centered on 180 is cut at Greenwich, with a tile on each edge" {
+  pacific = Projection.cylindrical(:angles, 0.0, 180.0)
+  positions = pacific.project([10.0; 4], [0.0, -1e-13, -1e-9, 360.0])
+  tiles = pacific.tiles_at(positions.xs, positions.ys, 3)
+  for i, (sign, name) in [(-1.0, "3/0/3"), (-1.0, "3/0/3"), (1.0, "3/7/3"), (1.0, "3/7/3")] {
+    expect rounded((positions.xs[i], positions.ys[i])) == (sign * 20_037_508.34, 1_118_889.97)
+    expect tiles.get(i) is some(tile) and "{tile}" == name
+  }
+}
+
 fn is_drawn_near(map: Projection, latitude: F64, longitudes: [F64; 2], meters: F64) -> Bool {
   at = map.project([latitude; 2], longitudes)
   (at.xs[0] - at.xs[1]).hypot(at.ys[0] - at.ys[1]) <= meters

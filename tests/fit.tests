@@ -185,6 +185,18 @@ test "a place just beyond one limit is fitted with the others" {
   expect on_cone.zoom == 3 and rounded(on_cone.center) == (0.0, 102_523.70)
 }
 
+test "a polar map's fit counts a place just beyond its far limit, but not one beyond its pole" {
+  arctic = Projection.polar(:distances, :north)
+  (latitudes, longitudes) = ([90.0, -60.0000005], [0.0, 90.0])
+  view = View.fit(arctic, latitudes, longitudes, 800, 600, 20)
+  expect view.zoom == 2 and rounded(view.center) == (8_348_961.81, 0.0)
+  expect spot(view, (90.0, 0.0)) == ((144.0, 300.0), true)
+  expect view.pixels_of(latitudes, longitudes).flags[1] == :outside
+
+  expect arctic.project([90.0000005], [0.0]).flags[0] == :invalid
+  expect View.fit(arctic, [90.0000005], [0.0], 800, 600) fails :no_usable_place
+}
+
 test "places on both sides of the cut get a wide view, unless the map is cut elsewhere" {
   (latitudes, longitudes) = ([-17.0, -17.0], [179.0, -179.0])
   pacific = Projection.cylindrical(:angles, central_meridian: 180.0)

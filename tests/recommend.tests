@@ -114,6 +114,39 @@ test "places on one or two parallels aren't stretched at all" {
   expect best_for([60.0, 30.0, 60.0], [0.0; 3]).worst_stretch.is_near(1.0, 1e-12)
 }
 
+// Each is like "Mercator, true at 21.47, centered on 10: 1.07457", which ends with its worst
+// stretch.
+fn ranking_of(latitudes: [F64], longitudes: [F64]) -> List<Text> {
+  rank_projections(latitudes, longitudes)
+    .map(each => "{each.projection}: {each.worst_stretch.to_fixed(5)}")
+}
+
+test "a ranking has no cones if the outermost latitudes mirror each other" {
+  longitudes = [0.0, 10.0, 20.0]
+  expect ranking_of([-30.0, 0.0, 30.0], longitudes) == [
+    "Mercator, true at 21.47, centered on 10: 1.07457",
+    "cylindrical equal-area, true at 21.47, centered on 10: 1.07457",
+    "equirectangular, true at 21.47, centered on 10: 1.07457",
+    "north polar stereographic, true at -7.7, centered on 10: 1.73205",
+    "north polar equal-area, true at 90, centered on 10: 2.00000",
+    "north polar equidistant, true at 90, centered on 10: 2.41840",
+  ]
+
+  ranking = rank_projections([-30.0, 0.0, 30.001], longitudes)
+  expect ranking.size == 9 and ranking[..3].all(each => each.projection.surface is :conic(_, _))
+}
+
+test "a polar map is ranked only if the places end within 60 degrees past the equator" {
+  plain = "equirectangular, true at 0, centered on 0: Infinity"
+  expect ranking_of([90.0, -61.0], [0.0; 2]) == [plain]
+  expect ranking_of([90.0, -60.0], [0.0; 2]) == [
+    "north polar stereographic, true at -28.84, centered on 0: 3.86370",
+    "north polar equal-area, true at 90, centered on 0: 3.86370",
+    "north polar equidistant, true at 90, centered on 0: 5.23599",
+    plain,
+  ]
+}
+
 test "only the equirectangular map shows both poles" {
   [only] = rank_projections([-90.0, 10.0, 90.0], [0.0; 3]) else panic("there should be one")
   expect only.projection.surface == :cylindrical(0.0) and only.worst_stretch == F64.infinity()

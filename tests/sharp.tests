@@ -124,6 +124,15 @@ test "a sharp view still stops exactly at the square's edge" {
   expect corner_of(view, "0/0/0") == (400.5, 173.0)
 }
 
+test "a view that has stopped at the square's edge isn't sharp until it's sharpened again" {
+  stopped = centered(0, 801, 601).sharpened().dragged(1000.0, 7.0)
+  expect corner_of(stopped, "0/0/0") == (400.5, 180.0)
+
+  back = stopped.dragged(-10.0, 0.0)
+  expect tile_names(back) == ["0/0/0 at (390.5, 180)"]
+  expect corner_of(back.sharpened(), "0/0/0") == (391.0, 180.0)
+}
+
 // The pixel of the zoom 0 square's top left corner, going by the first tile.
 fn origin_of(view: View) -> (F64, F64) {
   first = view.tiles()[0]

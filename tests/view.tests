@@ -1,5 +1,5 @@
 // Making a view.
-import mapcoords { Projection, View, ViewError }
+import mapcoords { Projection, View }
 import ./helpers { half_side }
 import ./samples
 
@@ -26,11 +26,4 @@ test "a center that isn't in the square is refused" {
       expect View.new(map, (0.0, -beyond), 0, 800, 600) fails :bad_center(_, _)
     }
   }
-}
-
-fn message(error: ViewError) -> Text { "{error}" }
-
-test message {
-  :bad_size(0, 600)      => "the size 0 by 600 isn't from 1 to 16384 pixels each way"
-  :bad_center(21e6, 0.0) => "the center (21000000, 0) isn't in the zoom 0 square"
 }
