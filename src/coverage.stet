@@ -43,7 +43,7 @@ inline fn Sites.longitude(self, i: Size) -> F64 {
   longitude + if longitude >= 180.0 { -360.0 } else if longitude < -180.0 { 360.0 } else { 0.0 }
 }
 
-inline fn Sites.part(self, k: Size, size: Size) -> Sites {
+inline fn Sites.share(self, k: Size, size: Size) -> Sites {
   require size > 0, k < @latitudes.size.ceil_div(size)
 
   Sites {
@@ -81,12 +81,12 @@ fn Neighbors.latitudes(self) -> (F64, F64) {
 
 // Returns the latitudes of the places on each side of each pivot.
 fn Sites.around(self, pivots: [F64; 3]) -> [(F64, F64); 3] {
-  size = part_size(@latitudes.size)
+  size = summary_share_size(@latitudes.size)
   found = parallel.fold(
     @latitudes.size.ceil_div(size),
     64,
     [Neighbors.of(pivots[0]), Neighbors.of(pivots[1]), Neighbors.of(pivots[2])],
-    (edit found, k) => @part(k, size).add_neighbors(edit found),
+    (edit found, k) => @share(k, size).add_neighbors(edit found),
     (edit found, take more) => for k in 0..3 { found[k].join(more[k]) },
   )
 
@@ -167,11 +167,11 @@ fn Sites.coverage(self) -> Coverage {
   claim @latitudes.is_empty() or has_longitude(result.strips)
   claim @are_covered(@latitudes.size, result.strips)
 
-  size = part_size(@latitudes.size)
+  size = summary_share_size(@latitudes.size)
   if @latitudes.size <= size { return Coverage.of(self) }
-  parts = parallel.filled_by(@latitudes.size.ceil_div(size), k => Coverage.of(@part(k, size)))
+  summaries = parallel.filled_by(@latitudes.size.ceil_div(size), k => Coverage.of(@share(k, size)))
   var coverage = Coverage {}
-  for k, more in parts {
+  for k, more in summaries {
     invariant @are_between(k * size, coverage.south, coverage.north)
     invariant @are_covered(k * size, coverage.strips)
 
@@ -195,32 +195,32 @@ fn Coverage.join(edit self, other: Coverage) {
 
 inline fn strip_of(longitude: F64) -> Int { (longitude + 180.0).to_int_clamped(0, 360) }
 
-simd fn Coverage.of(block: Sites) -> Coverage {
-  claim block.are_between(block.latitudes.size, result.south, result.north)
-  claim block.latitudes.is_empty() or has_longitude(result.strips)
-  claim block.are_covered(block.latitudes.size, result.strips)
+simd fn Coverage.of(share: Sites) -> Coverage {
+  claim share.are_between(share.latitudes.size, result.south, result.north)
+  claim share.latitudes.is_empty() or has_longitude(result.strips)
+  claim share.are_covered(share.latitudes.size, result.strips)
 
   simd512.enable()
   proof longitudes_stay_in_order()
   var south = u64.max_value(), north = u64(0), equator = Neighbors.of(0.0)
   var spans = [Span {}; 361]
   var longitudes = [0.0; run_size], strips = [u32(0); run_size]
-  for start in 0..block.latitudes.size by run_size {
-    invariant are_apart(spans) and block.are_covered(start, spans)
+  for start in 0..share.latitudes.size by run_size {
+    invariant are_apart(spans) and share.are_covered(start, spans)
 
-    count = min(run_size, block.latitudes.size - start)
-    fetch_ahead(block.latitudes[start..])
-    fetch_ahead(block.longitudes[start..])
+    count = min(run_size, share.latitudes.size - start)
+    fetch_ahead(share.latitudes[start..])
+    fetch_ahead(share.longitudes[start..])
     var west = u64.max_value(), east = u64(0)
     for k in 0..count {
-      invariant block.are_between(start + k, south, north)
+      invariant share.are_between(start + k, south, north)
       invariant is_within(180.0, west, east) and (k == 0 or west <= east)
       invariant every j in 0..k {
-        identical(longitudes[j], block.longitude(start + j))
+        identical(longitudes[j], share.longitude(start + j))
           and west <= longitudes[j].ordered_bits() <= east
       }
 
-      (latitude, longitude) = (block.latitude(start + k), block.longitude(start + k))
+      (latitude, longitude) = (share.latitude(start + k), share.longitude(start + k))
       (south, north) = (min(south, latitude.ordered_bits()), max(north, latitude.ordered_bits()))
       (west, east) = (min(west, longitude.ordered_bits()), max(east, longitude.ordered_bits()))
       equator.add(latitude)
@@ -230,7 +230,7 @@ simd fn Coverage.of(block: Sites) -> Coverage {
     (low, high) = (F64.from_ordered_bits(west), F64.from_ordered_bits(east))
     prove -180.0 <= low <= high <= 180.0
     prove every i in start..start + count {
-      identical(block.longitude(i), longitudes[i - start]) and low <= block.longitude(i) <= high
+      identical(share.longitude(i), longitudes[i - start]) and low <= share.longitude(i) <= high
     }
 
     if strip_of(low) == strip_of(high) {
@@ -239,7 +239,7 @@ simd fn Coverage.of(block: Sites) -> Coverage {
       for k in 0..count { strips[k] = u32(strip_of(longitudes[k])) }
       for k in 0..count {
         invariant k == 0 or not spans[strips[0]].is_empty()
-        invariant are_apart(spans) and block.are_covered(start + k, spans)
+        invariant are_apart(spans) and share.are_covered(start + k, spans)
 
         spans[strips[k]].widen(longitudes[k], longitudes[k])
       }

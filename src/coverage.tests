@@ -54,7 +54,7 @@ fn reach_from(meridian: F64, longitudes: [F64]) -> F64 {
     else 0.0
 }
 
-test "the nearest latitudes and the middle meridian come from any block" {
+test "the nearest latitudes and the middle meridian come from anywhere in a long list" {
   at = each(0, 1023, 1024, 20_000)
   var latitudes = List.filled(20_002, -50.0), longitudes = List.filled(20_002, 5.0)
   (latitudes[at], latitudes[at + 1]) = (10.0, 30.0)

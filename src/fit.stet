@@ -223,14 +223,14 @@ fn Projection.extent(self, latitudes: [F64], longitudes: [F64]) -> Bounds {
 
   claim @is_extent_of(latitudes, longitudes, latitudes.size, result)
 
-  size = part_size(latitudes.size)
-  if latitudes.size <= size { return @extent_of_part(latitudes, longitudes) }
-  parts = parallel.filled_by(latitudes.size.ceil_div(size), k => {
-    @extent_of_part(latitudes.chunk_up_to(k, size), longitudes.chunk_up_to(k, size))
+  size = summary_share_size(latitudes.size)
+  if latitudes.size <= size { return @extent_of_share(latitudes, longitudes) }
+  summaries = parallel.filled_by(latitudes.size.ceil_div(size), k => {
+    @extent_of_share(latitudes.chunk_up_to(k, size), longitudes.chunk_up_to(k, size))
   })
 
   var extent = nowhere
-  for k, more in parts {
+  for k, more in summaries {
     invariant @is_extent_of(latitudes, longitudes, k * size, extent)
 
     extent = extent.joined(more)
@@ -241,7 +241,7 @@ fn Projection.extent(self, latitudes: [F64], longitudes: [F64]) -> Bounds {
 
 // This keeps only one run's positions at a time. With longer ones, copying the latitudes would wait
 // for memory.
-simd fn Projection.extent_of_part(self, latitudes: [F64], longitudes: [F64]) -> Bounds {
+simd fn Projection.extent_of_share(self, latitudes: [F64], longitudes: [F64]) -> Bounds {
   require longitudes.size == latitudes.size
 
   claim @is_extent_of(latitudes, longitudes, latitudes.size, result)
@@ -263,7 +263,7 @@ simd fn Projection.extent_of_part(self, latitudes: [F64], longitudes: [F64]) -> 
     count = end - start
     fetch_ahead(latitudes[start..])
     for k, latitude in latitudes[start..end] { counted[k] = @counted_latitude(latitude) }
-    @project_block(
+    @find_positions(
       counted[..count],
       longitudes[start..end],
       edit xs[..count],

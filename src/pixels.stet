@@ -1,6 +1,8 @@
-// From places to a view's pixels, and back. A block at a time goes by way of its positions, which
-// are then still in the cache.
+// From places to a view's pixels, and back, by way of their positions.
 part of mapcoords
+
+// How many points take both of those steps at a time, so that their positions stay in the cache.
+const batch_size = 1024
 
 // Item i of each list is about place i. A flagged place's x and y are NaN, and it isn't on screen.
 pub data Pixels { xs: List<F64>, ys: List<F64>, flags: List<Flag>, on_screen: List<Bool> }
@@ -87,12 +89,12 @@ pub fn View.pixels_into(
 
   claim @has_found_pixels(latitudes, longitudes, xs, ys, flags, on_screen)
 
-  if latitudes.size <= block_size {
+  if latitudes.size <= min_share_size {
     @find_pixels(latitudes, longitudes, edit xs, edit ys, edit flags, edit on_screen)
     return
   }
 
-  size = share_size(latitudes.size)
+  size = conversion_share_size(latitudes.size)
   parallel.each_index(latitudes.size.ceil_div(size), share => {
     @find_pixels(
       latitudes.chunk_up_to(share, size),
@@ -119,9 +121,9 @@ fn View.find_pixels(
 
   claim @has_found_pixels(latitudes, longitudes, xs, ys, flags, on_screen)
 
-  for start in 0..flags.size by block_size {
-    end = min(start + block_size, flags.size)
-    @projection.project_block(
+  for start in 0..flags.size by batch_size {
+    end = min(start + batch_size, flags.size)
+    @projection.find_positions(
       latitudes[start..end],
       longitudes[start..end],
       edit xs[start..end],
@@ -217,12 +219,12 @@ pub fn View.places_into(
 
   claim @has_found_places(xs, ys, latitudes, longitudes, flags)
 
-  if xs.size <= block_size {
+  if xs.size <= min_share_size {
     @find_places(xs, ys, edit latitudes, edit longitudes, edit flags)
     return
   }
 
-  size = share_size(xs.size)
+  size = conversion_share_size(xs.size)
   parallel.each_index(xs.size.ceil_div(size), share => {
     @find_places(
       xs.chunk_up_to(share, size),
@@ -247,12 +249,12 @@ fn View.find_places(
 
   claim @has_found_places(xs, ys, latitudes, longitudes, flags)
 
-  var map_xs = [0.0; block_size], map_ys = [0.0; block_size]
-  for start in 0..flags.size by block_size {
-    end = min(start + block_size, flags.size)
+  var map_xs = [0.0; batch_size], map_ys = [0.0; batch_size]
+  for start in 0..flags.size by batch_size {
+    end = min(start + batch_size, flags.size)
     count = end - start
     @move_to_map(xs[start..end], ys[start..end], edit map_xs[..count], edit map_ys[..count])
-    @projection.unproject_block(
+    @projection.find_places(
       map_xs[..count],
       map_ys[..count],
       edit latitudes[start..end],

@@ -49,7 +49,7 @@ pub fn Projection.project(self, latitudes: [F64], longitudes: [F64]) -> Position
   var xs = List.filled(latitudes.size, 0.0), ys = List.filled(latitudes.size, 0.0)
   var flags = List.filled(latitudes.size, Flag.usable)
   if latitudes.size <= short_list {
-    @project_block(latitudes, longitudes, edit xs, edit ys, edit flags)
+    @find_positions(latitudes, longitudes, edit xs, edit ys, edit flags)
   } else {
     @project_into(latitudes, longitudes, edit xs, edit ys, edit flags)
   }
@@ -71,24 +71,24 @@ pub fn Projection.project_into(
 
   claim @has_projected(latitudes, longitudes, xs, ys, flags)
 
-  if latitudes.size <= block_size {
-    @project_block(latitudes, longitudes, edit xs, edit ys, edit flags)
+  if latitudes.size <= min_share_size {
+    @find_positions(latitudes, longitudes, edit xs, edit ys, edit flags)
     return
   }
 
-  size = share_size(latitudes.size)
-  parallel.each_index(latitudes.size.ceil_div(size), block => {
-    @project_block(
-      latitudes.chunk_up_to(block, size),
-      longitudes.chunk_up_to(block, size),
-      edit xs.chunk_up_to(block, size),
-      edit ys.chunk_up_to(block, size),
-      edit flags.chunk_up_to(block, size),
+  size = conversion_share_size(latitudes.size)
+  parallel.each_index(latitudes.size.ceil_div(size), share => {
+    @find_positions(
+      latitudes.chunk_up_to(share, size),
+      longitudes.chunk_up_to(share, size),
+      edit xs.chunk_up_to(share, size),
+      edit ys.chunk_up_to(share, size),
+      edit flags.chunk_up_to(share, size),
     )
   })
 }
 
-simd fn Projection.project_block(
+simd fn Projection.find_positions(
   self,
   latitudes: [F64],
   longitudes: [F64],

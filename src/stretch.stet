@@ -56,7 +56,7 @@ pub fn Projection.stretch(self, latitudes: [F64], longitudes: [F64]) -> Stretche
   var north_south = List.filled(latitudes.size, 0.0), east_west = List.filled(latitudes.size, 0.0)
   var flags = List.filled(latitudes.size, Flag.usable)
   if latitudes.size <= short_list {
-    @stretch_block(latitudes, longitudes, edit north_south, edit east_west, edit flags)
+    @find_stretches(latitudes, longitudes, edit north_south, edit east_west, edit flags)
   } else {
     @stretch_into(latitudes, longitudes, edit north_south, edit east_west, edit flags)
   }
@@ -78,24 +78,24 @@ pub fn Projection.stretch_into(
 
   claim @has_measured(latitudes, longitudes, north_south, east_west, flags)
 
-  if latitudes.size <= block_size {
-    @stretch_block(latitudes, longitudes, edit north_south, edit east_west, edit flags)
+  if latitudes.size <= min_share_size {
+    @find_stretches(latitudes, longitudes, edit north_south, edit east_west, edit flags)
     return
   }
 
-  size = share_size(latitudes.size)
-  parallel.each_index(latitudes.size.ceil_div(size), block => {
-    @stretch_block(
-      latitudes.chunk_up_to(block, size),
-      longitudes.chunk_up_to(block, size),
-      edit north_south.chunk_up_to(block, size),
-      edit east_west.chunk_up_to(block, size),
-      edit flags.chunk_up_to(block, size),
+  size = conversion_share_size(latitudes.size)
+  parallel.each_index(latitudes.size.ceil_div(size), share => {
+    @find_stretches(
+      latitudes.chunk_up_to(share, size),
+      longitudes.chunk_up_to(share, size),
+      edit north_south.chunk_up_to(share, size),
+      edit east_west.chunk_up_to(share, size),
+      edit flags.chunk_up_to(share, size),
     )
   })
 }
 
-simd fn Projection.stretch_block(
+simd fn Projection.find_stretches(
   self,
   latitudes: [F64],
   longitudes: [F64],

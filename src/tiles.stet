@@ -86,19 +86,19 @@ pub fn Projection.tiles_into(
 
   claim @grid.has_numbered(xs, ys, zoom, columns, rows)
 
-  if xs.size <= block_size {
+  if xs.size <= min_share_size {
     @grid.find_tiles(xs, ys, zoom, edit columns, edit rows)
     return
   }
 
-  size = share_size(xs.size)
-  parallel.each_index(xs.size.ceil_div(size), block => {
+  size = conversion_share_size(xs.size)
+  parallel.each_index(xs.size.ceil_div(size), share => {
     @grid.find_tiles(
-      xs.chunk_up_to(block, size),
-      ys.chunk_up_to(block, size),
+      xs.chunk_up_to(share, size),
+      ys.chunk_up_to(share, size),
       zoom,
-      edit columns.chunk_up_to(block, size),
-      edit rows.chunk_up_to(block, size),
+      edit columns.chunk_up_to(share, size),
+      edit rows.chunk_up_to(share, size),
     )
   })
 }

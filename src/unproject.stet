@@ -118,7 +118,7 @@ pub fn Projection.unproject(self, xs: [F64], ys: [F64]) -> Places {
   var latitudes = List.filled(xs.size, 0.0), longitudes = List.filled(xs.size, 0.0)
   var flags = List.filled(xs.size, Flag.usable)
   if xs.size <= short_list {
-    @unproject_block(xs, ys, edit latitudes, edit longitudes, edit flags)
+    @find_places(xs, ys, edit latitudes, edit longitudes, edit flags)
   } else {
     @unproject_into(xs, ys, edit latitudes, edit longitudes, edit flags)
   }
@@ -140,24 +140,24 @@ pub fn Projection.unproject_into(
 
   claim @has_unprojected(xs, ys, latitudes, longitudes, flags)
 
-  if xs.size <= block_size {
-    @unproject_block(xs, ys, edit latitudes, edit longitudes, edit flags)
+  if xs.size <= min_share_size {
+    @find_places(xs, ys, edit latitudes, edit longitudes, edit flags)
     return
   }
 
-  size = share_size(xs.size)
-  parallel.each_index(xs.size.ceil_div(size), block => {
-    @unproject_block(
-      xs.chunk_up_to(block, size),
-      ys.chunk_up_to(block, size),
-      edit latitudes.chunk_up_to(block, size),
-      edit longitudes.chunk_up_to(block, size),
-      edit flags.chunk_up_to(block, size),
+  size = conversion_share_size(xs.size)
+  parallel.each_index(xs.size.ceil_div(size), share => {
+    @find_places(
+      xs.chunk_up_to(share, size),
+      ys.chunk_up_to(share, size),
+      edit latitudes.chunk_up_to(share, size),
+      edit longitudes.chunk_up_to(share, size),
+      edit flags.chunk_up_to(share, size),
     )
   })
 }
 
-simd fn Projection.unproject_block(
+simd fn Projection.find_places(
   self,
   xs: [F64],
   ys: [F64],

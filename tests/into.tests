@@ -96,7 +96,8 @@ fn clean_then_mixed(size: Size) -> Points {
 }
 
 test "each _into call gives the answers of the call that returns new lists" {
-  // These are on each side of a run, of a block, and of the longest new list that one core fills.
+  // These are on each side of a run, of the least share, and of the longest new list that one core
+  // fills.
   points = clean_then_mixed(each(0, 1, 7, 63, 64, 65, 200, 1023, 1024, 1025, 2100, 16_384, 16_385))
   for map in samples.nine_kinds() {
     expect projects_alike(map, points)

@@ -136,7 +136,7 @@ test "a layer is cut at its one gap that's wider than 5.0001 degrees, by any amo
   }
 }
 
-test "the limit is 5.0001 degrees in a layer that is summarized in several parts too" {
+test "the limit is 5.0001 degrees in a layer that is summarized in several shares too" {
   var rng = random.new(each(0..8))
   (cut, margin, step) = (any_cut(edit rng), half_limit, degree / 128)
   expect is_centered_on(ring(edit rng, cut, margin, step), 0.0)

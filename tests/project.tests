@@ -34,7 +34,7 @@ test "every position is within a micrometer of the textbook's" (seed: u32) {
 }
 
 test "flagged places keep their place, and don't disturb the others" {
-  // These sizes end inside a vector, at the end of a block and just after it.
+  // These sizes end inside a vector, at the end of a share and just after it.
   points = samples.mixed_places(1, each(0, 1, 7, 1024, 1025, 2100))
   for projection in samples.projections() {
     positions = projection.project(points.latitudes, points.longitudes)

@@ -220,7 +220,7 @@ test "any two awkward latitudes get a map that shows them, and that no rival bea
 }
 
 test "one place changes a long list's ranking as it would a short one's, wherever it is" {
-  // A list this long is summarized in three parts, of up to 17,408 places.
+  // A list this long is summarized in three shares, of up to 17,408 places.
   at = each(0, 63, 64, 17_407, 17_408, 34_815, 34_816, 50_000)
   latitude = each(-75.0, 2.0, 33.0, 89.0)
   var latitudes = List.filled_by(50_001, i => [20.0, 50.0][i % 2])

@@ -108,7 +108,7 @@ test "a huge position is outside, and one that isn't finite is invalid" {
   ]
   for projection in samples.many_projections(1) {
     for x in odd {
-      // Each is converted alone as well, so that no other point has flagged its block.
+      // Each is converted alone as well, so that no other point has flagged its run.
       places = projection.unproject(List.filled(odd.size, x), odd)
       for i, y in odd {
         expected: Flag = if x == 0.0 and y == 0.0 {
