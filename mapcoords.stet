@@ -5,6 +5,7 @@ pub module
 
 part src/projection
 part src/pieces
+part src/longitudes
 part src/flags
 part src/project
 part src/unproject

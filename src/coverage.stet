@@ -33,14 +33,13 @@ inline fn Sites.latitude(self, i: Size) -> F64 {
   if is_place(@latitudes[i], @longitudes[i]) { @latitudes[i] } else { @stand_in.0 }
 }
 
-// A place on 180 counts as at -180, so that how it's written can't decide a tie between gaps.
 inline fn Sites.longitude(self, i: Size) -> F64 {
   require i < @latitudes.size
 
   claim -180.0 <= result <= 180.0
 
   longitude = if is_place(@latitudes[i], @longitudes[i]) { @longitudes[i] } else { @stand_in.1 }
-  longitude + if longitude >= 180.0 { -360.0 } else if longitude < -180.0 { 360.0 } else { 0.0 }
+  wrap_below_180(longitude)
 }
 
 inline fn Sites.share(self, k: Size, size: Size) -> Sites {

@@ -12,7 +12,7 @@ pub fn Positions.get(self, i: Int) -> (F64, F64)? {
 
 // Where the formulas put a usable place.
 pub spec fn Projection.position_for(self, latitude: F64, longitude: F64) -> (F64, F64) {
-  @position(@kind(), @northing(@kind(), latitude), @east_of(@kind(), longitude))
+  @position(@kind(), @northing(@kind(), latitude), @east_from_longitude(@kind(), longitude))
 }
 
 // Where `project` puts it, which is the nearest position to that in the square.
@@ -111,29 +111,30 @@ simd fn Projection.find_positions(
       edit ys,
       edit flags,
       is_for_positions: true,
-      formula: (_, longitude, northing) => @position(kind, northing, @east_of(kind, longitude)),
+      formula: (_, longitude, northing) => @position(
+        kind,
+        northing,
+        @east_from_longitude(kind, longitude),
+      ),
     )
   })
 }
 
-// Rounding can put a longitude that was meant to be on the map's cut just past it. One that's
-// within this many degrees, which is 0.06 micrometers, is drawn on the cut.
-const cut_slack = 5e-13
-
 // Returns how many degrees east of the central meridian a longitude is drawn, from -180 to 180.
-inline fn Projection.east_of(self, kind: Kind, longitude: F64) -> F64 {
+inline fn Projection.east_from_longitude(self, kind: Kind, longitude: F64) -> F64 {
   east = longitude - @central_meridian
-  if kind.is_polar() { return wrap_longitude(east) }  // It has no cut.
 
-  limit = 180.0 + cut_slack
-  turn = if east > limit { -360.0 } else if east < -limit { 360.0 } else { 0.0 }
-  (east + turn).clamp(-180.0, 180.0)
+  // A polar map has no cut.
+  if kind.is_polar() { wrap_longitude(east) } else { wrap_beyond_cut(east) }
 }
 
-// The law about the cut, in proved.stet, can't see `east_of` or a map's kind.
+// The law about the cut, in proved.stet, can't see `east_from_longitude` or a map's kind.
 internal proof fn equally_far_east_is_drawn_alike(map: Projection, latitude: F64, a: F64, b: F64) {
   claim map.kind().is_polar() == (map.surface is :polar(_, _))
-  claim if identical(map.east_of(map.kind(), a), map.east_of(map.kind(), b)) {
+  claim if identical(
+    map.east_from_longitude(map.kind(), a),
+    map.east_from_longitude(map.kind(), b),
+  ) {
     identical(map.drawn_at(latitude, a), map.drawn_at(latitude, b))
   }
 }

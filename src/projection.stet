@@ -350,11 +350,6 @@ fn checked_meridian(longitude: F64) -> F64 {
   wrap_longitude(longitude)
 }
 
-// Brings a longitude from -540 to 540 into the range from -180 to 180, and leaves both ends alone.
-inline fn wrap_longitude(longitude: F64) -> F64 {
-  longitude + if longitude > 180.0 { -360.0 } else if longitude < -180.0 { 360.0 } else { 0.0 }
-}
-
 // The length on the map of one degree of the parallel at y = 0. Dividing last rounds it so that Web
 // Mercator's edge is exactly EPSG:3857's, which other programs' positions lie on.
 inline fn Projection.origin_degree(self) -> F64 { @origin_girth * pi / 180.0 }

@@ -45,25 +45,26 @@ spec fn Projection.latitude_for(self, kind: Kind, x: F64, y: F64) -> F64 {
   }
 }
 
-// This keeps the arctangent's polynomial out of the proofs that don't need it.
-spec fn Projection.east_for(self, kind: Kind, x: F64, y: F64) -> F64 {
+// This is `east_from_position` for claims. It keeps the arctangent's polynomial out of the proofs
+// that don't need it.
+spec fn Projection.east_for_position(self, kind: Kind, x: F64, y: F64) -> F64 {
   opaque
 
-  @degrees_east(kind, x, y)
+  @east_from_position(kind, x, y)
 }
 
 // The rule for a position's flag, which the vector code is proved to follow.
 pub spec fn Projection.flag_at(self, x: F64, y: F64) -> Flag {
   if not (x.is_finite() and y.is_finite()) { return :invalid }
   is_on_map = @south_limit - 1e-10 <= @latitude_for(@kind(), x, y) <= @north_limit + 1e-10
-    and @east_for(@kind(), x, y).abs() <= 180.0 + 1e-10
+    and @east_for_position(@kind(), x, y).abs() <= 180.0 + 1e-10
   if is_on_map { :usable } else { :outside }
 }
 
 // The latitude and longitude at a usable position.
 pub spec fn Projection.place_for(self, x: F64, y: F64) -> (F64, F64) {
   latitude = @latitude_for(@kind(), x, y).clamp(@south_limit, @north_limit)
-  east = @east_for(@kind(), x, y).clamp(-180.0, 180.0)
+  east = @east_for_position(@kind(), x, y).clamp(-180.0, 180.0)
   (latitude, wrap_longitude(@central_meridian + east))
 }
 
@@ -223,7 +224,7 @@ inline fn Projection.unproject_run(
       }
     }
 
-    longitudes[i] = @degrees_east(kind, x, ys[i])
+    longitudes[i] = @east_from_position(kind, x, ys[i])
     inside += if @is_inside(latitudes[i], longitudes[i]) & is_position(x, ys[i]) { 1 } else { 0 }
   }
 
@@ -250,7 +251,7 @@ inline fn Projection.unproject_run(
 // The fast path gives what `flag_positions` would.
 proof fn inside_needs_no_slack(map: Projection, x: F64, y: F64, latitude: F64, east: F64) {
   require identical(latitude, map.latitude_for(map.kind(), x, y))
-  require identical(east, map.east_for(map.kind(), x, y))
+  require identical(east, map.east_for_position(map.kind(), x, y))
   require is_position(x, y), map.is_inside(latitude, east)
 
   claim map.is_answer_at(x, y, latitude, wrap_longitude(map.central_meridian + east), :usable)
@@ -271,7 +272,7 @@ proof fn slack_only_widens(map: Projection, latitude: F64, east: F64) {
 
 // Returns how many degrees east of the central meridian a position is. That's past ±180 for one
 // that's beside a cylinder's map, or in the gap where a cone was cut open.
-inline fn Projection.degrees_east(self, kind: Kind, x: F64, y: F64) -> F64 {
+inline fn Projection.east_from_position(self, kind: Kind, x: F64, y: F64) -> F64 {
   if kind.is_cylinder() { return 1.0 / @origin_degree() * x }
   1.0 / @taper * trig.atan2(@taper * x, @girth_at(y))
 }
@@ -337,16 +338,16 @@ inline fn Projection.twice_band_area(self, x: F64, y: F64) -> F64 {
 
 inline fn length_squared(x: F64, y: F64) -> F64 { x.mul_add(x, y * y) }
 
-inline fn Projection.is_inside(self, latitude: F64, degrees_east: F64) -> Bool {
-  (@south_limit <= latitude) & (latitude <= @north_limit) & (degrees_east.abs() <= 180.0)
+inline fn Projection.is_inside(self, latitude: F64, east: F64) -> Bool {
+  (@south_limit <= latitude) & (latitude <= @north_limit) & (east.abs() <= 180.0)
 }
 
 // Like `is_inside`, with the slack. This is false for a NaN, which is what the formulas make of a
 // NaN or of a square that overflows.
-inline fn Projection.is_on_map(self, latitude: F64, degrees_east: F64) -> Bool {
+inline fn Projection.is_on_map(self, latitude: F64, east: F64) -> Bool {
   is_between_limits =
     (@south_limit - edge_slack <= latitude) & (latitude <= @north_limit + edge_slack)
-  is_between_limits & (degrees_east.abs() <= 180.0 + edge_slack)
+  is_between_limits & (east.abs() <= 180.0 + edge_slack)
 }
 
 // Sets each position's flag, and blanks the places of those that aren't usable. It takes back the
@@ -364,7 +365,7 @@ simd fn Projection.flag_positions(
   require latitudes.size == flags.size, longitudes.size == flags.size
   proved require every i, x in xs {
     identical(latitudes[i], @latitude_for(@kind(), x, ys[i]))
-      and identical(longitudes[i], @east_for(@kind(), x, ys[i]))
+      and identical(longitudes[i], @east_for_position(@kind(), x, ys[i]))
   }
 
   claim @has_unprojected(xs, ys, latitudes, longitudes, flags)
@@ -378,7 +379,7 @@ simd fn Projection.flag_positions(
 // Returns a position's latitude, longitude and flag, given what the formulas made of it.
 inline fn Projection.settle(self, x: F64, y: F64, latitude: F64, east: F64) -> (F64, F64, Flag) {
   proved require identical(latitude, @latitude_for(@kind(), x, y))
-  proved require identical(east, @east_for(@kind(), x, y))
+  proved require identical(east, @east_for_position(@kind(), x, y))
 
   claim @is_answer_at(x, y, result.0, result.1, result.2)
 
