@@ -7,6 +7,7 @@ part src/projection
 part src/pieces
 part src/longitudes
 part src/flags
+part src/northings
 part src/project
 part src/unproject
 part src/stretch

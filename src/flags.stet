@@ -1,5 +1,7 @@
 // Which points can be converted. The formulas run on every point, so that their loops have no
-// branches, and then the answers for flagged points are blanked out.
+// branches, and then the answers for flagged points are blanked out. Most runs have nothing to
+// flag, so those loops only count the usable points, which is faster than narrowing each test to a
+// byte.
 part of mapcoords
 
 pub type Flag =
@@ -51,129 +53,6 @@ inline fn Projection.is_usable(self, latitude: F64, longitude: F64) -> Bool {
 
 inline fn flag_of(is_usable: Bool, is_valid: Bool) -> Flag {
   if is_usable { :usable } else if is_valid { :outside } else { :invalid }
-}
-
-// Gives each place its flag, and the two numbers that `formula` makes of its latitude, its
-// longitude and its northing. If those are positions, they're kept inside the grid's square.
-inline fn Projection.convert_places(
-  self,
-  kind: Kind,
-  latitudes: [F64],
-  longitudes: [F64],
-  edit first: [F64],
-  edit second: [F64],
-  edit flags: [Flag],
-  is_for_positions: Bool,
-  formula: pure fn(F64, F64, F64) -> (F64, F64),
-) {
-  require longitudes.size == latitudes.size
-  require first.size == latitudes.size, second.size == latitudes.size, flags.size == latitudes.size
-
-  claim @is_flagged_rightly(latitudes, longitudes, first, second, flags)
-  claim every i, latitude in latitudes {
-    if flags[i] == :usable {
-      answer = formula(latitude, longitudes[i], @northing(kind, latitude))
-      if is_for_positions {
-        @grid.is_kept_inside(answer.0, first[i]) and @grid.is_kept_inside(answer.1, second[i])
-      } else {
-        identical((first[i], second[i]), answer)
-      }
-    }
-  }
-
-  for start in 0..flags.size by run_size {
-    end = min(start + run_size, flags.size)
-    @convert_run(
-      kind,
-      latitudes[start..end],
-      longitudes[start..end],
-      edit first[start..end],
-      edit second[start..end],
-      edit flags[start..end],
-      is_for_positions,
-      formula,
-    )
-  }
-}
-
-inline fn Projection.convert_run(
-  self,
-  kind: Kind,
-  latitudes: [F64],
-  longitudes: [F64],
-  edit first: [F64],
-  edit second: [F64],
-  edit flags: [Flag],
-  is_for_positions: Bool,
-  formula: pure fn(F64, F64, F64) -> (F64, F64),
-) {
-  require longitudes.size == latitudes.size
-  require first.size == latitudes.size, second.size == latitudes.size, flags.size == latitudes.size
-
-  claim @is_flagged_rightly(latitudes, longitudes, first, second, flags)
-  claim every i, latitude in latitudes {
-    if flags[i] == :usable {
-      answer = formula(latitude, longitudes[i], @northing(kind, latitude))
-      if is_for_positions {
-        @grid.is_kept_inside(answer.0, first[i]) and @grid.is_kept_inside(answer.1, second[i])
-      } else {
-        identical((first[i], second[i]), answer)
-      }
-    }
-  }
-
-  // Several short loops keep more vectors in flight than one long one, so a northing that takes
-  // many steps is found first.
-  has_slow_northing = kind is :conformal_cone | :albers | :stereographic | :equal_area_polar
-  fetch_ahead(latitudes)
-  if kind is :conformal_cone {
-    for i, latitude in latitudes { second[i] = trig.isometric_latitude(latitude) }
-    for edit northing in second { northing = @conformal_northing(northing) }
-  } else if has_slow_northing {
-    for i, latitude in latitudes { second[i] = @northing(kind, latitude) }
-  }
-
-  // Most runs have nothing to flag, and counting is faster than narrowing each test to a byte.
-  fetch_ahead(longitudes)
-  var usable = 0, beyond = 0
-  for i, latitude in latitudes {
-    invariant if usable == i {
-      every j in 0..i { @is_usable(latitudes[j], longitudes[j]) }
-    }
-
-    invariant beyond >= 0 and (is_for_positions or beyond == 0)
-    invariant if is_for_positions and beyond == 0 {
-      every j in 0..i {
-        not @is_usable(latitudes[j], longitudes[j]) or @grid.has(first[j], second[j])
-      }
-    }
-
-    northing = if has_slow_northing { second[i] } else { @northing(kind, latitude) }
-    (first[i], second[i]) = formula(latitude, longitudes[i], northing)
-    is_usable = @is_usable(latitude, longitudes[i])
-    is_beyond = is_for_positions & (not @grid.has(first[i], second[i]))
-    usable += if is_usable { 1 } else { 0 }
-    beyond += if is_usable & is_beyond { 1 } else { 0 }
-  }
-
-  spec xs = first
-  spec ys = second
-  prove every i, latitude in latitudes {
-    identical((xs[i], ys[i]), formula(latitude, longitudes[i], @northing(kind, latitude)))
-  }
-
-  if usable == flags.size {
-    mark_usable(edit flags)
-  } else {
-    @flag_places(latitudes, longitudes, edit first, edit second, edit flags)
-  }
-
-  if beyond > 0 { @grid.keep_all_inside(edit first, edit second, flags) }
-  prove every i, flag in flags {
-    if flag == :usable and is_for_positions {
-      @grid.is_kept_inside(xs[i], first[i]) and @grid.is_kept_inside(ys[i], second[i])
-    }
-  }
 }
 
 // Sets each place's flag, and blanks the results of those that aren't usable.

@@ -103,21 +103,78 @@ simd fn Projection.find_positions(
 
   simd512.enable()
   @with_kind(kind => {
-    @convert_places(
-      kind,
-      latitudes,
-      longitudes,
-      edit xs,
-      edit ys,
-      edit flags,
-      is_for_positions: true,
-      formula: (_, longitude, northing) => @position(
+    for start in 0..flags.size by run_size {
+      end = min(start + run_size, flags.size)
+      @project_run(
         kind,
-        northing,
-        @east_from_longitude(kind, longitude),
-      ),
-    )
+        latitudes[start..end],
+        longitudes[start..end],
+        edit xs[start..end],
+        edit ys[start..end],
+        edit flags[start..end],
+      )
+    }
   })
+}
+
+// The main loop. It works out a run's positions, flags its places, and keeps them in the square.
+inline fn Projection.project_run(
+  self,
+  kind: Kind,
+  latitudes: [F64],
+  longitudes: [F64],
+  edit xs: [F64],
+  edit ys: [F64],
+  edit flags: [Flag],
+) {
+  require longitudes.size == latitudes.size
+  require xs.size == latitudes.size, ys.size == latitudes.size, flags.size == latitudes.size
+  proved require kind == @kind()
+
+  claim @has_projected(latitudes, longitudes, xs, ys, flags)
+
+  fetch_ahead(latitudes)
+  @stage_northings(kind, latitudes, edit ys)
+
+  fetch_ahead(longitudes)
+  var usable = 0, beyond = 0
+  for i, latitude in latitudes {
+    invariant if usable == i {
+      every j in 0..i { @is_usable(latitudes[j], longitudes[j]) }
+    }
+
+    invariant beyond >= 0
+    invariant if beyond == 0 {
+      every j in 0..i {
+        not @is_usable(latitudes[j], longitudes[j]) or @grid.has(xs[j], ys[j])
+      }
+    }
+
+    northing = @staged_northing(kind, latitude, ys[i])
+    (xs[i], ys[i]) = @position(kind, northing, @east_from_longitude(kind, longitudes[i]))
+    is_usable = @is_usable(latitude, longitudes[i])
+    usable += if is_usable { 1 } else { 0 }
+    beyond += if is_usable & (not @grid.has(xs[i], ys[i])) { 1 } else { 0 }
+  }
+
+  spec found_xs = xs
+  spec found_ys = ys
+  prove every i, latitude in latitudes {
+    identical((found_xs[i], found_ys[i]), @position_for(latitude, longitudes[i]))
+  }
+
+  if usable == flags.size {
+    mark_usable(edit flags)
+  } else {
+    @flag_places(latitudes, longitudes, edit xs, edit ys, edit flags)
+  }
+
+  if beyond > 0 { @grid.keep_all_inside(edit xs, edit ys, flags) }
+  prove every i, flag in flags {
+    if flag == :usable {
+      @grid.is_kept_inside(found_xs[i], xs[i]) and @grid.is_kept_inside(found_ys[i], ys[i])
+    }
+  }
 }
 
 // Returns how many degrees east of the central meridian a longitude is drawn, from -180 to 180.
@@ -148,31 +205,4 @@ inline fn Projection.position(self, kind: Kind, northing: F64, east: F64) -> (F6
   sine = trig.sin(lean)
   chord = 2.0 / @taper * @girth_at(northing) * sine
   (chord * trig.cos(lean), chord.mul_add(sine, northing))
-}
-
-// A latitude's northing is the y at which its parallel crosses the central meridian.
-inline fn Projection.northing(self, kind: Kind, latitude: F64) -> F64 {
-  match kind {
-    :mercator => @origin_girth * trig.isometric_latitude(latitude)
-    :equal_area_cylinder => earth_radius * (earth_radius / @origin_girth) * trig.sin(latitude)
-    :equirectangular | :equidistant_cone => meters_per_degree * latitude
-    :conformal_cone => @conformal_northing(trig.isometric_latitude(latitude))
-    :albers => {
-      // The band from the equator to here is a trapezoid, with the area that it has on the globe.
-      twice_area = 2.0 * earth_radius * earth_radius * trig.sin(latitude)
-      girth = twice_area.mul_add(-@taper, @origin_girth * @origin_girth).sqrt()
-      twice_area / (@origin_girth + girth)
-    }
-    :stereographic => {
-      half = 0.5 * (latitude - @pole_latitude())
-      @globe_diameter() * trig.sin(half) / trig.cos(half)
-    }
-    :equal_area_polar => @globe_diameter() * trig.sin(0.5 * (latitude - @pole_latitude()))
-    :equidistant_polar => meters_per_degree * (latitude - @pole_latitude())
-  }
-}
-
-inline fn Projection.conformal_northing(self, isometric: F64) -> F64 {
-  apex = @origin_girth / @taper
-  -apex * trig.exp_minus_one(-@taper * isometric)
 }

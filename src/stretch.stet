@@ -110,20 +110,56 @@ simd fn Projection.find_stretches(
 
   simd512.enable()
   @with_kind(kind => {
-    @convert_places(
-      kind,
-      latitudes,
-      longitudes,
-      edit north_south,
-      edit east_west,
-      edit flags,
-      is_for_positions: false,
-      formula: (latitude, _, northing) => {
-        stretch = @stretch_at(kind, latitude, northing)
-        (stretch.north_south, stretch.east_west)
-      },
-    )
+    for start in 0..flags.size by run_size {
+      end = min(start + run_size, flags.size)
+      @stretch_run(
+        kind,
+        latitudes[start..end],
+        longitudes[start..end],
+        edit north_south[start..end],
+        edit east_west[start..end],
+        edit flags[start..end],
+      )
+    }
   })
+}
+
+// Works out a run's stretches, and flags its places.
+inline fn Projection.stretch_run(
+  self,
+  kind: Kind,
+  latitudes: [F64],
+  longitudes: [F64],
+  edit north_south: [F64],
+  edit east_west: [F64],
+  edit flags: [Flag],
+) {
+  require longitudes.size == latitudes.size, flags.size == latitudes.size
+  require north_south.size == latitudes.size, east_west.size == latitudes.size
+  proved require kind == @kind()
+
+  claim @has_measured(latitudes, longitudes, north_south, east_west, flags)
+
+  fetch_ahead(latitudes)
+  @stage_northings(kind, latitudes, edit east_west)
+
+  fetch_ahead(longitudes)
+  var usable = 0
+  for i, latitude in latitudes {
+    invariant if usable == i {
+      every j in 0..i { @is_usable(latitudes[j], longitudes[j]) }
+    }
+
+    stretch = @stretch_at(kind, latitude, @staged_northing(kind, latitude, east_west[i]))
+    (north_south[i], east_west[i]) = (stretch.north_south, stretch.east_west)
+    usable += if @is_usable(latitude, longitudes[i]) { 1 } else { 0 }
+  }
+
+  if usable == flags.size {
+    mark_usable(edit flags)
+  } else {
+    @flag_places(latitudes, longitudes, edit north_south, edit east_west, edit flags)
+  }
 }
 
 inline fn Projection.stretch_at(self, kind: Kind, latitude: F64, northing: F64) -> Stretch {
