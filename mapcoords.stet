@@ -17,6 +17,7 @@ part src/recommend
 part src/view
 part src/sharp
 part src/pixels
+part src/extent
 part src/fit
 part proofs/cells
 part proofs/tiles

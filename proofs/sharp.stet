@@ -223,19 +223,19 @@ proof fn a_sharp_view_has_sharp_starts(view: View) {
   }
 }
 
-proof fn sharp_axes_show_the_box(view: View, across: Axis, down: Axis, box: Bounds) {
+proof fn sharp_axes_show_the_extent(view: View, across: Axis, down: Axis, extent: Extent) {
   require view.projection.grid.has(across.center, down.center)
-  require view.projection.grid.has(box.left, box.top),
-    view.projection.grid.has(box.right, box.bottom)
+  require view.projection.grid.has(extent.left, extent.top),
+    view.projection.grid.has(extent.right, extent.bottom)
   require identical(across, Axis { ..view.across(), center: across.center })
   require identical(down, Axis { ..view.down(), center: down.center })
-  require across.shows(box.left),
-    across.shows(box.right),
-    down.shows(-box.top),
-    down.shows(-box.bottom)
+  require across.shows(extent.left),
+    across.shows(extent.right),
+    down.shows(-extent.top),
+    down.shows(-extent.bottom)
 
   claim every position: (F64, F64) {
-    if box.surrounds(position) {
+    if extent.surrounds(position) {
       view.centered_on(across, down).is_on_screen(position.0, position.1)
     }
   }

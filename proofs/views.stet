@@ -94,13 +94,14 @@ proof fn a_position_gives_its_answer(
   if flag == :usable { axes_follow_the_rule(view, x, y) } else { nans_are_nowhere(view, x, y) }
 }
 
-proof fn corners_leave_room_for_the_rest(view: View, box: Bounds, margin: Size) {
-  require view.projection.grid.has(box.left, box.top), view.has_room_for(box.left, box.top, margin)
-  require view.projection.grid.has(box.right, box.bottom)
-  require view.has_room_for(box.right, box.bottom, margin)
+proof fn corners_leave_room_for_the_rest(view: View, extent: Extent, margin: Size) {
+  require view.projection.grid.has(extent.left, extent.top),
+    view.has_room_for(extent.left, extent.top, margin)
+  require view.projection.grid.has(extent.right, extent.bottom)
+  require view.has_room_for(extent.right, extent.bottom, margin)
 
   claim every position: (F64, F64) {
-    if box.surrounds(position) { view.is_within_margin(position, margin) }
+    if extent.surrounds(position) { view.is_within_margin(position, margin) }
   }
 }
 
