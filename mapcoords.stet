@@ -15,7 +15,9 @@ part src/tiles
 part src/coverage
 part src/recommend
 part src/view
+part src/axis
 part src/sharp
+part src/screen_tiles
 part src/pixels
 part src/extent
 part src/fit

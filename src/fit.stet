@@ -96,37 +96,6 @@ pub fn View.fit(
   fail :does_not_fit
 }
 
-// This is a share of half the square's side. It's more than rounding, and well within the
-// micrometer in which a tie may go either way.
-const tie_nudge = 2e-15
-
-inline fn Axis.nudged(self, share: F64) -> Axis {
-  Axis { ..self, center: @center + share * @grid.half_side() }
-}
-
-// Sharpens the axis, unless that would push one of the offsets off screen. A tie goes the other way
-// if it has to, or a screen of one pixel couldn't show (0, 0) at any zoom.
-fn Axis.sharpened_to_show(self, low: F64, high: F64) -> Axis? {
-  proved require @center.abs() <= @grid.half_side()
-
-  claim if result is some(sharp) {
-    @can_sharpen_to(sharp) and sharp.shows(low) and sharp.shows(high)
-  }
-
-  for nudge in [0.0, tie_nudge, -tie_nudge] {
-    proof a_nudge_finds_a_sharp_center(self, nudge)
-    sharp = @nudged(nudge).sharpened()
-    if sharp.shows(low) and sharp.shows(high) { return sharp }
-  }
-
-  none
-}
-
 fn View.has_room_for(self, x: F64, y: F64, margin: Size) -> Bool {
   @across().has_room_for(x, margin) and @down().has_room_for(-y, margin)
-}
-
-// This asks `shows`, as `pixels_of` will, so that rounding can't make the two disagree.
-fn Axis.has_room_for(self, offset: F64, margin: Size) -> Bool {
-  @shows(offset) and @line_at(margin) <= offset <= @line_at(@length - margin)
 }

@@ -276,9 +276,3 @@ simd fn View.move_to_map(self, xs: [F64], ys: [F64], edit map_xs: [F64], edit ma
 inline fn View.position_at(self, x: F64, y: F64) -> (F64, F64) {
   (@across().finite_offset_at(x), y_of(@down().finite_offset_at(y)))
 }
-
-// A finite pixel is a real point however far off it is, so overflow mustn't make it invalid.
-inline fn Axis.finite_offset_at(self, pixel: F64) -> F64 {
-  offset = @offset_at(pixel).clamp(-F64.max_value(), F64.max_value())
-  if pixel.is_finite() { offset } else { pixel }
-}

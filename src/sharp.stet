@@ -14,19 +14,6 @@ pub spec fn View.is_barely_moved_from(self, before: View) -> Bool {
     and before.down().is_near(-@center.1)
 }
 
-// It's this axis with a sharp center in the square, at most half a pixel away.
-spec fn Axis.can_sharpen_to(self, sharp: Axis) -> Bool {
-  identical(sharp, Axis { ..self, center: sharp.center })
-    and identical(sharp.sharpened().center, sharp.center)
-    and sharp.center.abs() <= @grid.half_side()
-    and @is_near(sharp.center)
-}
-
-// The slack is at most a micrometer on a square up to 200,000 km wide, and no map's is wider.
-spec fn Axis.is_near(self, center: F64) -> Bool {
-  (center - @center).abs() <= 0.5 * @grid.pixel_size(@zoom) + 1e-14 * @grid.half_side()
-}
-
 // Returns the view with the nearest center in the zoom 0 square that puts its tiles' corners on
 // whole pixels. A tie moves the tiles right, or down.
 pub fn View.sharpened(self) -> View {
@@ -65,30 +52,4 @@ fn View.centered_on(self, across: Axis, down: Axis) -> View {
   proved require @projection.grid.has(across.center, down.center)
 
   View { ..self, center: (across.center, y_of(down.center)) }
-}
-
-inline fn Axis.sharpened(self) -> Axis {
-  Axis { ..self, center: @width_of(2 * @sharp_start() + @length) }
-}
-
-// Returns `sharp_start` if the screen is already there. This goes by the settings alone, so a view
-// that's made again from them is still sharp.
-inline fn Axis.start_if_sharp(self) -> Int? {
-  if @sharpened().center == @center { @sharp_start() } else { none }
-}
-
-// How many pixels the nearest sharp screen's left or top edge is from the middle of the square.
-inline fn Axis.sharp_start(self) -> Int {
-  // An odd screen's center is half a pixel past a whole one, and has to be in the square too.
-  odd = @length % 2
-  whole = (@center / @grid.pixel_size(@zoom) - 0.5 * F64(odd + 1)).ceil()
-  whole.to_int_clamped(-@half_square(), @half_square() - odd) - @length / 2
-}
-
-// Half the zoom 0 square's side, in pixels.
-inline fn Axis.half_square(self) -> Int { (tile_size / 2) << @zoom }
-
-// Converts half pixels to meters. Only the last product rounds, just as it does for a tile's edge.
-inline fn Axis.width_of(self, halves: Int) -> F64 {
-  @grid.unit * (F64(halves) / F64(tile_size << @zoom) * 180.0)
 }

@@ -153,173 +153,3 @@ fn View.moved(self, right: F64, up: F64, zoom: Zoom) -> View {
   center = ((@center.0 + right).clamp(-edge, edge), (@center.1 + up).clamp(-edge, edge))
   View { ..self, center, zoom }
 }
-
-// One of a screen's two directions. As in the grid, an offset along it is a position's x, or
-// its -y.
-type Axis { grid: Grid, center: F64, zoom: Zoom, length: ScreenSize }
-
-inline fn View.across(self) -> Axis {
-  Axis { grid: @projection.grid, center: @center.0, zoom: @zoom, length: @width }
-}
-
-inline fn View.down(self) -> Axis {
-  Axis { grid: @projection.grid, center: -@center.1, zoom: @zoom, length: @height }
-}
-
-// Turns an offset down the screen back into a y. Negating it would put the equator at -0.
-inline fn y_of(offset: F64) -> F64 { 0.0 - offset }
-
-// A pixel's width in meters. It's exact, since the divisor is a power of two.
-inline fn Grid.pixel_size(self, zoom: Zoom) -> F64 {
-  claim 1e-6 <= result <= 1e8
-
-  2.0 * @half_side() / F64(tile_size << zoom)
-}
-
-inline fn Axis.middle(self) -> F64 { 0.5 * F64(@length) }
-
-// This and `offset_at` measure from the center. A large screen's corner can be far beyond the map,
-// where an offset has too few digits for the round trip.
-inline fn Axis.pixel_of(self, offset: F64) -> F64 {
-  // Multiplying by the reciprocal would put a place on the screen's edge just beside it.
-  (offset - @center) / @grid.pixel_size(@zoom) + @middle()
-}
-
-inline fn Axis.offset_at(self, pixel: F64) -> F64 {
-  (pixel - @middle()) * @grid.pixel_size(@zoom) + @center
-}
-
-// The offset of a whole pixel. A sharp screen often ends just where a tile does, and the two have
-// to round alike, or the next tile would be listed for a sliver.
-inline fn Axis.line_at(self, pixel: Int) -> F64 {
-  start = @start_if_sharp() else return @offset_at(F64(pixel))
-  @width_of(2 * (start + pixel))
-}
-
-// The offset of the screen's left or top edge.
-inline fn Axis.start(self) -> F64 { @line_at(0) }
-
-// The offset of its right or bottom edge.
-inline fn Axis.end(self) -> F64 { @line_at(@length) }
-
-// Whether an offset in the square is on screen, which a NaN isn't. This can't go by the pixel,
-// since offsets in two different tiles can round to the same one.
-inline fn Axis.shows(self, offset: F64) -> Bool { @window().has(offset) }
-
-// The offsets that are on screen. A loop has to work them out beforehand, to be vectorized.
-type Window { start: F64, end: F64, has_end: Bool }
-
-inline fn Axis.window(self) -> Window {
-  Window { start: @start(), end: @end(), has_end: @end() == @grid.half_side() }
-}
-
-inline fn Window.has(self, offset: F64) -> Bool {
-  (@start <= offset) & ((offset < @end) | @has_end)
-}
-
-// The pixel of a place. Rounding can put one that's on screen just outside the image, so this takes
-// that back. Only a place on the square's far edge may be at the full length.
-inline fn Axis.drawn_pixel(self, offset: F64, window: Window) -> F64 {
-  (pixel, length) = (@pixel_of(offset), F64(@length))
-  last = if offset < window.end { length * (1.0 - F64.epsilon()) } else { length }
-  if window.has(offset) { pixel.clamp(0.0, last) } else { pixel }
-}
-
-// A tile, and the pixel of its top left corner.
-pub data ScreenTile { tile: Tile, x: F64, y: F64 }
-
-pub spec fn View.overlaps(self, tile: Tile) -> Bool {
-  opaque
-
-  (screen, bounds) = (@edges(0), @projection.bounds(tile))
-  tile.zoom == @zoom
-    and bounds.left < screen.right
-    and screen.left < bounds.right
-    and bounds.bottom < screen.top
-    and screen.bottom < bounds.top
-}
-
-pub spec fn are_by_rows(tiles: [ScreenTile]) -> Bool {
-  every j in 0..tiles.size {
-    every i in 0..j {
-      tiles[i].tile.is_before(tiles[j].tile.column, tiles[j].tile.row)
-    }
-  }
-}
-
-pub spec fn are_on_whole_pixels(tiles: [ScreenTile]) -> Bool {
-  every each in tiles { is_whole(each.x) and is_whole(each.y) }
-}
-
-spec fn is_whole(pixel: F64) -> Bool { pixel == F64(pixel.to_int_clamped()) }
-
-spec fn Tile.is_before(self, column: Int, row: Int) -> Bool {
-  @row < row or (@row == row and @column < column)
-}
-
-// Returns the tiles that have any part on screen, by rows from the top, and from left to right.
-pub fn View.tiles(self) -> List<ScreenTile> {
-  claim every each in result { @overlaps(each.tile) }
-  claim every tile: Tile {
-    if @overlaps(tile) {
-      any each in result { each.tile == tile }
-    }
-  }
-
-  claim are_by_rows(result)
-  claim if @is_sharp() { are_on_whole_pixels(result) }
-
-  proof a_sharp_view_has_sharp_starts(self)
-  (across, down) = (@across(), @down())
-  (left, top) = (across.start_if_sharp(), down.start_if_sharp())
-  var tiles = List<ScreenTile>()
-  for row in down.first_tile()..down.last_tile() + 1 {
-    invariant @has_listed(tiles, 0, row)  // The rows above are done.
-    invariant left is none or top is none or are_on_whole_pixels(tiles)
-
-    for column in across.first_tile()..across.last_tile() + 1 {
-      invariant @has_listed(tiles, column, row)
-      invariant left is none or top is none or are_on_whole_pixels(tiles)
-
-      tile = Tile { zoom: @zoom, column: u32(column), row: u32(row) }
-      tiles.push(ScreenTile {
-        tile,
-        x: across.corner_of(column, left),
-        y: down.corner_of(row, top),
-      })
-    }
-  }
-
-  prove every tile: Tile { @overlaps(tile) == @has_in_range(tile) } by {
-    the_range_is_what_overlaps(self, tile)
-  }
-
-  tiles
-}
-
-// The pixel where a column or row begins.
-inline fn Axis.corner_of(self, number: Int, start_if_sharp: Int?) -> F64 {
-  proved require 0 <= number < 1 << @zoom, start_if_sharp == @start_if_sharp()
-
-  claim start_if_sharp is none or is_whole(result)
-
-  start = start_if_sharp else return @pixel_of(@grid.edge(number << (max_zoom - @zoom)))
-  F64(number * tile_size - @half_square() - start)
-}
-
-// The first column or row that's on screen.
-fn Axis.first_tile(self) -> Int { @first_cell() >> (max_zoom - @zoom) }
-
-fn Axis.last_tile(self) -> Int { @last_cell() >> (max_zoom - @zoom) }
-
-fn Axis.first_cell(self) -> Int {
-  if @start() <= -@grid.half_side() { 0 } else { @grid.cell_of(@start()) }
-}
-
-fn Axis.last_cell(self) -> Int {
-  if @end() >= @grid.half_side() { return cell_count - 1 }
-
-  // A cell that begins just where the screen ends has no part on it.
-  cell = Int(@grid.cell_of(@end()))
-  if @grid.edge(cell) == @end() { cell - 1 } else { cell }
-}
