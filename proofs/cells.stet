@@ -78,7 +78,7 @@ proof fn low_bits_name_a_near_edge(grid: Grid, offset: F64) {
   spec nearest = grid.nearest_shifted(offset)
   spec cell = unshifted(nearest)
   claim u32.wrap(nearest.bits()) == cell
-  claim grid.width_of(nearest - shifted_middle) == grid.edge(cell)
+  claim grid.offset_of_cells(nearest - shifted_middle) == grid.edge(cell)
   claim cell == 0 or grid.edge(cell - 1) <= offset
   claim cell == cell_count or offset < grid.edge(cell + 1)
 

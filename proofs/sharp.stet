@@ -4,13 +4,6 @@ part of mapcoords
 // A fit's nudge can take a center this far beyond the square.
 const about_one = 1.0 + 2.7e-15
 
-// The zoom 0 square's side, in pixels.
-spec fn Axis.side(self) -> Int {
-  claim 256 <= result <= 1 << 38 and result == 2 * @half_square()
-
-  tile_size << @zoom
-}
-
 proof fn a_fraction_stays_in_the_square(unit: F64, halves: Int, side: Int) {
   require 1e3 <= unit <= 1e7, 256 <= side <= 1 << 38, -side <= halves <= side
 
@@ -26,13 +19,17 @@ proof fn a_fraction_stays_in_the_square(unit: F64, halves: Int, side: Int) {
 proof fn the_sharp_center_is_in_the_square(axis: Axis) {
   claim axis.sharpened().center.abs() <= axis.grid.half_side()
 
-  a_fraction_stays_in_the_square(axis.grid.unit, 2 * axis.sharp_start() + axis.length, axis.side())
+  a_fraction_stays_in_the_square(
+    axis.grid.unit,
+    2 * axis.sharp_start_pixels() + axis.length,
+    axis.square_pixels(),
+  )
 }
 
-proof fn widths_rise(axis: Axis, a: Int, b: Int) {
+proof fn offsets_rise(axis: Axis, a: Int, b: Int) {
   require -(1 << 39) <= a < b <= 1 << 39
 
-  claim axis.width_of(a) < axis.width_of(b)
+  claim axis.offset_of_half_pixels(a) < axis.offset_of_half_pixels(b)
 }
 
 proof fn rounding_up_moves_by_at_most_one(x: F64, low: Int, high: Int) {
@@ -43,7 +40,8 @@ proof fn rounding_up_moves_by_at_most_one(x: F64, low: Int, high: Int) {
   claim whole == high or x <= F64(whole)
 }
 
-// The rounding in `sharp_start`, for a center that's so many pixels from the square's middle.
+// The rounding in `sharp_start_pixels`, for a center that's so many pixels from the square's
+// middle.
 proof fn a_sharp_center_is_near(pixels: F64, odd: Int, half: Int) {
   require 128 <= half <= 1 << 37, 0 <= odd <= 1
 
@@ -77,24 +75,31 @@ proof fn sharpening_barely_moves(axis: Axis) {
   require axis.center.abs() <= about_one * axis.grid.half_side()
 
   claim (axis.sharpened().center - axis.center).abs()
-    <= 0.5 * axis.grid.pixel_size(axis.zoom) + 7e-15 * axis.grid.half_side()
+    <= 0.5 * axis.grid.meters_per_pixel(axis.zoom) + 7e-15 * axis.grid.half_side()
 
-  (unit, side, odd) = (axis.grid.unit, F64(axis.side()), axis.length % 2)
-  (halves, whole) = (2 * axis.sharp_start() + axis.length, axis.sharp_start() + axis.length / 2)
-  a_sharp_center_is_near(axis.center / axis.grid.pixel_size(axis.zoom), odd, axis.half_square())
+  (unit, side, odd) = (axis.grid.unit, F64(axis.square_pixels()), axis.length % 2)
+  (halves, whole) =
+    (2 * axis.sharp_start_pixels() + axis.length, axis.sharp_start_pixels() + axis.length / 2)
+  a_sharp_center_is_near(
+    axis.center / axis.grid.meters_per_pixel(axis.zoom),
+    odd,
+    axis.half_square_pixels(),
+  )
   near_in_pixels_is_near_in_meters(unit, side, F64(halves), axis.center)
 }
 
-proof fn widths_convert_back(axis: Axis, halves: Int) {
+proof fn offsets_convert_back(axis: Axis, halves: Int) {
   require halves.abs() <= 1 << 39
 
-  claim (axis.width_of(halves) / axis.grid.pixel_size(axis.zoom) - 0.5 * F64(halves)).abs() <= 0.01
+  claim (
+    axis.offset_of_half_pixels(halves) / axis.grid.meters_per_pixel(axis.zoom) - 0.5 * F64(halves)
+  ).abs() <= 0.01
 
   prove 1e3 <= axis.grid.unit <= 1e7
   prove 256.0 <= F64(tile_size << axis.zoom) <= 3e11
 }
 
-// The rounding in `sharp_start` again, for a center that's already about sharp.
+// The rounding in `sharp_start_pixels` again, for a center that's already about sharp.
 proof fn a_sharp_center_rounds_to_itself(pixels: F64, whole: Int, odd: Int, half: Int) {
   require 128 <= half <= 1 << 37, 0 <= odd <= 1, -half <= whole <= half - odd
   require (pixels - 0.5 * F64(2 * whole + odd)).abs() <= 0.01
@@ -105,13 +110,13 @@ proof fn a_sharp_center_rounds_to_itself(pixels: F64, whole: Int, odd: Int, half
 }
 
 proof fn sharpening_stays_put(axis: Axis) {
-  claim axis.sharpened().sharp_start() == axis.sharp_start()
+  claim axis.sharpened().sharp_start_pixels() == axis.sharp_start_pixels()
 
-  (halves, odd) = (2 * axis.sharp_start() + axis.length, axis.length % 2)
-  whole = axis.sharp_start() + axis.length / 2
-  pixels = axis.width_of(halves) / axis.grid.pixel_size(axis.zoom)
-  widths_convert_back(axis, halves)
-  a_sharp_center_rounds_to_itself(pixels, whole, odd, axis.half_square())
+  (halves, odd) = (2 * axis.sharp_start_pixels() + axis.length, axis.length % 2)
+  whole = axis.sharp_start_pixels() + axis.length / 2
+  pixels = axis.offset_of_half_pixels(halves) / axis.grid.meters_per_pixel(axis.zoom)
+  offsets_convert_back(axis, halves)
+  a_sharp_center_rounds_to_itself(pixels, whole, odd, axis.half_square_pixels())
 }
 
 proof fn sharpening_finds_a_sharp_center(axis: Axis) {
@@ -119,7 +124,7 @@ proof fn sharpening_finds_a_sharp_center(axis: Axis) {
 
   claim axis.can_sharpen_to(axis.sharpened())
 
-  (half_side, half_pixel) = (axis.grid.half_side(), 0.5 * axis.grid.pixel_size(axis.zoom))
+  (half_side, half_pixel) = (axis.grid.half_side(), 0.5 * axis.grid.meters_per_pixel(axis.zoom))
   prove half_side <= about_one * half_side
   prove 7e-15 * half_side <= 1e-14 * half_side
   prove half_pixel + 7e-15 * half_side <= half_pixel + 1e-14 * half_side
@@ -150,9 +155,9 @@ proof fn a_nudge_finds_a_sharp_center(axis: Axis, nudge: F64) {
   spec sharp = axis.nudged(nudge).sharpened()
   claim axis.can_sharpen_to(sharp)
 
-  (half_side, size) = (axis.grid.half_side(), axis.grid.pixel_size(axis.zoom))
+  (half_side, size) = (axis.grid.half_side(), axis.grid.meters_per_pixel(axis.zoom))
   prove 1e3 <= axis.grid.unit <= 1e7
-  prove 256.0 <= F64(axis.side()) <= 3e11
+  prove 256.0 <= F64(axis.square_pixels()) <= 3e11
   prove size <= 0.01 * half_side
   a_nudge_is_small(half_side, axis.center, nudge)
   sharpening_barely_moves(axis.nudged(nudge))
@@ -172,10 +177,10 @@ proof fn equal_centers_sharpen_alike(axis: Axis, center: F64) {
   require center == axis.center
 
   spec other = Axis { ..axis, center }
-  claim other.sharp_start() == axis.sharp_start()
+  claim other.sharp_start_pixels() == axis.sharp_start_pixels()
   claim identical(other.sharpened(), axis.sharpened())
 
-  (size, less) = (axis.grid.pixel_size(axis.zoom), 0.5 * F64(axis.length % 2 + 1))
+  (size, less) = (axis.grid.meters_per_pixel(axis.zoom), 0.5 * F64(axis.length % 2 + 1))
   if center == 0.0 {
     prove 0.5 <= less <= 1.0
     prove center / size - less == -less and axis.center / size - less == -less
@@ -186,23 +191,23 @@ proof fn equal_centers_show_alike(axis: Axis, center: F64) {
   require center == axis.center, center.abs() <= axis.grid.half_side()
 
   spec other = Axis { ..axis, center }
-  claim other.start() == axis.start() and other.end() == axis.end()
+  claim other.start_offset() == axis.start_offset() and other.end_offset() == axis.end_offset()
 
   equal_centers_sharpen_alike(axis, center)
-  prove other.start_if_sharp() == axis.start_if_sharp()
-  size = axis.grid.pixel_size(axis.zoom)
-  equal_terms_add_alike((0.0 - axis.middle()) * size, center, axis.center)
-  equal_terms_add_alike((F64(axis.length) - axis.middle()) * size, center, axis.center)
+  prove other.start_pixels_if_sharp() == axis.start_pixels_if_sharp()
+  size = axis.grid.meters_per_pixel(axis.zoom)
+  equal_terms_add_alike((0.0 - axis.middle_pixel()) * size, center, axis.center)
+  equal_terms_add_alike((F64(axis.length) - axis.middle_pixel()) * size, center, axis.center)
   prove other.offset_at(0.0) == axis.offset_at(0.0)
   prove other.offset_at(F64(axis.length)) == axis.offset_at(F64(axis.length))
-  if axis.start_if_sharp() is some(start) {
-    prove identical(other.width_of(2 * start), axis.width_of(2 * start))
+  if axis.start_pixels_if_sharp() is some(start) {
+    prove identical(other.offset_of_half_pixels(2 * start), axis.offset_of_half_pixels(2 * start))
     prove identical(
-      other.width_of(2 * (start + axis.length)),
-      axis.width_of(2 * (start + axis.length)),
+      other.offset_of_half_pixels(2 * (start + axis.length)),
+      axis.offset_of_half_pixels(2 * (start + axis.length)),
     )
-    prove axis.width_of(2 * start).abs() <= 1e20
-    prove axis.width_of(2 * (start + axis.length)).abs() <= 1e20
+    prove axis.offset_of_half_pixels(2 * start).abs() <= 1e20
+    prove axis.offset_of_half_pixels(2 * (start + axis.length)).abs() <= 1e20
   }
 }
 
@@ -219,7 +224,8 @@ proof fn sharp_axes_make_a_sharp_view(view: View, across: Axis, down: Axis) {
 
 proof fn a_sharp_view_has_sharp_starts(view: View) {
   claim if view.is_sharp() {
-    view.across().start_if_sharp() is not none and view.down().start_if_sharp() is not none
+    view.across().start_pixels_if_sharp() is not none
+      and view.down().start_pixels_if_sharp() is not none
   }
 }
 

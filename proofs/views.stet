@@ -53,7 +53,7 @@ proof fn a_shown_offset_is_in_the_image(axis: Axis, offset: F64) {
 
   spec pixel = axis.drawn_pixel(offset, axis.window())
   claim if axis.shows(offset) {
-    0.0 <= pixel <= F64(axis.length) and (pixel < F64(axis.length) or offset >= axis.end())
+    0.0 <= pixel <= F64(axis.length) and (pixel < F64(axis.length) or offset >= axis.end_offset())
   }
 
   prove not axis.pixel_of(offset).is_nan()
@@ -161,11 +161,11 @@ spec fn View.has_listed(self, tiles: [ScreenTile], column: Int, row: Int) -> Boo
 proof fn the_center_is_between_the_edges(axis: Axis) {
   require axis.center.abs() <= axis.grid.half_side()
 
-  claim axis.start() < axis.center < axis.end()
+  claim axis.start_offset() < axis.center < axis.end_offset()
 
-  if axis.start_if_sharp() is some(start) {
-    widths_rise(axis, 2 * start, 2 * start + axis.length)
-    widths_rise(axis, 2 * start + axis.length, 2 * (start + axis.length))
+  if axis.start_pixels_if_sharp() is some(start) {
+    offsets_rise(axis, 2 * start, 2 * start + axis.length)
+    offsets_rise(axis, 2 * start + axis.length, 2 * (start + axis.length))
   } else {
     prove axis.offset_at(0.0) < axis.center < axis.offset_at(F64(axis.length))
   }
@@ -176,25 +176,26 @@ proof fn the_center_is_between_the_edges(axis: Axis) {
 proof fn the_cells_are_what_overlap(axis: Axis, first: Int, end: Int) {
   require axis.center.abs() <= axis.grid.half_side(), 0 <= first < end <= cell_count
 
-  claim (axis.first_cell() < end) == (axis.start() < axis.grid.edge(end))
-  claim (first <= axis.last_cell()) == (axis.grid.edge(first) < axis.end())
+  claim (axis.first_cell() < end) == (axis.start_offset() < axis.grid.edge(end))
+  claim (first <= axis.last_cell()) == (axis.grid.edge(first) < axis.end_offset())
 
   grid = axis.grid
   the_center_is_between_the_edges(axis)
   edges_span_the_square(grid)
   edges_rise(grid, 0, end)
   edges_rise(grid, first, cell_count)
-  cells_hold_their_own(grid, axis.start(), 0, end)
-  cells_hold_their_own(grid, axis.end(), first, cell_count)
-  edges_rise(grid, first, grid.cell_of(axis.end()))
+  cells_hold_their_own(grid, axis.start_offset(), 0, end)
+  cells_hold_their_own(grid, axis.end_offset(), first, cell_count)
+  edges_rise(grid, first, grid.cell_of(axis.end_offset()))
 }
 
 proof fn the_columns_are_what_overlap(axis: Axis, column: u32) {
   require axis.center.abs() <= axis.grid.half_side(), column < 1 << axis.zoom
 
   spec cells = 1 << (max_zoom - axis.zoom)
-  claim (axis.first_tile() <= column) == (axis.start() < axis.grid.edge((column + 1) * cells))
-  claim (column <= axis.last_tile()) == (axis.grid.edge(column * cells) < axis.end())
+  claim (axis.first_tile() <= column)
+    == (axis.start_offset() < axis.grid.edge((column + 1) * cells))
+  claim (column <= axis.last_tile()) == (axis.grid.edge(column * cells) < axis.end_offset())
 
   the_cells_are_what_overlap(axis, column * cells, (column + 1) * cells)
 }

@@ -47,7 +47,7 @@ pub fn View.tiles(self) -> List<ScreenTile> {
 
   proof a_sharp_view_has_sharp_starts(self)
   (across, down) = (@across(), @down())
-  (left, top) = (across.start_if_sharp(), down.start_if_sharp())
+  (left, top) = (across.start_pixels_if_sharp(), down.start_pixels_if_sharp())
   var tiles = List<ScreenTile>()
   for row in down.first_tile()..down.last_tile() + 1 {
     invariant @has_listed(tiles, 0, row)  // The rows above are done.
@@ -60,8 +60,8 @@ pub fn View.tiles(self) -> List<ScreenTile> {
       tile = Tile { zoom: @zoom, column: u32(column), row: u32(row) }
       tiles.push(ScreenTile {
         tile,
-        x: across.corner_of(column, left),
-        y: down.corner_of(row, top),
+        x: across.pixel_of_tile(column, left),
+        y: down.pixel_of_tile(row, top),
       })
     }
   }

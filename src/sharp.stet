@@ -26,12 +26,13 @@ pub fn View.sharpened(self) -> View {
   @centered_on(@across().sharpened(), @down().sharpened())
 }
 
-// The view is sharp and the pixels are whole, so only rounding could blur a move by or about them.
-fn View.is_moved_sharply(self, x: F64, y: F64) -> Bool {
+// Whether a move by or about these pixels should leave the view sharp. If it's sharp now and
+// they're whole, only rounding could blur it.
+fn View.should_stay_sharp(self, x: F64, y: F64) -> Bool {
   claim if @is_sharp() and x == x.floor() and y == y.floor() { result }
 
-  @across().start_if_sharp() is not none
-    and @down().start_if_sharp() is not none
+  @across().start_pixels_if_sharp() is not none
+    and @down().start_pixels_if_sharp() is not none
     and x == x.floor()
     and y == y.floor()
 }

@@ -145,10 +145,12 @@ const middle_cell = cell_count / 2
 inline fn Grid.edge(self, cell: Int) -> F64 {
   require 0 <= cell <= cell_count
 
-  @width_of(F64(cell - middle_cell))
+  @offset_of_cells(F64(cell - middle_cell))
 }
 
-inline fn Grid.width_of(self, cells: F64) -> F64 { @unit * (cells * units_per_cell) }
+// The offset that's so many cells from the middle of the square. An offset is in meters, and is a
+// position's x, or its -y.
+inline fn Grid.offset_of_cells(self, cells: F64) -> F64 { @unit * (cells * units_per_cell) }
 
 // Floats this large are one apart, so adding it rounds a number to an integer, and leaves that in
 // the float's low bits. That's faster than converting it to an integer and back.
@@ -179,7 +181,7 @@ inline fn Grid.cell_of(self, offset: F64) -> u32 {
   proof if offset.abs() <= @half_side() { low_bits_name_a_near_edge(self, offset) }
   proof edges_span_the_square(self)
   nearest = @nearest_shifted(offset)
-  is_before = offset < @width_of(nearest - shifted_middle)
+  is_before = offset < @offset_of_cells(nearest - shifted_middle)
   cell = u32.wrap(nearest.bits()) -% u32(Int(is_before))
   min(cell, cell_count - 1)  // The square's far edge belongs to the last cell.
 }

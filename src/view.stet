@@ -42,10 +42,10 @@ pub ViewError is Shown {
 // Where the screen's edges are on the map, or the lines that are `margin` pixels inside them.
 pub spec fn View.edges(self, margin: Size) -> Bounds {
   Bounds {
-    left: @across().line_at(margin),
-    right: @across().line_at(@width - margin),
-    bottom: -@down().line_at(@height - margin),
-    top: -@down().line_at(margin),
+    left: @across().offset_at_whole(margin),
+    right: @across().offset_at_whole(@width - margin),
+    bottom: -@down().offset_at_whole(@height - margin),
+    top: -@down().offset_at_whole(margin),
   }
 }
 
@@ -114,9 +114,9 @@ pub fn View.dragged(self, right: F64, down: F64) -> View fails ViewError {
   }
 
   if not (right.is_finite() and down.is_finite()) { fail :not_finite(right, down) }
-  size = @projection.grid.pixel_size(@zoom)
+  size = @projection.grid.meters_per_pixel(@zoom)
   moved = @moved(-right * size, down * size, @zoom)
-  if @is_moved_sharply(right, down) { moved.sharpened_unless_stopped() } else { moved }
+  if @should_stay_sharp(right, down) { moved.sharpened_unless_stopped() } else { moved }
 }
 
 // Returns the view at another zoom that has the same position under the pixel (x, y). The center
@@ -135,14 +135,14 @@ pub fn View.zoomed(self, zoom: Zoom, x: F64, y: F64) -> View fails ViewError {
   if not (x.is_finite() and y.is_finite()) { fail :not_finite(x, y) }
 
   // Going by way of a far pixel's position would lose the center's digits, or overflow.
-  shrinkage = @projection.grid.pixel_size(@zoom) - @projection.grid.pixel_size(zoom)
+  shrinkage = @projection.grid.meters_per_pixel(@zoom) - @projection.grid.meters_per_pixel(zoom)
 
   // At the same zoom the shrinkage is 0, and an infinite distance would make the center NaN.
-  proof centering_cannot_overflow(x, @across().middle())
-  proof centering_cannot_overflow(y, @down().middle())
-  (right, down) = (x - @across().middle(), y - @down().middle())
+  proof centering_cannot_overflow(x, @across().middle_pixel())
+  proof centering_cannot_overflow(y, @down().middle_pixel())
+  (right, down) = (x - @across().middle_pixel(), y - @down().middle_pixel())
   moved = @moved(right * shrinkage, -down * shrinkage, zoom)
-  if zoom >= @zoom and @is_moved_sharply(x, y) { moved.sharpened_unless_stopped() } else { moved }
+  if zoom >= @zoom and @should_stay_sharp(x, y) { moved.sharpened_unless_stopped() } else { moved }
 }
 
 // Moves the center so many meters, or to the nearest position in the square.
