@@ -1,8 +1,26 @@
 // Why a sharp center is in the square, is near the old one and stays put, however the floats round.
 part of mapcoords
 
-// A fit's nudge can take a center this far beyond the square.
-const about_one = 1.0 + 2.7e-15
+// Sharpening moves a center by at most half a pixel and `sharp_slack`. These show how that adds up.
+// Each is an earlier one with room for a few more roundings, which are at most 1.2e-16 of a number
+// each. In meters they're fractions of half the square's side, and in pixels of its whole side.
+
+// A fit first moves the center by `tie_nudge`, which is 2e-15. This allows for rounding the sum.
+const nudge_slack = 2.2e-15
+
+// So a center that was on the square's edge may now be a little beyond it.
+const nudged_reach = 1.0 + 2.7e-15
+
+// That 2.7e-15 is 1.35e-15 of the whole side, and dividing it into pixels rounds.
+const pixel_overhang = 2e-15
+
+// The sharp center is in the square, so it's within half a pixel and that overhang. Finding it
+// rounds too.
+const pixel_slack = 2.8e-15
+
+// That's 5.6e-15 of half the side, and going back to meters rounds again. With the nudge itself,
+// the total is 2.2e-15 + 7e-15, which `slacks_add_up` shows is within `sharp_slack`'s 1e-14.
+const meter_slack = 7e-15
 
 proof fn a_fraction_stays_in_the_square(unit: F64, halves: Int, side: Int) {
   require 1e3 <= unit <= 1e7, 256 <= side <= 1 << 38, -side <= halves <= side
@@ -47,35 +65,38 @@ proof fn a_sharp_center_is_near(pixels: F64, odd: Int, half: Int) {
 
   spec side = F64(2 * half)
 
-  require pixels.abs() <= 0.5 * side + 2e-15 * side
+  require pixels.abs() <= 0.5 * side + pixel_overhang * side
 
   spec whole = (pixels - 0.5 * F64(odd + 1)).ceil().to_int_clamped(-half, half - odd)
-  claim (pixels - 0.5 * F64(2 * whole + odd)).abs() <= 0.5 + 2.8e-15 * side
+  claim (pixels - 0.5 * F64(2 * whole + odd)).abs() <= 0.5 + pixel_slack * side
 
   rounding_up_moves_by_at_most_one(pixels - 0.5 * F64(odd + 1), -half, half - odd)
-  prove pixels - 0.5 * F64(2 * whole + odd) <= 0.5 + 2.8e-15 * side by { cases whole == half - odd }
-  prove 0.5 * F64(2 * whole + odd) - pixels <= 0.5 + 2.8e-15 * side by { cases whole == -half }
+  prove pixels - 0.5 * F64(2 * whole + odd) <= 0.5 + pixel_slack * side by {
+    cases whole == half - odd
+  }
+
+  prove 0.5 * F64(2 * whole + odd) - pixels <= 0.5 + pixel_slack * side by { cases whole == -half }
 }
 
 proof fn near_in_pixels_is_near_in_meters(unit: F64, side: F64, halves: F64, center: F64) {
   require 1e3 <= unit <= 1e7, 256.0 <= side <= 3e11
-  require halves.abs() <= 6e11, center.abs() <= about_one * (unit * 180.0)
+  require halves.abs() <= 6e11, center.abs() <= nudged_reach * (unit * 180.0)
 
   spec size = 2.0 * (unit * 180.0) / side
 
-  require (center / size - 0.5 * halves).abs() <= 0.5 + 2.8e-15 * side
+  require (center / size - 0.5 * halves).abs() <= 0.5 + pixel_slack * side
 
-  claim (unit * (halves / side * 180.0) - center).abs() <= 0.5 * size + 7e-15 * (unit * 180.0)
+  claim (unit * (halves / side * 180.0) - center).abs() <= 0.5 * size + meter_slack * (unit * 180.0)
 
   prove (center / size).abs() <= 0.51 * side
   prove halves.abs() <= 1.1 * side
 }
 
 proof fn sharpening_barely_moves(axis: Axis) {
-  require axis.center.abs() <= about_one * axis.grid.half_side()
+  require axis.center.abs() <= nudged_reach * axis.grid.half_side()
 
   claim (axis.sharpened().center - axis.center).abs()
-    <= 0.5 * axis.grid.meters_per_pixel(axis.zoom) + 7e-15 * axis.grid.half_side()
+    <= 0.5 * axis.grid.meters_per_pixel(axis.zoom) + meter_slack * axis.grid.half_side()
 
   (unit, side, odd) = (axis.grid.unit, F64(axis.square_pixels()), axis.length % 2)
   (halves, whole) =
@@ -125,9 +146,9 @@ proof fn sharpening_finds_a_sharp_center(axis: Axis) {
   claim axis.can_sharpen_to(axis.sharpened())
 
   (half_side, half_pixel) = (axis.grid.half_side(), 0.5 * axis.grid.meters_per_pixel(axis.zoom))
-  prove half_side <= about_one * half_side
-  prove 7e-15 * half_side <= 1e-14 * half_side
-  prove half_pixel + 7e-15 * half_side <= half_pixel + 1e-14 * half_side
+  prove half_side <= nudged_reach * half_side
+  prove meter_slack * half_side <= sharp_slack * half_side
+  prove half_pixel + meter_slack * half_side <= half_pixel + sharp_slack * half_side
   sharpening_barely_moves(axis)
   the_sharp_center_is_in_the_square(axis)
   sharpening_stays_put(axis)
@@ -137,16 +158,19 @@ proof fn a_nudge_is_small(half_side: F64, center: F64, nudge: F64) {
   require 1e5 <= half_side <= 2e9, center.abs() <= half_side, nudge.abs() <= tie_nudge
 
   spec nudged = center + nudge * half_side
-  claim nudged.abs() <= about_one * half_side and (nudged - center).abs() <= 2.2e-15 * half_side
+  claim nudged.abs() <= nudged_reach * half_side
+    and (nudged - center).abs() <= nudge_slack * half_side
 }
 
 proof fn slacks_add_up(half_side: F64, size: F64, first: F64, second: F64, third: F64) {
   require 1e5 <= half_side <= 2e9, 1e-6 <= size <= 0.01 * half_side
-  require first.abs() <= half_side, second.abs() <= about_one * half_side, third.abs() <= half_side
-  require (second - first).abs() <= 2.2e-15 * half_side
-  require (third - second).abs() <= 0.5 * size + 7e-15 * half_side
+  require first.abs() <= half_side,
+    second.abs() <= nudged_reach * half_side,
+    third.abs() <= half_side
+  require (second - first).abs() <= nudge_slack * half_side
+  require (third - second).abs() <= 0.5 * size + meter_slack * half_side
 
-  claim (third - first).abs() <= 0.5 * size + 1e-14 * half_side
+  claim (third - first).abs() <= 0.5 * size + sharp_slack * half_side
 }
 
 proof fn a_nudge_finds_a_sharp_center(axis: Axis, nudge: F64) {

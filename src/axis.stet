@@ -120,9 +120,12 @@ spec fn Axis.can_sharpen_to(self, sharp: Axis) -> Bool {
     and @is_near(sharp.center)
 }
 
-// The slack is at most a micrometer on a square up to 200,000 km wide, and no map's is wider.
+// This fraction of half the square's side is at most a micrometer on a square up to 200,000 km
+// wide, and no map's is wider. proofs/sharp.stet shows how the rounding adds up to it.
+const sharp_slack = 1e-14
+
 spec fn Axis.is_near(self, center: F64) -> Bool {
-  (center - @center).abs() <= 0.5 * @grid.meters_per_pixel(@zoom) + 1e-14 * @grid.half_side()
+  (center - @center).abs() <= 0.5 * @grid.meters_per_pixel(@zoom) + sharp_slack * @grid.half_side()
 }
 
 inline fn Axis.sharpened(self) -> Axis {
