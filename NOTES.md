@@ -32,7 +32,6 @@
 ### Projections and tiles
 - A standard parallel has to be in the usable area, and only a polar map's can be beyond ±85.0511.
 - The equator crosses the central meridian at (0, 0), except on a polar map, which has its pole there.
-- A position within 1e-10 degrees of the map's edge converts back to a place on the edge.
 - A place on a map's cut may be drawn on either edge, according to how its longitude is written, so
   that outlines don't jump. Each way of writing it is a point of its own, with one tile: on a map
   centered on Greenwich, 180 is on the east edge and -180 on the west. On any other map, both edges
@@ -47,9 +46,7 @@
 - A cone has more freedom than a cylinder or a polar map, so it's nearly always recommended, unless the
   places are balanced about the equator or go beyond its usable area. A tie goes to the cylinder, then
   the polar map, then the cone.
-- A ranking has no cones if the southernmost and northernmost places mirror each other.
-- A recommendation leaves out invalid places. The cut along the map's edge doesn't count as stretch.
-- A layer whose places are all on 180 is centered on -180, however they're written.
+- The cut along the map's edge doesn't count as stretch.
 - A list with both poles, or a pole and a place over 60 degrees past the equator, gets the plain
   equirectangular map, and its worst stretch is infinite.
 
@@ -64,4 +61,3 @@
 - If sharpening a fit would push a place off screen, it takes the other side of a tie if that shows every
   place, before it gives up a zoom level.
 - If a sharp view's whole move stops at the square's edge in one direction, it stays sharp in the other.
-- A sharpened or fitted view never lists a tile that only touches its screen.
