@@ -146,8 +146,6 @@ proof fn sharpening_finds_a_sharp_center(axis: Axis) {
   claim axis.can_sharpen_to(axis.sharpened())
 
   (half_side, half_pixel) = (axis.grid.half_side(), 0.5 * axis.grid.meters_per_pixel(axis.zoom))
-  prove half_side <= nudged_reach * half_side
-  prove meter_slack * half_side <= sharp_slack * half_side
   prove half_pixel + meter_slack * half_side <= half_pixel + sharp_slack * half_side
   sharpening_barely_moves(axis)
   the_sharp_center_is_in_the_square(axis)

@@ -214,6 +214,8 @@ simd fn Coverage.of(share: Sites) -> Coverage {
     for k in 0..count {
       invariant share.are_between(start + k, south, north)
       invariant is_within(180.0, west, east) and (k == 0 or west <= east)
+
+      // This is why a run whose extremes are in one strip can widen it just once.
       invariant every j in 0..k {
         identical(longitudes[j], share.longitude(start + j))
           and west <= longitudes[j].ordered_bits() <= east
@@ -237,7 +239,7 @@ simd fn Coverage.of(share: Sites) -> Coverage {
     } else {
       for k in 0..count { strips[k] = u32(strip_of(longitudes[k])) }
       for k in 0..count {
-        invariant k == 0 or not spans[strips[0]].is_empty()
+        invariant k == 0 or not spans[strips[0]].is_empty()  // So some strip has a longitude.
         invariant are_apart(spans) and share.are_covered(start + k, spans)
 
         spans[strips[k]].widen(longitudes[k], longitudes[k])
